@@ -1,0 +1,13 @@
+# Notes
+
+## Open questions
+- SPEC.md doesn't say how keys compare. They compare as unsigned bytes, and a key comes before any longer key that starts with it.
+- SPEC.md doesn't say what to do if the caller's function gives one record different keys. That can't always be noticed without more fetches, so it isn't reported. Each record is still listed once, in no promised order.
+
+## Rules that must always hold
+1. I get exactly the order that a stable sort of my full keys would give.
+2. A record whose abbreviation is unique is never fetched again, even if it was in the sample.
+3. A misleading sample may slow my sort, but never changes its result.
+4. The count of fetches is the number of times that my function was called.
+5. The memory for each record is fixed, however long my keys are.
+6. Keys that abbreviate badly don't make the fetches run away: abbreviation is abandoned for them.
