@@ -1,0 +1,35 @@
+// The only place where whole keys are kept: a fixed number of slots, ranked by their keys.
+import ./entries { Record }
+
+pub const max_held = 64
+
+pub type Slot = u8 where it < max_held
+
+// `ranking` lists the slots in use, least key first. Of two equal keys, the lower slot comes first.
+// A slot keeps its buffer when it's released, so that most fetches don't allocate.
+pub type HeldKeys { keys: [List<u8>; max_held], pub readonly ranking: List<Slot> }
+
+pub fn HeldKeys.new() -> HeldKeys { HeldKeys { keys: [List<u8>(); max_held], ranking: [] } }
+
+// Fetches a record's key into a slot that isn't in use, and ranks it.
+pub fn HeldKeys.hold<E>(
+  edit self,
+  slot: Slot,
+  record: Record,
+  fetch: fn(Record, edit List<u8>) fails E,
+) fails E {
+  fetch(record, edit @keys[slot])
+  rank = @ranking.partition_point(other => @is_before(other, slot))
+  @ranking.insert(rank, slot)
+}
+
+fn HeldKeys.is_before(self, a: Slot, b: Slot) -> Bool {
+  if a < b { not @keys[b].less(@keys[a]) } else { @keys[a].less(@keys[b]) }
+}
+
+// Releases the slot that has the least key, and returns it.
+pub fn HeldKeys.release_least(edit self) -> Slot? {
+  if @ranking.is_empty() { none } else { @ranking.remove(0) }
+}
+
+pub fn HeldKeys.release_all(edit self) { @ranking.clear() }

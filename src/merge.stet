@@ -1,0 +1,54 @@
+// A stable merge sort on whole keys. It merges 64 runs at a time and holds the first key of each,
+// so a record is fetched once in each pass, and not once for each comparison.
+import ./entries { Entry, Record }
+import ./held_keys { HeldKeys, Slot, max_held }
+
+// Sorts the entries by their records' keys, and ignores their abbreviations.
+pub fn sort<E>(
+  edit group: [Entry],
+  edit scratch: [Entry],
+  edit held: HeldKeys,
+  fetch: fn(Record, edit List<u8>) fails E,
+) fails E {
+  require scratch.size == group.size
+
+  var run_size = 1
+  while run_size < group.size {
+    merged_size = run_size * max_held
+
+    // A last run that has nothing to merge with stays where it is, and isn't fetched.
+    for start in 0..group.size - run_size by merged_size {
+      end = min(start + merged_size, group.size)
+      merge_runs(group[start..end], run_size, edit scratch[start..end], edit held, fetch)
+      group[start..end].copy_from(scratch[start..end])
+    }
+
+    run_size = merged_size
+  }
+}
+
+// Each run uses the slot of its own number, so the earlier run wins a tie.
+fn merge_runs<E>(
+  runs: [Entry],
+  run_size: Int,
+  edit merged: [Entry],
+  edit held: HeldKeys,
+  fetch: fn(Record, edit List<u8>) fails E,
+) fails E {
+  require run_size > 0, merged.size == runs.size
+
+  var heads = [0; max_held]
+  held.release_all()
+  for run in 0..runs.size.ceil_div(run_size) {
+    heads[run] = run * run_size
+    held.hold(Slot(run), runs[heads[run]].record(), fetch)
+  }
+
+  for edit entry in merged {
+    run = held.release_least() else panic("a run has entries left until all are merged")
+    entry = runs[heads[run]]
+    heads[run] += 1
+    run_end = min((Int(run) + 1) * run_size, runs.size)
+    if heads[run] < run_end { held.hold(run, runs[heads[run]].record(), fetch) }
+  }
+}

@@ -1,0 +1,26 @@
+import abbrevsort
+
+// The plain version: the prelude's stable sort, comparing full keys.
+pub fn plain_order(keys: [List<u8>]) -> List<Int> {
+  var order = List.filled_by(keys.size, record => record)
+  order.sort_with((a, b) => keys[a] < keys[b])
+  order
+}
+
+// Sorts the keys, checks the order and the count of fetches, and returns each record's fetches.
+pub fn checked_sort(keys: [List<u8>]) -> List<Int> {
+  var fetches = List.filled(keys.size, 0)
+  sorted = abbrevsort.sort(keys.size, (record, edit key) => {
+    expect key.is_empty()
+    fetches[record] += 1
+    key.extend(keys[record])
+  })
+
+  expect sorted.order == plain_order(keys)
+  expect sorted.fetches == fetches.sum()
+  fetches
+}
+
+pub fn keys_of(count: Int, key: fn(Int) -> Text) -> List<List<u8>> {
+  List.filled_by(count, record => key(record).into_bytes())
+}

@@ -1,0 +1,47 @@
+import abbrevsort
+import random
+import ./helpers { checked_sort, keys_of }
+
+test "equal keys stay in order, and a key comes before its extensions" {
+  names = ["pear", "fig", "", "fig\0", "pear", "fig", "é"]
+  sorted = abbrevsort.sort(names.size, (record, edit key) => key.extend(names[record]))
+  expect sorted.order == [2, 1, 5, 3, 0, 4, 6]
+  expect sorted.fetches == 7
+}
+
+test "no key is fetched when there's nothing to compare" {
+  expect checked_sort([]) == []
+  expect checked_sort(keys_of(1, _ => "only")) == [0]
+}
+
+test "any keys are sorted as a stable sort would" (keys: List<List<u8>>) { _ = checked_sort(keys) }
+
+test "sizes around the number of held keys, and its square" {
+  count = each(2, 63, 64, 65, 128, 129, 4096, 4097)
+  var rng = random.new(count)
+  _ = checked_sort(keys_of(count, _ => "{rng.below(count)}"))
+}
+
+data Unreadable { record: Int }
+
+test "a failed fetch stops the sort" {
+  failing_call = each(1, 10, 100, 200)
+  var calls = 0, last_record = 0
+  _ = abbrevsort.sort(200, (record, edit key) => {
+    calls += 1
+    last_record = record
+    if calls == failing_call { fail Unreadable { record } }
+    key.extend("{record % 2}-the-same-filler-{record}")
+  }) catch e {
+    expect e.record == last_record and calls == failing_call
+    return
+  }
+
+  expect false
+}
+
+test "keys that change between fetches still give each record once" (seed: u32) {
+  var rng = random.new(seed)
+  sorted = abbrevsort.sort(300, (_, edit key) => key.grow_by(rng.below(100), u8(rng.below(2))))
+  expect sorted.order.sorted() == List.filled_by(300, record => record)
+}
