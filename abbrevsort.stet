@@ -3,8 +3,7 @@
 pub module
 
 import ./src/entries { Entry, record_bits }
-import ./src/held_keys { HeldKeys }
-import ./src/merge
+import ./src/sorter { Sorter }
 
 // A record's number is stored in 40 bits. Sorting this many would take 32 TiB of memory.
 pub type RecordCount = Int where 0 <= it <= 1 << record_bits
@@ -19,8 +18,8 @@ pub data Sorted { order: List<Int>, fetches: Int }
 // list. It should give the same bytes each time. If it fails, the sort stops with that failure.
 pub fn sort<E>(count: RecordCount, fetch: fn(Int, edit List<u8>) fails E) -> Sorted fails E {
   var entries = List.filled_by(count, record => Entry(record))
-  var scratch = List.filled(count, Entry(0)), held = HeldKeys(), fetches = 0
-  merge.sort(edit entries, edit scratch, edit held, (record, edit key) => {
+  var scratch = List.filled(count, Entry(0)), sorter = Sorter(), fetches = 0
+  sorter.sort(edit entries, edit scratch, (record, edit key) => {
     fetches += 1
     key.clear()
     fetch(record, edit key)

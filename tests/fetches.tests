@@ -1,0 +1,26 @@
+import random
+import ./helpers { checked_sort, keys_of }
+
+test "keys that differ in their first eight bytes are fetched once" {
+  var rng = random.new(1)
+  keys = List.filled_by(5000, _ => rng.bytes(20))
+  expect checked_sort(keys).all(fetches => fetches == 1)
+}
+
+test "the eighth byte counts" {
+  keys = List.filled_by(600, n => concat([[u8(n % 3)], "------", [u8(255 - n / 3)], "tail"]))
+  expect checked_sort(keys).all(fetches => fetches == 1)
+}
+
+test "short keys are fetched once, even if they're equal or end in zeros" {
+  keys = keys_of(1000, n => "\0".repeat(n * 7 % 9))
+  expect checked_sort(keys).all(fetches => fetches == 1)
+}
+
+test "only the tied records are fetched again" {
+  keys =
+    keys_of(1000, n => if n % 100 == 7 { "555-tied-on-eight-{1000 - n}" } else { "{n}-unique" })
+  for record, fetches in checked_sort(keys) {
+    expect fetches == if record % 100 == 7 { 2 } else { 1 }
+  }
+}
