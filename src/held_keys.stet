@@ -23,6 +23,8 @@ pub fn HeldKeys.hold<E>(
   @ranking.insert(rank, slot)
 }
 
+pub fn HeldKeys.key(self, slot: Slot) -> [u8] { @keys[slot] }
+
 fn HeldKeys.is_before(self, a: Slot, b: Slot) -> Bool {
   if a < b { not @keys[b].less(@keys[a]) } else { @keys[a].less(@keys[b]) }
 }

@@ -2,6 +2,7 @@
 import ./entries { Entry, Record }
 import ./held_keys { HeldKeys, max_held }
 import ./merge
+import ./sample
 
 // The buffers that every group of a sort reuses.
 pub type Sorter { held: HeldKeys, key: List<u8> }
@@ -22,11 +23,7 @@ pub fn Sorter.sort<E>(
     return merge.sort(edit group, edit scratch, edit @held, fetch)
   }
 
-  for edit entry in group {
-    fetch(entry.record(), edit @key)
-    entry = Entry.abbreviate(entry.record(), @key, "")
-  }
-
+  sample.abbreviate(edit group, edit @held, edit @key, fetch)
   group.sort_with((a, b) => a.bits < b.bits)
 
   var start = 0

@@ -1,0 +1,48 @@
+import abbrevsort
+import ./helpers { checked_sort, keys_of }
+
+const folder = "/var/spool/archive/2026/"
+
+fn scrambled(n: Int) -> Text { (n * 7919 % 10_007).zero_pad(5) }
+
+test "a common prefix is skipped, and sampled records aren't fetched twice" {
+  keys = keys_of(each(65, 1000), n => "{folder}{scrambled(n)}.message")
+  expect checked_sort(keys).all(fetches => fetches == 1)
+}
+
+test "a few odd keys don't hide the prefix of the others" {
+  keys = keys_of(1000, n => match n % 10 {
+    0 => ""
+    1 => "~{n}"
+    else => "{folder}{scrambled(n)}.message"
+  })
+
+  expect checked_sort(keys).all(fetches => fetches == 1)
+}
+
+test "long keys that are all equal are fetched once" {
+  expect checked_sort(keys_of(1000, _ => folder.repeat(5))).all(fetches => fetches == 1)
+}
+
+// The sample is the first records to be fetched, and only depends on how many there are.
+fn sampled_records(count: Int) -> List<Int> {
+  var fetched = List<Int>()
+  _ = abbrevsort.sort(count, (record, edit _key) => fetched.push(record))
+  copy fetched[..16]
+}
+
+test "a sample with a prefix that the others lack costs no order and no fetches" {
+  sampled = sampled_records(1000)
+  keys = keys_of(1000, n => {
+    start = if sampled.has(n) { folder } else { folder.first_bytes(n % folder.size) }
+    "{start}{["!", "~"][n % 2]}{scrambled(n)}.message"
+  })
+
+  expect checked_sort(keys).all(fetches => fetches == 1)
+}
+
+test "a sample that hides the prefix of the others only costs fetches" {
+  sampled = sampled_records(1000)
+  keys = keys_of(1000, n => if sampled.has(n) { "{n}" } else { "{folder}{scrambled(n)}.message" })
+  for record, fetches in checked_sort(keys) { expect (fetches == 1) == sampled.has(record) }
+}
