@@ -19,7 +19,7 @@ pub data Sorted { order: List<Int>, fetches: Int }
 pub fn sort<E>(count: RecordCount, fetch: fn(Int, edit List<u8>) fails E) -> Sorted fails E {
   var entries = List.filled_by(count, record => Entry(record))
   var scratch = List.filled(count, Entry(0)), sorter = Sorter(), fetches = 0
-  sorter.sort(edit entries, edit scratch, (record, edit key) => {
+  sorter.sort(edit entries, edit scratch, poor_rounds: 0, fetch: (record, edit key) => {
     fetches += 1
     key.clear()
     fetch(record, edit key)

@@ -1,8 +1,16 @@
-// Sorts the abbreviations of a group's keys, and then only the records that are still tied.
+// Sorts in rounds. A round abbreviates a group's keys and sorts the abbreviations. Each set of
+// records that's still tied then becomes a group of its own.
 import ./entries { Entry, Record }
 import ./held_keys { HeldKeys, max_held }
 import ./merge
 import ./sample
+
+// A round is poor for the records of a tie that's more than an eighth of its group. A pass of the
+// merge costs as many fetches as a round and does the work of a 64-way split, so records that have
+// had three poor rounds are merged instead. Giving up sooner would lose on paths and URLs, whose
+// first parts have few values.
+const poor_share = 8
+const max_poor_rounds = 3
 
 // The buffers that every group of a sort reuses.
 pub type Sorter { held: HeldKeys, key: List<u8> }
@@ -10,16 +18,18 @@ pub type Sorter { held: HeldKeys, key: List<u8> }
 pub fn Sorter.new() -> Sorter { Sorter { held: HeldKeys(), key: [] } }
 
 // Sorts the entries by their records' keys. They have to start in order of record number.
+// Each level of recursion is a poor round or divides the group by eight, so there are at most 16.
 pub fn Sorter.sort<E>(
   edit self,
   edit group: [Entry],
   edit scratch: [Entry],
+  poor_rounds: Int,
   fetch: fn(Record, edit List<u8>) fails E,
 ) fails E {
   require scratch.size == group.size
 
-  // A group whose keys can all be held is settled by one fetch of each.
-  if group.size <= max_held {
+  // A group whose keys can all be held is merged too, since one fetch of each then settles it.
+  if group.size <= max_held or poor_rounds >= max_poor_rounds {
     return merge.sort(edit group, edit scratch, edit @held, fetch)
   }
 
@@ -30,7 +40,8 @@ pub fn Sorter.sort<E>(
   while start < group.size {
     end = end_of_tie(group, start)
     if end - start > 1 and not group[start].is_whole_key() {
-      merge.sort(edit group[start..end], edit scratch[start..end], edit @held, fetch)
+      was_poor = (end - start) * poor_share > group.size
+      @sort(edit group[start..end], edit scratch[start..end], poor_rounds + Int(was_poor), fetch)
     }
 
     start = end

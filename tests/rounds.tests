@@ -1,0 +1,77 @@
+import random
+import ./helpers { checked_sort, keys_of }
+
+const filler = "-a-long-shared-part-"
+
+test "a large tie is abbreviated again, past its own prefix" {
+  keys = keys_of(10_000, n => "{n % 2}{filler}{n * 7919 % 10_007}")
+  expect checked_sort(keys).all(fetches => fetches <= 2)
+}
+
+test "many copies of long keys are settled in the second round" {
+  keys = keys_of(2000, n => "{n % 20}{filler.repeat(10)}")
+  expect checked_sort(keys).all(fetches => fetches == 2)
+}
+
+// Each digit is followed by more than a word of filler, so a round only tells one digit apart.
+fn spread_digits(n: Int, radix: Int, width: Int) -> Text {
+  n.to_radix(radix, width).char_list().map(digit => "{digit}{filler}").join("")
+}
+
+test "abbreviation is abandoned if each round only halves a group" {
+  // Three rounds leave groups of 1,024, which merge in two passes. Going on would take eight
+  // fetches.
+  keys = keys_of(8192, n => spread_digits(n * 5001 % 8192, 2, 13))
+  expect checked_sort(keys).max() == 5
+}
+
+test "abbreviation isn't abandoned for the records that it does distinguish" {
+  keys = keys_of(3000, n => if n % 3 == 0 { "a{n}" } else { "b{spread_digits(n, 2, 12)}" })
+  for record, fetches in checked_sort(keys) { expect (fetches == 1) == (record % 3 == 0) }
+}
+
+test "keys that are prefixes of each other" {
+  keys = keys_of(600, n => "\0".repeat(n * 7 % 600 * 9))
+  expect checked_sort(keys).all(fetches => fetches <= 6)
+}
+
+// Keys are made of a few parts, so that they tie, nest and end at every depth.
+type Count = Int where 0 <= it <= 700
+type Small = Int where 1 <= it <= 12
+
+fn generated_keys(count: Count, part_count: Small, depth: Small, seed: u32) -> List<List<u8>> {
+  var rng = random.new(seed)
+  parts = List.filled_by(part_count, _ => {
+    List.filled_by(rng.below(14), _ => [u8(0), 0, 1, 0xff][rng.below(4)])
+  })
+
+  stem = rng.bytes(rng.below(20))
+  List.filled_by(count, _ => {
+    var key = copy stem.first_items(if rng.chance(0.05) { rng.below(20) } else { 20 })
+    for _ in 0..rng.between(depth / 2, depth) {
+      key.extend(parts[rng.below(rng.below(part_count) + 1)])
+    }
+
+    key
+  })
+}
+
+// The records whose keys differ from all others within eight bytes of the prefix that all share.
+fn distinct_records(keys: [List<u8>]) -> List<Int> {
+  var shared = keys.map(key => key.size).min() else 0
+  for key in keys { shared = min(shared, key.common_prefix(keys[0]).size) }
+
+  var counts = Map<List<u8>, Int>()
+  for key in keys { counts.increment(key.first_items(shared + 8)) }
+  List.filled_by(keys.size, n => n).filter(n => counts.get(keys[n].first_items(shared + 8)) == 1)
+}
+
+test "tangled keys keep every rule" (count: Count, part_count: Small, depth: Small, seed: u32) {
+  keys = generated_keys(700 - count, part_count, depth, seed)
+  fetches = checked_sort(keys)
+  for record in distinct_records(keys) { expect fetches[record] <= 1 }
+
+  var log8 = 0
+  while 8.pow(log8) < keys.size { log8 += 1 }
+  expect fetches.all(each_record => each_record <= 2 + log8)
+}
