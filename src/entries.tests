@@ -1,17 +1,17 @@
-fn abbreviated(key: [u8], prefix: [u8]) -> i128 { Entry.abbreviate(0, key, prefix).abbreviation() }
+fn abbreviated(key: [u8], prefix: [u8]) -> Entry { Entry.abbreviate(0, key, prefix) }
 
 test "keys on both sides of a prefix keep their order" {
   keys = ["", "a", "lo", "lo\0", "loa", "log", "log/", "log/\0", "log/a", "log0", "lp", "m", "z"]
   for i in 1..keys.size {
-    expect abbreviated(keys[i - 1], "log/") < abbreviated(keys[i], "log/")
+    expect abbreviated(keys[i - 1], "log/").is_before(abbreviated(keys[i], "log/"))
   }
 }
 
 test "exactly eight bytes after the prefix are kept" {
-  expect abbreviated("id:1234567a+", "id:") < abbreviated("id:1234567b+", "id:")
-  expect abbreviated("id:12345678a", "id:") == abbreviated("id:12345678b", "id:")
-  expect Entry.abbreviate(0, "id:12345678", "id:").is_whole_key()
-  expect not Entry.abbreviate(0, "id:123456789", "id:").is_whole_key()
+  expect abbreviated("id:1234567a+", "id:").is_before(abbreviated("id:1234567b+", "id:"))
+  expect abbreviated("id:12345678a", "id:").is_tied_with(abbreviated("id:12345678b", "id:"))
+  expect abbreviated("id:12345678", "id:").is_whole_key()
+  expect not abbreviated("id:123456789", "id:").is_whole_key()
 }
 
 test "an entry keeps its record number" (record: Record, key: [u8], prefix: [u8]) {
@@ -25,7 +25,7 @@ test "the fields don't spill at their limits" {
   lowest = Entry.abbreviate(0, "", prefix)
   inside = Entry.abbreviate(last_record, prefix, prefix)
   highest = Entry.abbreviate(last_record, [u8(0xff); 9], prefix)
-  expect lowest.bits < inside.bits < highest.bits
+  expect lowest.is_before(inside) and inside.is_before(highest)
   expect lowest.record() == 0 and inside.record() == last_record and highest.record() == last_record
   expect lowest.is_whole_key() and inside.is_whole_key() and not highest.is_whole_key()
 }
@@ -39,10 +39,10 @@ fn Twig.bytes(self) -> List<u8> {
 }
 
 test "no prefix makes abbreviations disagree with keys" (a: Twig, b: Twig, prefix: Twig) {
-  first = Entry.abbreviate(0, a.bytes(), prefix.bytes())
-  second = Entry.abbreviate(0, b.bytes(), prefix.bytes())
-  if first.abbreviation() != second.abbreviation() {
-    expect (first.abbreviation() < second.abbreviation()) == (a.bytes() < b.bytes())
+  first = abbreviated(a.bytes(), prefix.bytes())
+  second = abbreviated(b.bytes(), prefix.bytes())
+  if not first.is_tied_with(second) {
+    expect first.is_before(second) == (a.bytes() < b.bytes())
   } else if first.is_whole_key() {
     expect a.bytes() == b.bytes()
   }

@@ -18,7 +18,6 @@ pub type Sorter { held: HeldKeys, key: List<u8> }
 pub fn Sorter.new() -> Sorter { Sorter { held: HeldKeys(), key: [] } }
 
 // Sorts the entries by their records' keys. They have to start in order of record number.
-// Each level of recursion is a poor round or divides the group by eight, so there are at most 16.
 pub fn Sorter.sort<E>(
   edit self,
   edit group: [Entry],
@@ -34,13 +33,16 @@ pub fn Sorter.sort<E>(
   }
 
   sample.abbreviate(edit group, edit @held, edit @key, fetch)
-  group.sort_with((a, b) => a.bits < b.bits)
+  group.sort_with((a, b) => a.is_before(b))
 
   var start = 0
   while start < group.size {
     end = end_of_tie(group, start)
     if end - start > 1 and not group[start].is_whole_key() {
       was_poor = (end - start) * poor_share > group.size
+
+      // allow(may-not-terminate): each level is one of three poor rounds or an eighth of the last,
+      // so there are at most 16.
       @sort(edit group[start..end], edit scratch[start..end], poor_rounds + Int(was_poor), fetch)
     }
 
@@ -53,8 +55,7 @@ fn end_of_tie(group: [Entry], start: Int) -> Int {
   require 0 <= start < group.size
   claim start < result <= group.size
 
-  abbreviation = group[start].abbreviation()
   var end = start + 1
-  while end < group.size and group[end].abbreviation() == abbreviation { end += 1 }
+  while end < group.size and group[end].is_tied_with(group[start]) { end += 1 }
   end
 }
