@@ -3,6 +3,7 @@
 import ./entries { Entry, Record }
 import ./held_keys { HeldKeys, max_held }
 import ./merge
+import ./radix { RadixSorter }
 import ./sample
 
 // A round is poor for the records of a tie that's more than an eighth of its group. A pass of the
@@ -13,9 +14,9 @@ const poor_share = 8
 const max_poor_rounds = 3
 
 // The buffers that every group of a sort reuses.
-pub type Sorter { held: HeldKeys, key: List<u8> }
+pub type Sorter { held: HeldKeys, key: List<u8>, radix: RadixSorter }
 
-pub fn Sorter.new() -> Sorter { Sorter { held: HeldKeys(), key: [] } }
+pub fn Sorter.new() -> Sorter { Sorter { held: HeldKeys(), key: [], radix: RadixSorter() } }
 
 // Sorts the entries by their records' keys. They have to start in order of record number.
 pub fn Sorter.sort<E>(
@@ -33,7 +34,7 @@ pub fn Sorter.sort<E>(
   }
 
   sample.abbreviate(edit group, edit @held, edit @key, fetch)
-  group.sort_with((a, b) => a.is_before(b))
+  @radix.sort(edit group, edit scratch)
 
   var start = 0
   while start < group.size {

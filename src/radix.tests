@@ -1,0 +1,34 @@
+import random
+
+fn expect_sorts(take group: List<Entry>) {
+  var expected = copy group, scratch = copy group, sorter = RadixSorter()
+  expected.sort_with((a, b) => (a.high, a.low) < (b.high, b.low))
+  sorter.sort(edit group, edit scratch)
+  expect group == expected
+  expect sorter.bounds.is_empty()
+}
+
+fn masked_words(count: Int, mask: u64, seed: u32) -> List<Entry> {
+  var rng = random.new(seed)
+  List.filled_by(count, record => Entry.abbreviate(record, (rng.next() & mask).be_bytes(), ""))
+}
+
+test "words that differ in any set of bits" (count: u8, mask: u64, seed: u32) {
+  expect_sorts(masked_words(Int(count) * 4, mask, seed))
+}
+
+test "words that differ in one bit" { expect_sorts(masked_words(100, u64(1) << each(0..64), 1)) }
+
+test "enough words for the widest digit" {
+  mask = each(u64.max_value(), 0x0f0f_0f0f_0f0f_0f0f, 0x5555_5555_5555_5555, 0x8000_0000_001f_0001)
+  expect_sorts(masked_words(10_000, mask, 1))
+}
+
+test "a pass that only splits off one word" {
+  expect_sorts(List.filled_by(2000, n => Entry.abbreviate(n, (u64(1) << (n % 64)).be_bytes(), "")))
+}
+
+test "entries that differ only in place and length" {
+  zeros = [u8(0); 40]
+  expect_sorts(List.filled_by(2000, n => Entry.abbreviate(n, zeros[..n * 7 % 40], zeros[..25])))
+}
