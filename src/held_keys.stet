@@ -19,8 +19,27 @@ pub fn HeldKeys.hold<E>(
   fetch: fn(Record, edit List<u8>) fails E,
 ) fails E {
   fetch(record, edit @keys[slot])
-  rank = @ranking.partition_point(other => @is_before(other, slot))
-  @ranking.insert(rank, slot)
+  @rank(slot)
+}
+
+// Releases every slot, and fills the first `count` of them. All the keys are fetched before any is
+// compared, so that the processor can overlap the fetches' cache misses.
+pub fn HeldKeys.hold_all<E>(
+  edit self,
+  count: Int,
+  record_for: fn(Int) -> Record,
+  fetch: fn(Record, edit List<u8>) fails E,
+) fails E {
+  require 0 <= count <= max_held
+
+  @ranking.clear()
+  for slot in 0..count { fetch(record_for(slot), edit @keys[slot]) }
+  for slot in 0..count { @rank(Slot(slot)) }
+}
+
+fn HeldKeys.rank(edit self, slot: Slot) {
+  at = @ranking.partition_point(other => @is_before(other, slot))
+  @ranking.insert(at, slot)
 }
 
 pub fn HeldKeys.key(self, slot: Slot) -> [u8] { @keys[slot] }
@@ -33,5 +52,3 @@ fn HeldKeys.is_before(self, a: Slot, b: Slot) -> Bool {
 pub fn HeldKeys.release_least(edit self) -> Slot? {
   if @ranking.is_empty() { none } else { @ranking.remove(0) }
 }
-
-pub fn HeldKeys.release_all(edit self) { @ranking.clear() }

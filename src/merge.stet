@@ -1,7 +1,7 @@
 // A stable merge sort on whole keys. It merges 64 runs at a time and holds the first key of each,
 // so a record is fetched once in each pass, and not once for each comparison.
 import ./entries { Entry, Record }
-import ./held_keys { HeldKeys, Slot, max_held }
+import ./held_keys { HeldKeys, max_held }
 
 // Sorts the entries by their records' keys, and ignores their abbreviations.
 pub fn sort<E>(
@@ -37,12 +37,17 @@ fn merge_runs<E>(
 ) fails E {
   require run_size > 0, merged.size == runs.size
 
-  var heads = [0; max_held]
-  held.release_all()
-  for run in 0..runs.size.ceil_div(run_size) {
-    heads[run] = run * run_size
-    held.hold(Slot(run), runs[heads[run]].record(), fetch)
+  run_count = runs.size.ceil_div(run_size)
+  held.hold_all(run_count, run => runs[run * run_size].record(), fetch)
+
+  // Runs of one entry are merged as soon as they're ranked. Most ties take only this path.
+  if run_size == 1 {
+    for at, run in held.ranking { merged[at] = runs[run] }
+    return
   }
+
+  var heads = [0; max_held]
+  for run in 0..run_count { heads[run] = run * run_size }
 
   for edit entry in merged {
     run = held.release_least() else panic("a run has entries left until all are merged")

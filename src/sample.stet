@@ -14,11 +14,7 @@ pub fn abbreviate<E>(
 ) fails E {
   require group.size >= sample_size
 
-  held.release_all()
-  for slot in 0..sample_size {
-    held.hold(Slot(slot), group[sampled_position(slot, group.size)].record(), fetch)
-  }
-
+  held.hold_all(sample_size, slot => group[sampled_position(slot, group.size)].record(), fetch)
   prefix = likely_prefix(held)
   for slot in 0..sample_size {
     sampled = sampled_position(slot, group.size)
