@@ -2,8 +2,8 @@
 
 pub module
 
-import ./src/entries { Entry, record_bits }
-import ./src/sorter { Sorter }
+import ./src/entries { record_bits }
+import ./src/sorter
 
 // A record's number is stored in 40 bits. Sorting this many would take 32 TiB of memory.
 pub type RecordCount = Int where 0 <= it <= 1 << record_bits
@@ -17,9 +17,8 @@ pub data Sorted { order: List<Int>, fetches: Int }
 // `fetch` is given a record's number and an empty list, and adds that record's whole key to the
 // list. It should give the same bytes each time. If it fails, the sort stops with that failure.
 pub fn sort<E>(count: RecordCount, fetch: fn(Int, edit List<u8>) fails E) -> Sorted fails E {
-  var entries = List.filled_by(count, record => Entry(record))
-  var scratch = List.filled(count, Entry(0)), sorter = Sorter(), fetches = 0
-  sorter.sort(edit entries, edit scratch, poor_rounds: 0, fetch: (record, edit key) => {
+  var fetches = 0
+  entries = sorter.sorted_entries(count, (record, edit key) => {
     fetches += 1
     key.clear()
     fetch(record, edit key)

@@ -14,12 +14,21 @@ const poor_share = 8
 const max_poor_rounds = 3
 
 // The buffers that every group of a sort reuses.
-pub type Sorter { held: HeldKeys, key: List<u8>, radix: RadixSorter }
+type Sorter { held: HeldKeys, key: List<u8>, radix: RadixSorter }
 
-pub fn Sorter.new() -> Sorter { Sorter { held: HeldKeys(), key: [], radix: RadixSorter() } }
+// Returns an entry for each record, in the order of their keys. The scratch list is freed on
+// return, so it's never alive together with the order that the caller builds.
+pub fn sorted_entries<E>(count: Size, fetch: fn(Record, edit List<u8>) fails E) -> List<Entry>
+    fails E {
+  var entries = List.filled_by(count, record => Entry(record))
+  var scratch = List.filled(count, Entry(0))
+  var sorter = Sorter { held: HeldKeys(), key: [], radix: RadixSorter() }
+  sorter.sort(edit entries, edit scratch, 0, fetch)
+  entries
+}
 
 // Sorts the entries by their records' keys. They have to start in order of record number.
-pub fn Sorter.sort<E>(
+fn Sorter.sort<E>(
   edit self,
   edit group: [Entry],
   edit scratch: [Entry],

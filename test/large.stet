@@ -1,0 +1,65 @@
+// Sorts a million records whose keys are made on demand, and checks the order, the fetches and the
+// peak memory. Keeping the long keys would take over 200 MB.
+import abbrevsort
+import unix { Process }
+
+const count = 1_000_000
+const bytes_per_record = 32
+
+// This covers the held keys, and the allocator's rounding to huge pages.
+const spare_bytes = 6 << 20
+
+table Shape      | max_fetches_each: Int {
+  shared_prefix  | 1
+  duplicates     | 2
+  one_bit_a_word | 6
+}
+
+const filler = [u8('-'); 200]
+
+fn add_key(shape: Shape, record: Int, edit key: List<u8>) {
+  hash = u64(record) *% 0x9e37_79b9_7f4a_7c15
+  match shape {
+    :shared_prefix => {
+      key.extend(filler)
+      key.put_be64(hash)
+      key.extend("tail")
+    }
+    :duplicates => {
+      key.put_be64(hash % 1000)
+      key.extend(filler)
+    }
+    :one_bit_a_word => for bit in 0..19 { key.put_le64((hash >> (63 - bit)) & 1) }
+  }
+}
+
+// If each pair of neighbors is strictly in order, then no record is listed twice either.
+fn is_stable_order(shape: Shape, order: [Int]) -> Bool {
+  var previous = List<u8>(), key = List<u8>()
+  for at, record in order {
+    key.clear()
+    add_key(shape, record, edit key)
+    if not (0 <= record < count) { return false }
+    if at > 0 and (previous[..], order[at - 1]) >= (key[..], record) { return false }
+    swap(edit previous, edit key)
+  }
+
+  order.size == count
+}
+
+fn peak_memory() -> Int {
+  :ok(_, _, peak) = Process.resource_usage() else panic("can't read the peak memory")
+  peak
+}
+
+fn main() {
+  at_start = peak_memory()
+  for shape in Shape.all {
+    sorted = abbrevsort.sort(count, (record, edit key) => add_key(shape, record, edit key))
+    used = peak_memory() - at_start
+    Console.print("{shape.name}: {sorted.fetches} fetches, {used} bytes")
+    if not is_stable_order(shape, sorted.order) { panic("the order is wrong") }
+    if sorted.fetches > count * shape.max_fetches_each { panic("too many fetches") }
+    if used > count * bytes_per_record + spare_bytes { panic("too much memory") }
+  }
+}
