@@ -34,6 +34,14 @@ pub fn Entry.new(record: Record) -> Entry { Entry { high: 0, low: u64(record) } 
 pub fn Entry.abbreviate(record: Record, key: [u8], prefix: [u8]) -> Entry {
   require prefix.size <= max_prefix_size
 
+  spec shared = key.common_prefix(prefix).size
+  spec is_after = shared < min(key.size, prefix.size) and key[shared] > prefix[shared]
+  claim result.holds(
+    if is_after { 2 * prefix.size - shared } else { shared },
+    key[shared..],
+    record,
+  )
+
   if key.starts_with(prefix) { return pack(prefix.size, key[prefix.size..], record) }
 
   matched = key.common_prefix(prefix).size
@@ -42,6 +50,8 @@ pub fn Entry.abbreviate(record: Record, key: [u8], prefix: [u8]) -> Entry {
 }
 
 fn pack(place: Place, rest: [u8], record: Record) -> Entry {
+  claim result.holds(place, rest, record)
+
   word = rest.load_le64_padded().swap_bytes()
   length = min(rest.size, longer_than_word)
   Entry {
@@ -64,3 +74,16 @@ pub fn Entry.is_tied_with(self, other: Entry) -> Bool {
 
 // Whether the abbreviation reaches the end of the key, so that records tied on it have equal keys.
 pub fn Entry.is_whole_key(self) -> Bool { ((@low >> record_bits) & 0xf) != longer_than_word }
+
+// The claims are written in terms of these definitions, which are never compiled.
+
+pub spec fn Entry.place(self) -> u64 { @high >> 44 }
+pub spec fn Entry.word(self) -> u64 { (@high <<% 20) | (@low >> 44) }
+pub spec fn Entry.length(self) -> u64 { (@low >> 40) & 0xf }
+
+pub spec fn Entry.holds(self, place: Int, rest: [u8], record: Int) -> Bool {
+  @place() == place
+    and @word() == rest.load_le64_padded().swap_bytes()
+    and @length() == min(rest.size, 9)
+    and @record() == record
+}
