@@ -40,8 +40,6 @@ proof fn equal_words_have_equal_bytes(a: [u8], b: [u8]) {
   claim every k in 0..8 {
     if k < a.size and k < b.size { a[k] == b[k] }
   }
-
-  prove a.load_le64_padded() == b.load_le64_padded()
 }
 
 spec fn is_field_before(a: Entry, b: Entry) -> Bool {
@@ -68,13 +66,8 @@ proof fn lesser_key_is_not_later(a: [u8], b: [u8], prefix: [u8], i: Record, j: R
   spec second = Entry.abbreviate(j, b, prefix)
   claim is_field_before(first, second) or (has_same_fields(first, second) and first.length() == 9)
 
-  spec m = a.common_prefix(b).size
   spec p = a.common_prefix(prefix).size
-  spec q = b.common_prefix(prefix).size
-  less_past(a, b, m)
-  prove first.place() <= second.place()
   if first.place() == second.place() {
-    prove p == q
     less_past(a, b, p)
     lesser_bytes_have_no_greater_word(a[p..], b[p..])
   }
@@ -88,33 +81,23 @@ proof fn lesser_bytes_have_no_greater_word(a: [u8], b: [u8]) {
   claim x.swap_bytes() <= y.swap_bytes()
   claim if x.swap_bytes() == y.swap_bytes() { a.size < b.size or b.size > 8 }
 
+  // Within the word, either `a` ends and is padded with zeros, or its first other byte is less.
   spec m = a.common_prefix(b).size
-  less_past(a, b, m)
-  prove every k in 0..8 {
-    if k < m { byte_of(x, k) == byte_of(y, k) }
-  }
-
-  if m >= 8 {
-    bytes_decide(x, y, 8)
-  } else if m == a.size {
-    prove every k in 0..8 { byte_of(x, k) <= byte_of(y, k) }
-    no_greater_bytes(x, y)
-  } else {
-    prove byte_of(x, m) < byte_of(y, m)
-    bytes_decide(x, y, m)
+  if m < 8 {
+    if m == a.size { no_greater_bytes(x, y) } else { bytes_decide(x, y, m) }
   }
 }
 
 spec fn byte_of(word: u64, k: Int) -> u8 { u8.wrap(word >> (8 * k)) }
 
 proof fn bytes_decide(x: u64, y: u64, m: Int) {
-  require 0 <= m <= 8
+  require 0 <= m < 8
   require every k in 0..8 {
     if k < m { byte_of(x, k) == byte_of(y, k) }
   }
 
-  require m == 8 or byte_of(x, m) < byte_of(y, m)
-  claim if m == 8 { x == y } else { x.swap_bytes() < y.swap_bytes() }
+  require byte_of(x, m) < byte_of(y, m)
+  claim x.swap_bytes() < y.swap_bytes()
 }
 
 proof fn no_greater_bytes(x: u64, y: u64) {
