@@ -46,3 +46,14 @@ test "a sample that hides the prefix of the others only costs fetches" {
   keys = keys_of(1000, n => if sampled.has(n) { "{n}" } else { "{folder}{scrambled(n)}.message" })
   for record, fetches in checked_sort(keys) { expect (fetches == 1) == sampled.has(record) }
 }
+
+test "a prefix that's too long to skip is abandoned, and the order is still right" {
+  prefix = List.filled(1 << 19, u8('p'))
+  sorted = abbrevsort.sort(70, (record, edit key) => {
+    key.extend(prefix)
+    key.extend("-and-a-word-more-{record % 2}")
+  })
+
+  expect sorted.order == List.filled_by(70, at => if at < 35 { 2 * at } else { 2 * (at - 35) + 1 })
+  expect sorted.fetches == 70 * 5
+}
