@@ -11,3 +11,7 @@
 4. The count of fetches is the number of times that my function was called.
 5. The memory for each record is fixed, however long my keys are.
 6. Keys that abbreviate badly don't make the fetches run away: abbreviation is abandoned for them.
+
+## Other rules
+- With fewer than two records, no key is fetched.
+- The sample isn't random, so the same keys are always fetched in the same order.
