@@ -5,7 +5,7 @@ pub module
 import ./src/entries { record_bits }
 import ./src/sorter
 
-// A record's number is stored in 40 bits. Sorting this many would take 32 TiB of memory.
+// A record's number is stored in 40 bits. Sorting this many would take 16 TiB of memory.
 pub type RecordCount = Int where 0 <= it <= 1 << record_bits
 
 // `order` lists the records' numbers, least key first. `fetches` counts the calls of `fetch`.
@@ -18,11 +18,11 @@ pub data Sorted { order: List<Int>, fetches: Int }
 // list. It should give the same bytes each time. If it fails, the sort stops with that failure.
 pub fn sort<E>(count: RecordCount, fetch: fn(Int, edit List<u8>) fails E) -> Sorted fails E {
   var fetches = 0
-  entries = sorter.sorted_entries(count, (record, edit key) => {
+  order = sorter.sorted_records(count, (record, edit key) => {
     fetches += 1
     key.clear()
     fetch(record, edit key)
   })
 
-  Sorted { order: entries.map(entry => entry.record()), fetches }
+  Sorted { order, fetches }
 }

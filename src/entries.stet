@@ -13,7 +13,9 @@
 //                    padding from real zeros.
 //   record  40 bits  The record's number, which keeps equal keys in their first order.
 //
-// It's kept as two halves, since the same code on an i128 is much slower.
+// It's kept as two halves, since the same code on an i128 is much slower. A group of entries is two
+// lists, one of each half. The low halves start as the records' numbers and end as the order, so
+// the caller's result takes no more memory.
 pub type Entry { pub readonly high: u64, pub readonly low: u64 }
 
 const place_bits = 20
@@ -28,8 +30,14 @@ pub const max_prefix_size = (1 << (place_bits - 1)) - 1
 pub type Record = Int where 0 <= it < 1 << record_bits
 type Place = Int where 0 <= it < 1 << place_bits
 
-// Returns an entry whose key hasn't been fetched yet.
-pub fn Entry.new(record: Record) -> Entry { Entry { high: 0, low: u64(record) } }
+pub fn Entry.at(highs: [Int], lows: [Int], at: Int) -> Entry {
+  Entry { high: u64.wrap(highs[at]), low: u64.wrap(lows[at]) }
+}
+
+pub fn Entry.store(self, edit highs: [Int], edit lows: [Int], at: Int) {
+  highs[at] = Int.wrap(@high)
+  lows[at] = Int.wrap(@low)
+}
 
 pub fn Entry.abbreviate(record: Record, key: [u8], prefix: [u8]) -> Entry {
   require prefix.size <= max_prefix_size

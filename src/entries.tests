@@ -15,7 +15,6 @@ test "exactly eight bytes after the prefix are kept" {
 }
 
 test "an entry keeps its record number" (record: Record, key: [u8], prefix: [u8]) {
-  expect Entry(record).record() == record
   expect Entry.abbreviate(record, key, prefix).record() == record
 }
 

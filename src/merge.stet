@@ -1,12 +1,12 @@
 // A stable merge sort on whole keys. It merges 64 runs at a time and holds the first key of each,
 // so a record is fetched once in each pass, and not once for each comparison.
-import ./entries { Entry, Record }
+import ./entries { Record }
 import ./held_keys { HeldKeys, max_held }
 
-// Sorts the entries by their records' keys, and ignores their abbreviations.
+// Sorts a group of records by their keys.
 pub fn sort<E>(
-  edit group: [Entry],
-  edit scratch: [Entry],
+  edit group: [Int],
+  edit scratch: [Int],
   edit held: HeldKeys,
   fetch: fn(Record, edit List<u8>) fails E,
 ) fails E {
@@ -29,18 +29,18 @@ pub fn sort<E>(
 
 // Each run uses the slot of its own number, so the earlier run wins a tie.
 fn merge_runs<E>(
-  runs: [Entry],
+  runs: [Int],
   run_size: Int,
-  edit merged: [Entry],
+  edit merged: [Int],
   edit held: HeldKeys,
   fetch: fn(Record, edit List<u8>) fails E,
 ) fails E {
   require run_size > 0, merged.size == runs.size
 
   run_count = runs.size.ceil_div(run_size)
-  held.hold_all(run_count, run => runs[run * run_size].record(), fetch)
+  held.hold_all(run_count, run => runs[run * run_size], fetch)
 
-  // Runs of one entry are merged as soon as they're ranked. Most ties take only this path.
+  // Runs of one record are merged as soon as they're ranked. Most ties take only this path.
   if run_size == 1 {
     for at, run in held.ranking { merged[at] = runs[run] }
     return
@@ -49,11 +49,11 @@ fn merge_runs<E>(
   var heads = [0; max_held]
   for run in 0..run_count { heads[run] = run * run_size }
 
-  for edit entry in merged {
-    run = held.release_least() else panic("a run has entries left until all are merged")
-    entry = runs[heads[run]]
+  for edit record in merged {
+    run = held.release_least() else panic("a run has records left until all are merged")
+    record = runs[heads[run]]
     heads[run] += 1
     run_end = min((Int(run) + 1) * run_size, runs.size)
-    if heads[run] < run_end { held.hold(run, runs[heads[run]].record(), fetch) }
+    if heads[run] < run_end { held.hold(run, runs[heads[run]], fetch) }
   }
 }

@@ -4,7 +4,7 @@ import random
 fn checked_merge(count: Int) -> List<Int> {
   var rng = random.new(count)
   keys = List.filled_by(count, _ => "{rng.below(count / 3 + 1)}")
-  var group = List.filled_by(count, record => Entry(record))
+  var group = List.filled_by(count, record => record)
   var scratch = copy group, held = HeldKeys(), fetches = List.filled(count, 0)
   sort(edit group, edit scratch, edit held, (record, edit key) => {
     fetches[record] += 1
@@ -12,7 +12,7 @@ fn checked_merge(count: Int) -> List<Int> {
     key.extend(keys[record])
   })
 
-  expect group.map(entry => entry.record()) == keys.sorted_indexes((a, b) => a < b)
+  expect group == keys.sorted_indexes((a, b) => a < b)
   fetches
 }
 

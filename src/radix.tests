@@ -1,10 +1,11 @@
 import random
 
 fn expect_sorts(take group: List<Entry>) {
-  var expected = copy group, scratch = copy group, sorter = RadixSorter()
-  expected.sort_with((a, b) => (a.high, a.low) < (b.high, b.low))
-  sorter.sort(edit group, edit scratch)
-  expect group == expected
+  var highs = List.filled(group.size, 0), lows = List.filled(group.size, 0), sorter = RadixSorter()
+  for at, entry in group { entry.store(edit highs, edit lows, at) }
+  sorter.sort(edit highs, edit lows)
+  group.sort_with((a, b) => (a.high, a.low) < (b.high, b.low))
+  expect List.filled_by(group.size, at => Entry.at(highs, lows, at)) == group
   expect sorter.bounds.is_empty()
 }
 
@@ -22,6 +23,11 @@ test "words that differ in one bit" { expect_sorts(masked_words(100, u64(1) << e
 test "enough words for the widest digit" {
   mask = each(u64.max_value(), 0x0f0f_0f0f_0f0f_0f0f, 0x5555_5555_5555_5555, 0x8000_0000_001f_0001)
   expect_sorts(masked_words(10_000, mask, 1))
+}
+
+test "too many words for the buffers, some of them tied" {
+  mask = each(u64.max_value(), 0x8000_0000_0000_00ff, 1)
+  expect_sorts(masked_words(each(max_buffered + 1, 3 * max_buffered), mask, 1))
 }
 
 test "a pass that only splits off one word" {

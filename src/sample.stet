@@ -4,27 +4,28 @@ import ./held_keys { HeldKeys, Slot }
 
 const sample_size = 16
 
-// Replaces each entry's abbreviation, and fetches each record exactly once. The sampled keys are
-// held until the prefix is known, so that they needn't be fetched again.
+// Replaces each record in `group` with its entry's low half, and fetches it exactly once. The
+// sampled keys are held until the prefix is known, so that they needn't be fetched again.
 pub fn abbreviate<E>(
-  edit group: [Entry],
+  edit highs: [Int],
+  edit group: [Int],
   edit held: HeldKeys,
   edit key: List<u8>,
   fetch: fn(Record, edit List<u8>) fails E,
 ) fails E {
   require group.size >= sample_size
 
-  held.hold_all(sample_size, slot => group[sampled_position(slot, group.size)].record(), fetch)
+  held.hold_all(sample_size, slot => group[sampled_position(slot, group.size)], fetch)
   prefix = likely_prefix(held)
   for slot in 0..sample_size {
     sampled = sampled_position(slot, group.size)
     for at in stretch_start(slot, group.size)..stretch_start(slot + 1, group.size) {
-      record = group[at].record()
+      record = group[at]
       if at == sampled {
-        group[at] = Entry.abbreviate(record, held.key(Slot(slot)), prefix)
+        Entry.abbreviate(record, held.key(Slot(slot)), prefix).store(edit highs, edit group, at)
       } else {
         fetch(record, edit key)
-        group[at] = Entry.abbreviate(record, key, prefix)
+        Entry.abbreviate(record, key, prefix).store(edit highs, edit group, at)
       }
     }
   }

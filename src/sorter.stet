@@ -16,22 +16,20 @@ const max_poor_rounds = 3
 // The buffers that every group of a sort reuses.
 type Sorter { held: HeldKeys, key: List<u8>, radix: RadixSorter }
 
-// Returns an entry for each record, in the order of their keys. The scratch list is freed on
-// return, so it's never alive together with the order that the caller builds.
-pub fn sorted_entries<E>(count: Size, fetch: fn(Record, edit List<u8>) fails E) -> List<Entry>
+// Returns the records' numbers, in the order of their keys.
+pub fn sorted_records<E>(count: Size, fetch: fn(Record, edit List<u8>) fails E) -> List<Int>
     fails E {
-  var entries = List.filled_by(count, record => Entry(record))
-  var scratch = List.filled(count, Entry(0))
+  var records = List.filled_by(count, record => record), scratch = List.filled(count, 0)
   var sorter = Sorter { held: HeldKeys(), key: [], radix: RadixSorter() }
-  sorter.sort(edit entries, edit scratch, 0, fetch)
-  entries
+  sorter.sort(edit records, edit scratch, 0, fetch)
+  records
 }
 
-// Sorts the entries by their records' keys. They have to start in order of record number.
+// Sorts a group of records by their keys. They have to start in order of record number.
 fn Sorter.sort<E>(
   edit self,
-  edit group: [Entry],
-  edit scratch: [Entry],
+  edit group: [Int],
+  edit scratch: [Int],
   poor_rounds: Int,
   fetch: fn(Record, edit List<u8>) fails E,
 ) fails E {
@@ -42,13 +40,14 @@ fn Sorter.sort<E>(
     return merge.sort(edit group, edit scratch, edit @held, fetch)
   }
 
-  sample.abbreviate(edit group, edit @held, edit @key, fetch)
-  @radix.sort(edit group, edit scratch)
+  sample.abbreviate(edit scratch, edit group, edit @held, edit @key, fetch)
+  @radix.sort(edit scratch, edit group)
 
   var start = 0
   while start < group.size {
-    end = end_of_tie(group, start)
-    if end - start > 1 and not group[start].is_whole_key() {
+    first = Entry.at(scratch, group, start)
+    end = unpack_tie(scratch, edit group, start)
+    if end - start > 1 and not first.is_whole_key() {
       was_poor = (end - start) * poor_share > group.size
 
       // allow(may-not-terminate): each level is one of three poor rounds or an eighth of the last,
@@ -60,12 +59,19 @@ fn Sorter.sort<E>(
   }
 }
 
-// Returns where the entries that share the abbreviation at `start` end.
-fn end_of_tie(group: [Entry], start: Int) -> Int {
-  require 0 <= start < group.size
-  claim start < result <= group.size
+// Turns the entries that share the abbreviation at `start` back into their records' numbers, and
+// returns where they end.
+fn unpack_tie(highs: [Int], edit lows: [Int], start: Int) -> Int {
+  require 0 <= start < lows.size, highs.size == lows.size
+  tested claim start < result <= lows.size
 
-  var end = start + 1
-  while end < group.size and group[end].is_tied_with(group[start]) { end += 1 }
-  end
+  first = Entry.at(highs, lows, start)
+  lows[start] = first.record()
+  for at in start + 1..lows.size {
+    entry = Entry.at(highs, lows, at)
+    if not entry.is_tied_with(first) { return at }
+    lows[at] = entry.record()
+  }
+
+  lows.size
 }

@@ -4,7 +4,7 @@ import abbrevsort
 import unix { Process }
 
 const count = 1_000_000
-const bytes_per_record = 32
+const bytes_per_record = 16
 
 // This covers the held keys, and the allocator's rounding to huge pages.
 const spare_bytes = 6 << 20
