@@ -2,11 +2,11 @@
 
 pub module
 
-import ./src/entries { record_bits }
+import ./src/entries { max_record_bits }
 import ./src/sorter
 
 // A record's number is stored in 40 bits. Sorting this many would take 16 TiB of memory.
-pub type RecordCount = Int where 0 <= it <= 1 << record_bits
+pub type RecordCount = Int where 0 <= it <= 1 << max_record_bits
 
 // `order` lists the records' numbers, least key first. `fetches` counts the calls of `fetch`.
 pub data Sorted { order: List<Int>, fetches: Int }

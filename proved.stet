@@ -1,38 +1,51 @@
-// This file is only here for its proofs. They hold for every prefix, so no sample, however
-// misleading, can make the abbreviations disagree with the keys.
-import ./src/entries { Entry, Record, max_prefix_size }
+// This file is only here for its proofs. They're about two keys once each has been given a place,
+// and `a` and `b` are the keys' bytes from there on. That places are in their keys' order is only
+// tested, in src/prefixes.tests.
+import ./src/entries { Entry, Layout }
 
 // Sorting the entries puts the keys in order, apart from ties that are known to need more bytes.
-pub proof fn abbreviations_agree_with_keys(a: [u8], b: [u8], prefix: [u8], i: Record, j: Record) {
-  require prefix.size <= max_prefix_size
+pub proof fn abbreviations_agree_with_keys(
+  layout: Layout,
+  p: Size,
+  q: Size,
+  a: [u8],
+  b: [u8],
+  i: Size,
+  j: Size,
+) {
+  require max(p, q) < layout.places(), max(i, j) < 1 << layout.record_bits
 
-  spec first = Entry.abbreviate(i, a, prefix)
-  spec second = Entry.abbreviate(j, b, prefix)
-  claim first.record() == i
-  claim if not first.is_tied_with(second) { first.is_before(second) == a.less(b) }
-  claim if first.is_tied_with(second) { first.is_before(second) == (i < j) }
-  claim if first.is_tied_with(second) and first.is_whole_key() { a == b }
+  spec first = layout.pack(p, a, i)
+  spec second = layout.pack(q, b, j)
+  spec are_tied = layout.are_tied(first, second)
+  claim layout.record(first) == i
+  claim if not are_tied { first.is_before(second) == (p < q or (p == q and a.less(b))) }
+  claim if are_tied { first.is_before(second) == (i < j) }
+  claim if are_tied and layout.is_whole_key(first) { p == q and a == b }
 
-  fields_decide(first, second)
-  if a.less(b) { lesser_key_is_not_later(a, b, prefix, i, j) }
-  if b.less(a) { lesser_key_is_not_later(b, a, prefix, j, i) }
+  fields_decide(layout, first, second)
+  if a.less(b) { lesser_bytes_have_no_greater_word(a, b) }
+  if b.less(a) { lesser_bytes_have_no_greater_word(b, a) }
 }
 
-// Only ties are fetched again. Two keys don't tie if they differ within eight bytes of where one
-// of them leaves the prefix, even if the prefix is wrong for both.
-pub proof fn ties_share_eight_more_bytes(a: [u8], b: [u8], prefix: [u8], i: Record, j: Record) {
-  require prefix.size <= max_prefix_size
+// Only ties are fetched again. Two keys don't tie if they differ within eight bytes of their place.
+pub proof fn ties_share_eight_more_bytes(
+  layout: Layout,
+  p: Size,
+  q: Size,
+  a: [u8],
+  b: [u8],
+  i: Size,
+  j: Size,
+) {
+  require max(p, q) < layout.places(), max(i, j) < 1 << layout.record_bits
 
-  spec first = Entry.abbreviate(i, a, prefix)
-  spec second = Entry.abbreviate(j, b, prefix)
-  spec p = a.common_prefix(prefix).size
-  claim if first.is_tied_with(second) { a == b or a.common_prefix(b).size >= p + 8 }
+  spec first = layout.pack(p, a, i)
+  spec second = layout.pack(q, b, j)
+  claim if layout.are_tied(first, second) { p == q and (a == b or a.common_prefix(b).size >= 8) }
 
-  fields_decide(first, second)
-  if first.is_tied_with(second) {
-    prove p == b.common_prefix(prefix).size
-    equal_words_have_equal_bytes(a[p..], b[p..])
-  }
+  fields_decide(layout, first, second)
+  if layout.are_tied(first, second) { equal_words_have_equal_bytes(a, b) }
 }
 
 proof fn equal_words_have_equal_bytes(a: [u8], b: [u8]) {
@@ -42,35 +55,16 @@ proof fn equal_words_have_equal_bytes(a: [u8], b: [u8]) {
   }
 }
 
-spec fn is_field_before(a: Entry, b: Entry) -> Bool {
-  a.place() < b.place()
-    or (a.place() == b.place()
-      and (a.word() < b.word() or (a.word() == b.word() and a.length() < b.length())))
+spec fn fields(layout: Layout, entry: Entry) -> (u64, u64, u64) {
+  (layout.place(entry), layout.word(entry), layout.length(entry))
 }
 
-spec fn has_same_fields(a: Entry, b: Entry) -> Bool {
-  a.place() == b.place() and a.word() == b.word() and a.length() == b.length()
-}
-
-proof fn fields_decide(a: Entry, b: Entry) {
-  claim a.is_tied_with(b) == has_same_fields(a, b)
+proof fn fields_decide(layout: Layout, a: Entry, b: Entry) {
+  claim layout.are_tied(a, b) == (fields(layout, a) == fields(layout, b))
   claim a.is_before(b)
-    == (is_field_before(a, b) or (has_same_fields(a, b) and a.record() < b.record()))
-  claim a.is_whole_key() == (a.length() != 9)
-}
-
-proof fn lesser_key_is_not_later(a: [u8], b: [u8], prefix: [u8], i: Record, j: Record) {
-  require prefix.size <= max_prefix_size, a.less(b)
-
-  spec first = Entry.abbreviate(i, a, prefix)
-  spec second = Entry.abbreviate(j, b, prefix)
-  claim is_field_before(first, second) or (has_same_fields(first, second) and first.length() == 9)
-
-  spec p = a.common_prefix(prefix).size
-  if first.place() == second.place() {
-    less_past(a, b, p)
-    lesser_bytes_have_no_greater_word(a[p..], b[p..])
-  }
+    == (fields(layout, a) < fields(layout, b)
+      or (fields(layout, a) == fields(layout, b) and layout.record(a) < layout.record(b)))
+  claim layout.is_whole_key(a) == (layout.length(a) != 9)
 }
 
 proof fn lesser_bytes_have_no_greater_word(a: [u8], b: [u8]) {

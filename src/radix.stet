@@ -34,10 +34,10 @@ pub fn RadixSorter.sort(edit self, edit highs: [Int], edit lows: [Int]) {
 }
 
 fn RadixSorter.sort_in_buffers(edit self, edit highs: [Int], edit lows: [Int]) {
-  require highs.size == lows.size, lows.size > 0
+  require highs.size == lows.size
 
-  @part.grow_to(lows.size, Entry.at(highs, lows, 0))
-  @scratch.grow_to(lows.size, Entry.at(highs, lows, 0))
+  @part.grow_to(lows.size, Entry.zero())
+  @scratch.grow_to(lows.size, Entry.zero())
   edit part = @part[..lows.size]
   for at, edit entry in part { entry = Entry.at(highs, lows, at) }
   sort_part(edit part, edit @scratch[..lows.size], edit @bounds)

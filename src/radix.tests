@@ -1,4 +1,7 @@
 import random
+import ./entries { Layout }
+
+const layout = Layout(1 << 20)
 
 fn expect_sorts(take group: List<Entry>) {
   var highs = List.filled(group.size, 0), lows = List.filled(group.size, 0), sorter = RadixSorter()
@@ -11,7 +14,7 @@ fn expect_sorts(take group: List<Entry>) {
 
 fn masked_words(count: Int, mask: u64, seed: u32) -> List<Entry> {
   var rng = random.new(seed)
-  List.filled_by(count, record => Entry.abbreviate(record, (rng.next() & mask).be_bytes(), ""))
+  List.filled_by(count, record => layout.pack(0, (rng.next() & mask).be_bytes(), record))
 }
 
 test "words that differ in any set of bits" (count: u8, mask: u64, seed: u32) {
@@ -31,10 +34,10 @@ test "too many words for the buffers, some of them tied" {
 }
 
 test "a pass that only splits off one word" {
-  expect_sorts(List.filled_by(2000, n => Entry.abbreviate(n, (u64(1) << (n % 64)).be_bytes(), "")))
+  expect_sorts(List.filled_by(2000, n => layout.pack(0, (u64(1) << (n % 64)).be_bytes(), n)))
 }
 
 test "entries that differ only in place and length" {
-  zeros = [u8(0); 40]
-  expect_sorts(List.filled_by(2000, n => Entry.abbreviate(n, zeros[..n * 7 % 40], zeros[..25])))
+  zeros = [u8(0); 10]
+  expect_sorts(List.filled_by(2000, n => layout.pack(n * 7 % 25, zeros[..n * 3 % 11], n)))
 }

@@ -1,52 +1,79 @@
-// Abbreviates a group's keys past the prefix that a sample of them suggests.
-import ./entries { Entry, Record, max_prefix_size }
-import ./held_keys { HeldKeys, Slot }
+// Samples a group's keys, and picks the prefixes that they should be abbreviated past.
+import ./entries { Layout, Record }
+import ./prefixes { Builder, Prefixes, bytes_per_prefix, max_prefix_size }
 
-const sample_size = 16
+const min_sample_size = 16
 
-// Replaces each record in `group` with its entry's low half, and fetches it exactly once. The
-// sampled keys are held until the prefix is known, so that they needn't be fetched again.
-pub fn abbreviate<E>(
-  edit highs: [Int],
-  edit group: [Int],
-  edit held: HeldKeys,
-  edit key: List<u8>,
+// A group is cut into stretches of about this many records, and each is sampled.
+const stretch_size = 128
+
+// Two neighbors in the sample stand for many keys between them, which need the rest of the word. So
+// their prefix is kept if it skips just this many more bytes.
+const min_gain = 3
+
+// This covers a sampled key's items in the lists here, and in those that sort and abbreviate it.
+const bytes_per_key = 56
+
+// The sampled keys are end to end in `bytes`. `positions` says where they are in their group.
+pub type Sample { bytes: List<u8>, starts: List<Int>, pub readonly positions: List<Int> }
+
+pub fn Sample.key(self, number: Int) -> [u8] { @bytes[@starts[number]..@starts[number + 1]] }
+
+fn Sample.memory(self) -> Int { @bytes.size + @positions.size * bytes_per_key }
+
+// Returns a sample and its prefixes, which together take about `spare_bytes` at most.
+pub fn take_sample<E>(
+  group: [Int],
+  layout: Layout,
+  spare_bytes: Int,
   fetch: fn(Record, edit List<u8>) fails E,
-) fails E {
-  require group.size >= sample_size
+) -> (Sample, Prefixes) fails E {
+  require group.size >= min_sample_size
 
-  held.hold_all(sample_size, slot => group[sampled_position(slot, group.size)], fetch)
-  prefix = likely_prefix(held)
-  for slot in 0..sample_size {
-    sampled = sampled_position(slot, group.size)
-    for at in stretch_start(slot, group.size)..stretch_start(slot + 1, group.size) {
-      record = group[at]
-      if at == sampled {
-        Entry.abbreviate(record, held.key(Slot(slot)), prefix).store(edit highs, edit group, at)
-      } else {
-        fetch(record, edit key)
-        Entry.abbreviate(record, key, prefix).store(edit highs, edit group, at)
-      }
-    }
+  var sample = Sample { bytes: [], starts: [0], positions: [] }, key = List<u8>()
+  stretches = max(group.size / stretch_size, min_sample_size)
+  for stretch in 0..stretches {
+    if stretch >= min_sample_size and sample.memory() > spare_bytes / 2 { break }
+    position = sampled_position(stretch, stretches, group.size)
+    fetch(group[position], edit key)
+    sample.bytes.extend(key)
+    sample.starts.push(sample.bytes.size)
+    sample.positions.push(position)
   }
+
+  prefixes = sample.prefixes(layout)
+  (sample, prefixes)
 }
 
-// Returns the prefix that the middle half of the sample shares. The keys at either end are left
-// out, so that a few odd ones, such as empty keys, don't hide a prefix that the others have.
-fn likely_prefix(sample: HeldKeys) -> [u8] {
-  low = sample.key(sample.ranking[sample_size / 4])
-  high = sample.key(sample.ranking[sample_size - 1 - sample_size / 4])
-  low.common_prefix(high).first_items(max_prefix_size)
+fn Sample.prefixes(self, layout: Layout) -> Prefixes {
+  var ranking = List.filled_by(@positions.size, number => number), builder = Builder(layout)
+  ranking.sort_by(number => @key(number))
+
+  // `covered` is how much of this key the last prefix has. The first prefix is kept however short
+  // it is, so that a prefix that all the keys share is always skipped.
+  var covered = -min_gain
+  for rank in 1..ranking.size {
+    shared = @key(ranking[rank - 1]).common_prefix(@key(ranking[rank])).first_items(max_prefix_size)
+    if shared.size >= covered + min_gain {
+      builder.add(shared)
+      covered = shared.size
+    }
+
+    covered = min(covered, shared.size)
+  }
+
+  builder.finish()
 }
 
-// A group is cut into stretches of about the same size, and one record of each is sampled.
-fn stretch_start(stretch: Int, group_size: Int) -> Int { stretch * group_size / sample_size }
+fn stretch_start(stretch: Int, stretches: Int, group_size: Int) -> Int {
+  stretch * (group_size / stretches) + min(stretch, group_size % stretches)
+}
 
 // The position within the stretch is a hash, since even steps could fall in with a pattern in the
 // records. It isn't random, so that the same keys always take the same fetches.
-fn sampled_position(stretch: Int, group_size: Int) -> Int {
-  start = stretch_start(stretch, group_size)
-  size = stretch_start(stretch + 1, group_size) - start
+fn sampled_position(stretch: Int, stretches: Int, group_size: Int) -> Int {
+  start = stretch_start(stretch, stretches, group_size)
+  size = stretch_start(stretch + 1, stretches, group_size) - start
   hash = u64(stretch + 1) *% 0x9e37_79b9_7f4a_7c15
   start + Int(hash.mul_high(u64(size)))
 }

@@ -1,9 +1,12 @@
-type GroupSize = Int where sample_size <= it <= 1 << 40
+type GroupSize = Int where min_sample_size <= it <= 1 << 40
 
 test "each sampled position is inside its own stretch" (size: GroupSize) {
-  expect stretch_start(0, size) == 0 and stretch_start(sample_size, size) == size
-  for stretch in 0..sample_size {
-    position = sampled_position(stretch, size)
-    expect stretch_start(stretch, size) <= position < stretch_start(stretch + 1, size)
+  stretches = max(size / stretch_size, min_sample_size)
+  expect stretch_start(0, stretches, size) == 0
+  expect stretch_start(stretches, stretches, size) == size
+  for stretch in [0, 1, 7, stretches / 2, stretches - 1] {
+    start = stretch_start(stretch, stretches, size)
+    position = sampled_position(stretch, stretches, size)
+    expect start <= position < stretch_start(stretch + 1, stretches, size)
   }
 }

@@ -1,10 +1,11 @@
 // Sorts in rounds. A round abbreviates a group's keys and sorts the abbreviations. Each set of
 // records that's still tied then becomes a group of its own.
-import ./entries { Entry, Record }
+import ./abbreviate { abbreviate }
+import ./entries { Entry, Layout, Record }
 import ./held_keys { HeldKeys, max_held }
 import ./merge
+import ./prefixes { batch_size }
 import ./radix { RadixSorter }
-import ./sample
 
 // A round is poor for the records of a tie that's more than an eighth of its group. A pass of the
 // merge costs as many fetches as a round and does the work of a 64-way split, so records that have
@@ -14,13 +15,19 @@ const poor_share = 8
 const max_poor_rounds = 3
 
 // The buffers that every group of a sort reuses.
-type Sorter { held: HeldKeys, key: List<u8>, radix: RadixSorter }
+type Sorter { layout: Layout, held: HeldKeys, keys: List<List<u8>>, radix: RadixSorter }
 
 // Returns the records' numbers, in the order of their keys.
 pub fn sorted_records<E>(count: Size, fetch: fn(Record, edit List<u8>) fails E) -> List<Int>
     fails E {
   var records = List.filled_by(count, record => record), scratch = List.filled(count, 0)
-  var sorter = Sorter { held: HeldKeys(), key: [], radix: RadixSorter() }
+  var sorter = Sorter {
+    layout: Layout(count),
+    held: HeldKeys(),
+    keys: List.filled(batch_size, List<u8>()),
+    radix: RadixSorter(),
+  }
+
   sorter.sort(edit records, edit scratch, 0, fetch)
   records
 }
@@ -40,14 +47,14 @@ fn Sorter.sort<E>(
     return merge.sort(edit group, edit scratch, edit @held, fetch)
   }
 
-  sample.abbreviate(edit scratch, edit group, edit @held, edit @key, fetch)
+  abbreviate(edit scratch, edit group, @layout, 16 * group.size, edit @keys, fetch)
   @radix.sort(edit scratch, edit group)
 
   var start = 0
   while start < group.size {
     first = Entry.at(scratch, group, start)
-    end = unpack_tie(scratch, edit group, start)
-    if end - start > 1 and not first.is_whole_key() {
+    end = unpack_tie(@layout, scratch, edit group, start)
+    if end - start > 1 and not @layout.is_whole_key(first) {
       was_poor = (end - start) * poor_share > group.size
 
       // allow(may-not-terminate): each level is one of three poor rounds or an eighth of the last,
@@ -61,16 +68,16 @@ fn Sorter.sort<E>(
 
 // Turns the entries that share the abbreviation at `start` back into their records' numbers, and
 // returns where they end.
-fn unpack_tie(highs: [Int], edit lows: [Int], start: Int) -> Int {
+fn unpack_tie(layout: Layout, highs: [Int], edit lows: [Int], start: Int) -> Int {
   require 0 <= start < lows.size, highs.size == lows.size
   tested claim start < result <= lows.size
 
   first = Entry.at(highs, lows, start)
-  lows[start] = first.record()
+  lows[start] = layout.record(first)
   for at in start + 1..lows.size {
     entry = Entry.at(highs, lows, at)
-    if not entry.is_tied_with(first) { return at }
-    lows[at] = entry.record()
+    if not layout.are_tied(entry, first) { return at }
+    lows[at] = layout.record(entry)
   }
 
   lows.size

@@ -1,3 +1,4 @@
+import abbrevsort
 import random
 import ./helpers { checked_sort, keys_of }
 
@@ -8,21 +9,48 @@ test "a large tie is abbreviated again, past its own prefix" {
   expect checked_sort(keys).all(fetches => fetches <= 2)
 }
 
-test "many copies of long keys are settled in the second round" {
+test "many copies of long keys are settled by the second round" {
   keys = keys_of(2000, n => "{n % 20}{filler.repeat(10)}")
-  expect checked_sort(keys).all(fetches => fetches == 2)
+  expect checked_sort(keys).all(fetches => fetches <= 2)
 }
 
-// Each digit is followed by more than a word of filler, so a round only tells one digit apart.
+// Each digit is followed by more than a word of filler, so a word only tells one digit apart.
 fn spread_digits(n: Int, radix: Int, width: Int) -> Text {
   n.to_radix(radix, width).char_list().map(digit => "{digit}{filler}").join("")
 }
 
-test "abbreviation is abandoned if each round only halves a group" {
-  // Three rounds leave groups of 1,024, which merge in two passes. Going on would take eight
-  // fetches.
+test "keys with one useful bit in each word are split by their sample's prefixes" {
   keys = keys_of(8192, n => spread_digits(n * 5001 % 8192, 2, 13))
+  expect checked_sort(keys).max() == 3
+}
+
+// Returns the first 16 records that are fetched in a round, which are its sample.
+fn sampled_in(round: Int, keys: [List<u8>]) -> List<Int> {
+  var fetches = List.filled(keys.size, 0), fetched = List<Int>()
+  _ = abbrevsort.sort(keys.size, (record, edit key) => {
+    if fetches[record] == round { fetched.push(record) }
+    fetches[record] += 1
+    key.extend(keys[record])
+  })
+
+  copy fetched.first_items(16)
+}
+
+test "abbreviation is abandoned if each round only splits off its sample" {
+  var keys = keys_of(2000, n => "{filler.repeat(6)}{n * 7919 % 10_007}")
+  for round in 0..6 {
+    for record in sampled_in(round, keys) {
+      keys[record] = concat([filler.repeat(round), "{record}"])
+    }
+  }
+
+  // Three rounds leave a group that merges in two passes. Going on would take seven fetches.
   expect checked_sort(keys).max() == 5
+}
+
+test "each of many prefixes is skipped in the first round" {
+  keys = keys_of(10_000, n => "{n % 5}{filler}{n % 3 / 2}{filler}{n * 7919 % 10_007}")
+  expect checked_sort(keys).all(fetches => fetches == 1)
 }
 
 test "abbreviation isn't abandoned for the records that it does distinguish" {
