@@ -1,71 +1,70 @@
 // Turns a group of records into entries, and fetches each record exactly once to do so.
 import ./entries { Entry, Layout, Record }
-import ./prefixes { Prefixes, batch_size }
+import ./key_list { KeyList }
+import ./prefixes { Prefixes, lanes }
 import ./sample
 
 // Stands in a group for a record that was sampled, and so mustn't be fetched again.
 const sampled_mark = -1
 
-// Replaces each record in `group` with its entry's low half.
-pub fn abbreviate<E>(
-  edit highs: [Int],
-  edit group: [Int],
-  layout: Layout,
-  spare_bytes: Int,
-  edit keys: [List<u8>],
-  fetch: fn(Record, edit List<u8>) fails E,
-) fails E {
-  require highs.size == group.size, keys.size == batch_size
+// What's left of a sample once its keys are freed: its prefixes, and its records' entries.
+pub type Plan { prefixes: Prefixes, positions: List<Int>, highs: List<Int>, lows: List<Int> }
 
-  (prefixes, sampled) = abbreviate_sample(group, layout, spare_bytes, edit keys, fetch)
-  for (at, _) in sampled { group[at] = sampled_mark }
-
-  var positions = [0; batch_size], records = [0; batch_size], entries = [Entry.zero(); batch_size]
-  var at = 0
-  while at < group.size {
-    var count = 0
-    while count < batch_size and at < group.size {
-      if group[at] != sampled_mark {
-        (positions[count], records[count]) = (at, group[at])
-        fetch(group[at], edit keys[count])
-        count += 1
-      }
-
-      at += 1
-    }
-
-    prefixes.abbreviate(keys[..count], records[..count], edit entries[..count])
-    for lane in 0..count { entries[lane].store(edit highs, edit group, positions[lane]) }
-  }
-
-  for (position, entry) in sampled { entry.store(edit highs, edit group, position) }
-}
-
-// Returns the prefixes, and each sampled record's position and entry. The entries aren't stored
-// yet, so that the sampled keys are freed before the high halves first take up memory.
-fn abbreviate_sample<E>(
+// Samples the group, with about `spare_bytes` of memory at most.
+pub fn Plan.new<E>(
   group: [Int],
   layout: Layout,
   spare_bytes: Int,
-  edit keys: [List<u8>],
   fetch: fn(Record, edit List<u8>) fails E,
-) -> (Prefixes, List<(Int, Entry)>) fails E {
-  require keys.size == batch_size
-
+) -> Plan fails E {
   (taken, prefixes) = sample.take_sample(group, layout, spare_bytes, fetch)
-  var sampled = List<(Int, Entry)>(), records = [0; batch_size]
-  var entries = [Entry.zero(); batch_size]
-  for positions in taken.positions.chunks(batch_size) {
-    for lane, at in positions {
-      records[lane] = group[at]
-      keys[lane].clear()
-      keys[lane].extend(taken.key(sampled.size + lane))
+  var lows = taken.positions.map(at => group[at]), highs = List.filled(lows.size, 0)
+  abbreviate_keys(prefixes, taken.keys, edit highs, edit lows)
+  Plan { prefixes, positions: taken.positions, highs, lows }
+}
+
+// Replaces each record in `group` with its entry's low half.
+pub fn Plan.abbreviate<E>(
+  take self,
+  edit highs: [Int],
+  edit group: [Int],
+  fetch: fn(Record, edit List<u8>) fails E,
+) fails E {
+  require highs.size == group.size
+
+  for at in @positions { group[at] = sampled_mark }
+
+  var batch = KeyList(), key = List<u8>(), start = 0
+  while start < group.size {
+    batch.clear()
+    for edit record in group[start..min(start + lanes, group.size)] {
+      // A sampled record gets a blank entry, which is replaced below.
+      if record == sampled_mark {
+        record = 0
+        key.clear()
+      } else {
+        fetch(record, edit key)
+      }
+
+      batch.push(key)
     }
 
-    count = positions.size
-    prefixes.abbreviate(keys[..count], records[..count], edit entries[..count])
-    for lane, at in positions { sampled.push((at, entries[lane])) }
+    end = start + batch.count()
+    abbreviate_keys(@prefixes, batch, edit highs[start..end], edit group[start..end])
+    start = end
   }
 
-  (prefixes, sampled)
+  for number, at in @positions {
+    Entry.at(@highs, @lows, number).store(edit highs, edit group, at)
+  }
+}
+
+// Replaces each key's record in `lows` with its entry's low half.
+fn abbreviate_keys(prefixes: Prefixes, keys: KeyList, edit highs: [Int], edit lows: [Int]) {
+  require highs.size == keys.count(), lows.size == keys.count()
+
+  for start in 0..lows.size by lanes {
+    end = min(start + lanes, lows.size)
+    prefixes.abbreviate(keys, start, edit highs[start..end], edit lows[start..end])
+  }
 }

@@ -4,13 +4,15 @@
 // back up every edge, in order. A key follows the tree for some bytes and then parts from it. Its
 // place is the number of steps that the walk takes to get there. So keys with different places are
 // in the order of their places, and keys with the same place agree up to it.
+import masks
 import ./entries { Entry, Layout }
+import ./key_list { KeyList }
 
 // This is the longest prefix whose places fit every layout.
 pub const max_prefix_size = (1 << 19) - 1
 
 // This many keys are looked up side by side, so that their cache misses overlap.
-pub const batch_size = 32
+pub const lanes = 64
 
 // A byte is two digits: its top three bits and its low five, which tell letters apart in one step.
 // A depth counts digits from the start of a key.
@@ -132,41 +134,52 @@ fn Prefixes.bytes_of(self, at: Int) -> [u8] {
   @bytes[start..start + @prefixes[at].size]
 }
 
-// Writes an entry for each key and its record.
-pub simd fn Prefixes.abbreviate(self, keys: [List<u8>], records: [Int], edit entries: [Entry]) {
-  require keys.size <= batch_size, records.size == keys.size, entries.size == keys.size
+// Abbreviates the keys from number `first` on, one for each record in `lows`, and replaces those
+// records with their entries' low halves.
+pub simd fn Prefixes.abbreviate(
+  self,
+  all_keys: KeyList,
+  first: Int,
+  edit highs: [Int],
+  edit lows: [Int],
+) {
+  require 0 < lows.size <= lanes, highs.size == lows.size
 
-  nearest = @nearest(keys)
-  for lane in 0..keys.size {
+  var keys = [all_keys.key(first); lanes]
+  for lane in 0..lows.size { keys[lane] = all_keys.key(first + lane) }
+  nearest = @nearest(keys, lows.size)
+  for lane in 0..lows.size {
     prefix = @prefixes[nearest[lane]]
     @bytes.prefetch(prefix.start)
     @bytes.prefetch(Int(prefix.start) + prefix.size - 1)
   }
 
-  for lane, key in keys { entries[lane] = @entry(key, records[lane], nearest[lane]) }
+  for lane in 0..lows.size {
+    @entry(keys[lane], lows[lane], nearest[lane]).store(edit highs, edit lows, lane)
+  }
 }
 
 // Finds a prefix for each key that shares as many digits with it as any does. This only reads the
 // digits where the tree branches. If a node lacks the key's digit, it takes the one before, or else
 // its first.
-inline fn Prefixes.nearest(self, keys: [List<u8>]) -> [u32; batch_size] {
-  require keys.size <= batch_size
+inline fn Prefixes.nearest(self, keys: [[u8]; lanes], count: Int) -> [Int; lanes] {
+  require 0 < count <= lanes
 
-  var reached = [u32(0); batch_size], lanes = [u8(0); batch_size], searching = keys.size
-  for lane in 0..batch_size { lanes[lane] = u8(lane) }
-  while searching > 0 {
-    var kept = 0
-    for at in 0..searching {
-      lane = lanes[at]
+  // The lanes that are still searching are a mask and not a list, since a store to an address that
+  // depends on a node would hold up the next lanes' loads.
+  var reached = [0; lanes], searching = u64.max_value() >> (64 - count)
+  while searching != 0 {
+    var waiting = searching
+    while waiting != 0 {
+      lane = masks.first_set_bit(waiting)
+      waiting = masks.clear_first_set_bit(waiting)
       node = @nodes[reached[lane]]
       up_to_digit = node.digits <<% (31 - digit_at(keys[lane], node.depth))
       next = Int(node.first) + max(up_to_digit.count_ones(), 1) - 1
-      reached[lane] = u32(next)
-      lanes[kept] = lane
-      kept += Int(node.digits != 0)
+      reached[lane] = next
+      @nodes.prefetch(next)
+      searching ^= u64(node.digits == 0) << lane
     }
-
-    searching = kept
   }
 
   reached

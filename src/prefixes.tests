@@ -9,13 +9,10 @@ fn built(prefixes: [List<u8>], layout: Layout = small) -> Prefixes {
 }
 
 fn Prefixes.entries_of(self, keys: [List<u8>]) -> List<Entry> {
-  var entries = List.filled(keys.size, Entry.zero())
-  for start in 0..keys.size by batch_size {
-    end = min(start + batch_size, keys.size)
-    @abbreviate(keys[start..end], List.filled(end - start, 0), edit entries[start..end])
-  }
-
-  entries
+  var list = KeyList(), highs = List.filled(keys.size, 0), lows = List.filled(keys.size, 0)
+  for key in keys { list.push(key) }
+  @abbreviate(list, 0, edit highs, edit lows)
+  List.filled_by(keys.size, at => Entry.at(highs, lows, at))
 }
 
 fn abbreviated(key: [u8], prefix: [u8]) -> Entry { built([prefix]).entries_of([key])[0] }
@@ -85,6 +82,6 @@ test "a key's place is where the walk passes it" (count: u8, seed: u32) {
   var rng = random.new(seed)
   kinds = rng.between(1, 8)
   prefixes = List.filled_by(count % 40, _ => few_bytes(kinds, edit rng))
-  keys = List.filled_by(40, _ => few_bytes(min(kinds + 1, 8), edit rng))
+  keys = List.filled_by(lanes, _ => few_bytes(min(kinds + 1, 8), edit rng))
   expect built(prefixes).entries_of(keys) == keys.map(key => plain_entry(key, prefixes))
 }

@@ -1,25 +1,31 @@
-// Samples a group's keys, and picks the prefixes that they should be abbreviated past.
+// Samples a group's keys, for the prefixes that they should be abbreviated past.
 import ./entries { Layout, Record }
-import ./prefixes { Builder, Prefixes, bytes_per_prefix, max_prefix_size }
+import ./key_list { KeyList }
+import ./prefixes { Prefixes }
+import ./survey { Survey }
 
 const min_sample_size = 16
 
-// A group is cut into stretches of about this many records, and each is sampled.
+// A group is cut into stretches of about this many records, and a run of each is sampled. A larger
+// sample has longer runs, since a record is cheapest to fetch just after the one before it.
 const stretch_size = 128
 
-// Two neighbors in the sample stand for many keys between them, which need the rest of the word. So
-// their prefix is kept if it skips just this many more bytes.
-const min_gain = 3
+// A sample grows by this factor, up to this fraction of its group.
+const growth = 4
+
+// A sampled key costs about as much extra time as this many fetches of a tie.
+const sampling_cost = 1.5
 
 // This covers a sampled key's items in the lists here, and in those that sort and abbreviate it.
-const bytes_per_key = 56
+const bytes_per_key = 64
 
-// The sampled keys are end to end in `bytes`. `positions` says where they are in their group.
-pub type Sample { bytes: List<u8>, starts: List<Int>, pub readonly positions: List<Int> }
+// This keeps the numbers of a sample's keys and bytes within 32 bits.
+const max_sample_memory = 1 << 30
 
-pub fn Sample.key(self, number: Int) -> [u8] { @bytes[@starts[number]..@starts[number + 1]] }
+// `positions` says where each key's record is in its group.
+pub type Sample { pub readonly keys: KeyList, pub readonly positions: List<Int> }
 
-fn Sample.memory(self) -> Int { @bytes.size + @positions.size * bytes_per_key }
+fn Sample.memory(self) -> Int { @keys.byte_count() + @keys.count() * bytes_per_key }
 
 // Returns a sample and its prefixes, which together take about `spare_bytes` at most.
 pub fn take_sample<E>(
@@ -30,50 +36,48 @@ pub fn take_sample<E>(
 ) -> (Sample, Prefixes) fails E {
   require group.size >= min_sample_size
 
-  var sample = Sample { bytes: [], starts: [0], positions: [] }, key = List<u8>()
   stretches = max(group.size / stretch_size, min_sample_size)
-  for stretch in 0..stretches {
-    if stretch >= min_sample_size and sample.memory() > spare_bytes / 2 { break }
-    position = sampled_position(stretch, stretches, group.size)
-    fetch(group[position], edit key)
-    sample.bytes.extend(key)
-    sample.starts.push(sample.bytes.size)
-    sample.positions.push(position)
-  }
-
-  prefixes = sample.prefixes(layout)
-  (sample, prefixes)
-}
-
-fn Sample.prefixes(self, layout: Layout) -> Prefixes {
-  var ranking = List.filled_by(@positions.size, number => number), builder = Builder(layout)
-  ranking.sort_by(number => @key(number))
-
-  // `covered` is how much of this key the last prefix has. The first prefix is kept however short
-  // it is, so that a prefix that all the keys share is always skipped.
-  var covered = -min_gain
-  for rank in 1..ranking.size {
-    shared = @key(ranking[rank - 1]).common_prefix(@key(ranking[rank])).first_items(max_prefix_size)
-    if shared.size >= covered + min_gain {
-      builder.add(shared)
-      covered = shared.size
+  max_memory = min(spare_bytes / 3 * 2, max_sample_memory)
+  var sample = Sample { keys: KeyList(), positions: [] }, key = List<u8>(), run = 0, next_run = 1
+  loop {
+    for stretch in 0..stretches {
+      start = run_start(stretch, stretches, group.size)
+      for position in start + run..start + next_run {
+        if sample.keys.count() >= min_sample_size and sample.memory() > max_memory { break }
+        fetch(group[position], edit key)
+        sample.keys.push(key)
+        sample.positions.push(position)
+      }
     }
 
-    covered = min(covered, shared.size)
-  }
+    survey = Survey(sample.keys)
+    run = next_run
+    next_run = min(run * growth, max_run(stretches, group.size))
+    next_run = min(next_run, run * max_memory / sample.memory())
 
-  builder.finish()
+    // Doubling the sample would find about as many more records' clusters as lone keys have found.
+    is_worth_growing = survey.lone_share() > sampling_cost * F64(run * stretches) / F64(group.size)
+    if next_run <= run or not is_worth_growing {
+      prefixes = survey.prefixes(sample.keys, layout, max_memory / 2)
+      return (sample, prefixes)
+    }
+
+    more_keys = (next_run - run) * stretches
+    sample.keys.reserve(more_keys, sample.keys.byte_count() / run * (next_run - run) * 9 / 8)
+    sample.positions.reserve_exact(more_keys)
+  }
 }
 
 fn stretch_start(stretch: Int, stretches: Int, group_size: Int) -> Int {
   stretch * (group_size / stretches) + min(stretch, group_size % stretches)
 }
 
+fn max_run(stretches: Int, group_size: Int) -> Int { max(group_size / stretches / growth, 1) }
+
 // The position within the stretch is a hash, since even steps could fall in with a pattern in the
 // records. It isn't random, so that the same keys always take the same fetches.
-fn sampled_position(stretch: Int, stretches: Int, group_size: Int) -> Int {
-  start = stretch_start(stretch, stretches, group_size)
-  size = stretch_start(stretch + 1, stretches, group_size) - start
+fn run_start(stretch: Int, stretches: Int, group_size: Int) -> Int {
+  choices = group_size / stretches - max_run(stretches, group_size) + 1
   hash = u64(stretch + 1) *% 0x9e37_79b9_7f4a_7c15
-  start + Int(hash.mul_high(u64(size)))
+  stretch_start(stretch, stretches, group_size) + Int(hash.mul_high(u64(choices)))
 }

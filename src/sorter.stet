@@ -1,10 +1,9 @@
 // Sorts in rounds. A round abbreviates a group's keys and sorts the abbreviations. Each set of
 // records that's still tied then becomes a group of its own.
-import ./abbreviate { abbreviate }
+import ./abbreviate { Plan }
 import ./entries { Entry, Layout, Record }
 import ./held_keys { HeldKeys, max_held }
 import ./merge
-import ./prefixes { batch_size }
 import ./radix { RadixSorter }
 
 // A round is poor for the records of a tie that's more than an eighth of its group. A pass of the
@@ -14,21 +13,28 @@ import ./radix { RadixSorter }
 const poor_share = 8
 const max_poor_rounds = 3
 
+// A round's sample and prefixes may take this many bytes for each of its records. The first round's
+// may take more, since its sample is freed before the scratch list is made.
+const spare_bytes = 12
+const first_spare_bytes = 21
+
 // The buffers that every group of a sort reuses.
-type Sorter { layout: Layout, held: HeldKeys, keys: List<List<u8>>, radix: RadixSorter }
+type Sorter { layout: Layout, held: HeldKeys, radix: RadixSorter }
 
 // Returns the records' numbers, in the order of their keys.
 pub fn sorted_records<E>(count: Size, fetch: fn(Record, edit List<u8>) fails E) -> List<Int>
     fails E {
-  var records = List.filled_by(count, record => record), scratch = List.filled(count, 0)
-  var sorter = Sorter {
-    layout: Layout(count),
-    held: HeldKeys(),
-    keys: List.filled(batch_size, List<u8>()),
-    radix: RadixSorter(),
+  var records = List.filled_by(count, record => record)
+  var sorter = Sorter { layout: Layout(count), held: HeldKeys(), radix: RadixSorter() }
+  if count <= max_held {
+    var scratch = List.filled(count, 0)
+    sorter.sort(edit records, edit scratch, 0, fetch)
+  } else {
+    plan = Plan(records, sorter.layout, first_spare_bytes * count, fetch)
+    var scratch = List.filled(count, 0)
+    sorter.run_round(plan, edit records, edit scratch, 0, fetch)
   }
 
-  sorter.sort(edit records, edit scratch, 0, fetch)
   records
 }
 
@@ -47,7 +53,21 @@ fn Sorter.sort<E>(
     return merge.sort(edit group, edit scratch, edit @held, fetch)
   }
 
-  abbreviate(edit scratch, edit group, @layout, 16 * group.size, edit @keys, fetch)
+  plan = Plan(group, @layout, spare_bytes * group.size, fetch)
+  @run_round(plan, edit group, edit scratch, poor_rounds, fetch)
+}
+
+fn Sorter.run_round<E>(
+  edit self,
+  take plan: Plan,
+  edit group: [Int],
+  edit scratch: [Int],
+  poor_rounds: Int,
+  fetch: fn(Record, edit List<u8>) fails E,
+) fails E {
+  require scratch.size == group.size
+
+  plan.abbreviate(edit scratch, edit group, fetch)
   @radix.sort(edit scratch, edit group)
 
   var start = 0

@@ -4,15 +4,15 @@ import abbrevsort
 import unix { Process }
 
 const count = 1_000_000
-const bytes_per_record = 16
 
 // This covers the held keys, and the allocator's rounding to huge pages.
 const spare_bytes = 6 << 20
 
-table Shape      | max_fetches_each: Int {
-  shared_prefix  | 1
-  duplicates     | 2
-  one_bit_a_word | 6
+// The peak never falls, so the shapes that need a large sample come last.
+table Shape      | max_fetches_each: Int | bytes_per_record: Int {
+  shared_prefix  | 1                     | 16
+  duplicates     | 1                     | 16
+  one_bit_a_word | 2                     | 26
 }
 
 const filler = [u8('-'); 200]
@@ -60,6 +60,6 @@ fn main() {
     Console.print("{shape.name}: {sorted.fetches} fetches, {used} bytes")
     if not is_stable_order(shape, sorted.order) { panic("the order is wrong") }
     if sorted.fetches > count * shape.max_fetches_each { panic("too many fetches") }
-    if used > count * bytes_per_record + spare_bytes { panic("too much memory") }
+    if used > count * shape.bytes_per_record + spare_bytes { panic("too much memory") }
   }
 }

@@ -21,7 +21,7 @@ fn spread_digits(n: Int, radix: Int, width: Int) -> Text {
 
 test "keys with one useful bit in each word are split by their sample's prefixes" {
   keys = keys_of(8192, n => spread_digits(n * 5001 % 8192, 2, 13))
-  expect checked_sort(keys).max() == 3
+  expect checked_sort(keys).max() == 2
 }
 
 // Returns the first 16 records that are fetched in a round, which are its sample.
@@ -36,16 +36,22 @@ fn sampled_in(round: Int, keys: [List<u8>]) -> List<Int> {
   copy fetched.first_items(16)
 }
 
-test "abbreviation is abandoned if each round only splits off its sample" {
-  var keys = keys_of(2000, n => "{filler.repeat(6)}{n * 7919 % 10_007}")
+// Changes the keys that each of six rounds would sample, so that they lack the others' prefix.
+fn misleading(take keys: List<List<u8>>) -> List<List<u8>> {
   for round in 0..6 {
     for record in sampled_in(round, keys) {
       keys[record] = concat([filler.repeat(round), "{record}"])
     }
   }
 
+  keys
+}
+
+fn long_key(n: Int) -> Text { "{filler.repeat(6)}{n * 7919 % 10_007}" }
+
+test "abbreviation is abandoned if each round only splits off its sample" {
   // Three rounds leave a group that merges in two passes. Going on would take seven fetches.
-  expect checked_sort(keys).max() == 5
+  expect checked_sort(misleading(keys_of(2000, long_key))).max() == 5
 }
 
 test "each of many prefixes is skipped in the first round" {
@@ -54,8 +60,10 @@ test "each of many prefixes is skipped in the first round" {
 }
 
 test "abbreviation isn't abandoned for the records that it does distinguish" {
-  keys = keys_of(3000, n => if n % 3 == 0 { "a{n}" } else { "b{spread_digits(n, 2, 12)}" })
-  for record, fetches in checked_sort(keys) { expect (fetches == 1) == (record % 3 == 0) }
+  keys = misleading(keys_of(2000, n => if n % 3 == 0 { "{n}" } else { long_key(n) }))
+  fetches = checked_sort(keys)
+  expect fetches.max() == 5
+  for record, key in keys { expect (fetches[record] == 1) == not key.starts_with(filler) }
 }
 
 test "keys that are prefixes of each other" {

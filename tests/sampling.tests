@@ -1,4 +1,5 @@
 import abbrevsort
+import random
 import ./helpers { checked_sort, keys_of }
 
 const folder = "/var/spool/archive/2026/"
@@ -56,4 +57,10 @@ test "a prefix that's too long to skip is abandoned, and the order is still righ
 
   expect sorted.order == List.filled_by(70, at => if at < 35 { 2 * at } else { 2 * (at - 35) + 1 })
   expect sorted.fetches == 70 * 5
+}
+
+test "the sample grows to find the prefixes of many small clusters" {
+  var rng = random.new(1)
+  keys = keys_of(20_000, n => "{rng.below(400)}{folder}{n}")
+  expect checked_sort(keys).sum() < 21_000
 }

@@ -1,0 +1,95 @@
+// Sorts a sample, and works out from neighboring keys which prefixes are worth skipping.
+import ./entries { Layout, word_size }
+import ./key_list { KeyList }
+import ./prefixes { Builder, Prefixes, bytes_per_prefix, max_prefix_size }
+
+// Two neighbors in the sample stand for many keys between them, which need the rest of the word. So
+// their prefix is kept if it skips just this many more bytes.
+const min_gain = 3
+
+// A cluster is a set of keys that share this many more bytes with each other than with the rest,
+// such as a folder's files. That leaves too little of the word to tell them apart.
+const cluster_size = 5
+
+// More prefixes slow every lookup, so those of lone keys have to spare this share of the records.
+const min_lone_share = 0.03
+
+// `shared` is how many bytes a key has of the next one. Both sizes leave out the bytes that no
+// prefix can reach.
+type Ranked { number: u32, size: u32, shared: u32 }
+
+// The sample's keys, least first.
+pub type Survey { ranking: List<Ranked> }
+
+pub fn Survey.new(keys: KeyList) -> Survey {
+  var numbers = List.filled_by(keys.count(), number => u32(number))
+  numbers.sort_by(number => keys.key(number))
+  Survey {
+    ranking: List.filled_by(numbers.size, rank => {
+      key = keys.key(numbers[rank]).first_items(max_prefix_size + word_size)
+      shared = if numbers.get(rank + 1) is some(next) {
+        key.common_prefix(keys.key(next)).size
+      } else {
+        0
+      }
+
+      Ranked {
+        number: numbers[rank],
+        size: u32(key.size),
+        shared: u32(min(shared, max_prefix_size)),
+      }
+    }),
+  }
+}
+
+// Estimates the share of all records whose clusters have just one key in the sample. By Good and
+// Turing's rule, that's the share of the sample whose clusters have two.
+pub fn Survey.lone_share(self) -> F64 {
+  var pairs = 0, before = 0
+  for rank in 1..@ranking.size {
+    first = @ranking[rank - 1]
+    outside = max(before, Int(@ranking[rank].shared))
+    pairs += Int((first.shared >= outside + cluster_size) & (first.size > outside + word_size))
+    before = first.shared
+  }
+
+  2.0 * F64(pairs) / F64(@ranking.size)
+}
+
+// Picks the prefixes that neighbors share. If many records are in clusters that were sampled only
+// once, it adds those of lone keys, as far as `max_memory` allows. The keys that go on longest past
+// their neighbors come first, since they're the likeliest to start a cluster.
+pub fn Survey.prefixes(self, keys: KeyList, layout: Layout, max_memory: Int) -> Prefixes {
+  var min_lone_gain = if @lone_share() >= min_lone_share { 1 } else { max_prefix_size }
+  while min_lone_gain < max_prefix_size and @prefix_memory(min_lone_gain) > max_memory {
+    min_lone_gain += 1 + min_lone_gain / 8
+  }
+
+  var builder = Builder(layout)
+  @each_prefix(min_lone_gain, (number, size) => builder.add(keys.key(number)[..size]))
+  builder.finish()
+}
+
+fn Survey.prefix_memory(self, min_lone_gain: Int) -> Int {
+  var memory = 0
+  @each_prefix(min_lone_gain, (_, size) => { memory += size + bytes_per_prefix })
+  memory
+}
+
+// Visits each prefix in order, as a key's number and a size.
+fn Survey.each_prefix(self, min_lone_gain: Int, visit: fn(Int, Int)) {
+  // `covered` is how much of this key the last prefix has. The first prefix is kept however short
+  // it is, so that a prefix that all the keys share is always skipped.
+  var covered = -min_gain
+  for key in @ranking {
+    shared = Int(key.shared)
+    all_but_a_word = Int(key.size) - word_size
+    size = max(
+      if shared >= covered + min_gain { shared } else { covered },
+      if all_but_a_word >= max(covered, 0) + min_lone_gain { all_but_a_word } else { covered },
+    )
+
+    if size > covered { visit(key.number, size) }
+    covered = min(size, shared)
+  }
+}
