@@ -9,21 +9,10 @@ type BitRun { shift: Int where 0 <= it < 64, mask: u64 }
 // A digit joins up to three runs of bits from one half of an entry.
 pub type Digit { is_in_high: Bool, runs: [BitRun; 3], pub readonly buckets: Int }
 
-// Picks up to `max_bits` of the highest bits that differ among some entries.
-pub inline fn Digit.new(count: Int, entry_at: fn(Int) -> Entry, max_bits: Int) -> Digit {
-  first = entry_at(0)
-  var high = u64(0), low = u64(0)
-  for at in 0..count {
-    entry = entry_at(at)
-    high |= entry.high ^ first.high
-    low |= entry.low ^ first.low
-  }
-
-  Digit.of_bits(high, low, max_bits)
-}
-
-fn Digit.of_bits(high: u64, low: u64, max_bits: Int) -> Digit {
-  var differing = if high != 0 { high } else { low }, room = max_bits
+// Picks up to `max_bits` of the highest bits that are set in `bits_to_use`.
+pub fn Digit.new(bits_to_use: Entry, max_bits: Int) -> Digit {
+  is_in_high = bits_to_use.high != 0
+  var differing = if is_in_high { bits_to_use.high } else { bits_to_use.low }, room = max_bits
   var starts = [0; 3], widths = [0; 3]
   for run in 0..3 {
     if differing == 0 { break }
@@ -41,7 +30,7 @@ fn Digit.of_bits(high: u64, low: u64, max_bits: Int) -> Digit {
     bits += widths[run]
   }
 
-  Digit { is_in_high: high != 0, runs, buckets: 1 << bits }
+  Digit { is_in_high, runs, buckets: 1 << bits }
 }
 
 pub fn Digit.of(self, entry: Entry) -> Int {

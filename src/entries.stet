@@ -68,8 +68,25 @@ pub fn Entry.is_before(self, other: Entry) -> Bool {
 
 pub fn Entry.zero() -> Entry { Entry { high: 0, low: 0 } }
 
+pub fn Entry.leading_zeros(self) -> Int {
+  if @high != 0 { @high.leading_zeros() } else { 64 + @low.leading_zeros() }
+}
+
+// Returns the 64 bits that follow the top `skipped`, padded with zeros.
+pub fn Entry.bits_from(self, skipped: Int) -> u64 {
+  require 0 <= skipped < 128
+
+  if skipped >= 64 { return @low <<% (skipped - 64) }
+  (@high <<% skipped) | (@low >> 1 >> (63 - skipped))
+}
+
+// The lists hold a half's bits as an Int, since that's what the order is a list of.
+pub fn Entry.of_halves(high: Int, low: Int) -> Entry {
+  Entry { high: u64.wrap(high), low: u64.wrap(low) }
+}
+
 pub fn Entry.at(highs: [Int], lows: [Int], at: Int) -> Entry {
-  Entry { high: u64.wrap(highs[at]), low: u64.wrap(lows[at]) }
+  Entry.of_halves(highs[at], lows[at])
 }
 
 pub fn Entry.store(self, edit highs: [Int], edit lows: [Int], at: Int) {

@@ -9,7 +9,6 @@ fn expect_sorts(take group: List<Entry>) {
   sorter.sort(edit highs, edit lows)
   group.sort_with((a, b) => (a.high, a.low) < (b.high, b.low))
   expect List.filled_by(group.size, at => Entry.at(highs, lows, at)) == group
-  expect sorter.bounds.is_empty()
 }
 
 fn masked_words(count: Int, mask: u64, seed: u32) -> List<Entry> {
@@ -23,9 +22,9 @@ test "words that differ in any set of bits" (count: u8, mask: u64, seed: u32) {
 
 test "words that differ in one bit" { expect_sorts(masked_words(100, u64(1) << each(0..64), 1)) }
 
-test "enough words for the widest digit" {
+test "many words that differ in scattered bits" {
   mask = each(u64.max_value(), 0x0f0f_0f0f_0f0f_0f0f, 0x5555_5555_5555_5555, 0x8000_0000_001f_0001)
-  expect_sorts(masked_words(10_000, mask, 1))
+  expect_sorts(masked_words(each(10_000, max_buffered + 1), mask, 1))
 }
 
 test "too many words for the buffers, some of them tied" {
@@ -35,6 +34,17 @@ test "too many words for the buffers, some of them tied" {
 
 test "a pass that only splits off one word" {
   expect_sorts(List.filled_by(2000, n => layout.pack(0, (u64(1) << (n % 64)).be_bytes(), n)))
+}
+
+test "entries that agree on more bits than a number holds, at several depths" (seed: u32) {
+  var rng = random.new(seed)
+  var group = List.filled_by(300, n => {
+    word = rng.next() & 0x8000_0000_0000_0003
+    layout.pack(rng.below(2) << 31, word.be_bytes(), n)
+  })
+
+  rng.shuffle(edit group)
+  expect_sorts(group)
 }
 
 test "entries that differ only in place and length" {
