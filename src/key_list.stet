@@ -1,17 +1,25 @@
 // Whole keys, end to end in one buffer.
-pub type KeyList { bytes: List<u8>, starts: List<Int> }
+import masks
 
-pub fn KeyList.new() -> KeyList { KeyList { bytes: [], starts: [0] } }
+// This many bytes can be read past the end of any key, so that keys can be compared a block at a
+// time.
+pub const block_size = 32
+
+pub type KeyList { pub readonly bytes: List<u8>, pub readonly starts: List<Int> }
+
+pub fn KeyList.new() -> KeyList { KeyList { bytes: List.filled(block_size, 0), starts: [0] } }
 
 pub fn KeyList.count(self) -> Int { @starts.size - 1 }
 
-pub fn KeyList.byte_count(self) -> Int { @bytes.size }
+pub fn KeyList.byte_count(self) -> Int { @starts[@starts.size - 1] }
 
 pub fn KeyList.key(self, number: Int) -> [u8] { @bytes[@starts[number]..@starts[number + 1]] }
 
-pub fn KeyList.push(edit self, key: [u8]) {
-  @bytes.extend(key)
-  @starts.push(@bytes.size)
+pub inline fn KeyList.push(edit self, key: [u8]) {
+  start = @byte_count()
+  @bytes.grow_to(start + key.size + block_size, 0)
+  @bytes[start..start + key.size].copy_from(key)
+  @starts.push(start + key.size)
 }
 
 pub fn KeyList.reserve(edit self, keys: Int, bytes: Int) {
@@ -19,7 +27,20 @@ pub fn KeyList.reserve(edit self, keys: Int, bytes: Int) {
   @starts.reserve_exact(keys)
 }
 
-pub fn KeyList.clear(edit self) {
-  @bytes.clear()
-  @starts.truncate(1)
+pub fn KeyList.clear(edit self) { @starts.truncate(1) }
+
+// Returns how many bytes are the same at the start of both, up to `limit`. Each has to go on for a
+// block past that.
+pub inline fn shared_size(a: [u8], b: [u8], limit: Int) -> Int {
+  var at: Size = 0
+  loop {
+    block_a = a[at..at + block_size]
+    block_b = b[at..at + block_size]
+    differing = masks.bitmask_x32(k => block_a[k] != block_b[k])
+    if (differing != 0) | (at + block_size >= limit) {
+      return min(at + differing.trailing_zeros(), limit)
+    }
+
+    at += block_size
+  }
 }

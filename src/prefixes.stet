@@ -6,7 +6,7 @@
 // in the order of their places, and keys with the same place agree up to it.
 import masks
 import ./entries { Entry, Layout }
-import ./key_list { KeyList }
+import ./key_list { KeyList, block_size, shared_size }
 
 // This is the longest prefix whose places fit every layout.
 pub const max_prefix_size = (1 << 19) - 1
@@ -15,18 +15,13 @@ pub const max_prefix_size = (1 << 19) - 1
 pub const lanes = 64
 
 // A byte is two digits: its top three bits and its low five, which tell letters apart in one step.
-// A depth counts digits from the start of a key.
-fn digit_at(key: [u8], depth: Int) -> Int {
-  byte = Int(key.get(depth >> 1) else 0)
-  (byte >> (5 * (~depth & 1))) & 31
-}
+// A depth counts digits from the start of a key, whose first digit is at depth 1. This returns the
+// depth where two keys part, given how many bytes they share and their next bytes.
+fn parting_depth(shared: Int, a: u8, b: u8) -> Int { 2 * shared + 1 + Int((a ^ b) < 32) }
 
-// The depth where two keys part, given how many bytes they share and their next bytes.
-fn parting_depth(shared: Int, a: u8, b: u8) -> Int { 2 * shared + Int((a ^ b) < 32) }
-
-// What lies on one side of a prefix. `depth` is where it parts from its neighbor there, and `skip`
-// is the nearest prefix on that side that parts from its own neighbor sooner. `place` is for a key
-// that passes on this side without sharing a byte. Each shared byte moves it one step nearer.
+// What lies on one side of a prefix. `depth` is where it parts from its neighbor there, or 0.
+// `skip` is the nearest prefix on that side that parts from its own neighbor sooner. `place` is for
+// a key that passes on this side without sharing a byte. Each shared byte moves it one step nearer.
 type Side { depth: u32, skip: u32, place: u32 }
 
 const before = 0
@@ -34,15 +29,16 @@ const after = 1
 
 type Prefix { start: u32, size: u32, sides: [Side; 2] }
 
-// A node has a bit for each digit that its prefixes have at `depth`, and its children are together
-// from `first`. A leaf has no bits, and its `first` is the number of its prefix.
-type Node { digits: u32, depth: u32, first: u32 }
+// A node branches on one digit of the byte at `offset`. Its children are together from `first`, and
+// it has a bit for the digit of each but the first. So a leaf has no bits, and its `first` is the
+// number of its prefix.
+type Node { digits: u32, first: u32, offset: u32, shift: u32 where it <= 5 }
 
 // No prefix starts with another.
 pub type Prefixes { layout: Layout, bytes: List<u8>, prefixes: List<Prefix>, nodes: List<Node> }
 
 // This covers a Prefix, and up to two Nodes.
-pub const bytes_per_prefix = 56
+pub const bytes_per_prefix = 64
 
 pub type Builder { set: Prefixes }
 
@@ -87,6 +83,7 @@ pub fn Builder.finish(take self) -> Prefixes {
   for at in 1..set.prefixes.size { set.link(at, before, at - 1) }
   for at in reverse 0..set.prefixes.size - 1 { set.link(at, after, at + 1) }
   set.add_nodes()
+  set.bytes.grow_by(block_size, 0)
   set
 }
 
@@ -110,17 +107,20 @@ fn Prefixes.add_nodes(edit self) {
   ranges.push_back((0, @prefixes.size - 1))
   while ranges.pop_front() is some((first, last)) {
     if first == last {
-      @nodes.push(Node { digits: 0, depth: 0, first: u32(first) })
+      @nodes.push(Node { digits: 0, first: u32(first), offset: 0, shift: 0 })
       continue
     }
 
     var depth = u32.max_value()
     for prefix in @prefixes[first..last] { depth = min(depth, prefix.sides[after].depth) }
 
-    var node = Node { digits: 0, depth, first: u32(@nodes.size + 1 + ranges.size) }, start = first
+    children = u32(@nodes.size + 1 + ranges.size)
+    var node = Node { digits: 0, first: children, offset: (depth - 1) / 2, shift: depth % 2 * 5 }
+    var start = first
     while start <= last {
       end = @outermost(start, after, depth)
-      node.digits |= u32(1) << digit_at(@bytes_of(start), depth)
+      digit = (@bytes[@prefixes[start].start + node.offset] >> node.shift) & 31
+      if start > first { node.digits |= u32(1) << digit }
       ranges.push_back((start, end))
       start = end + 1
     }
@@ -129,53 +129,54 @@ fn Prefixes.add_nodes(edit self) {
   }
 }
 
-fn Prefixes.bytes_of(self, at: Int) -> [u8] {
-  start = Int(@prefixes[at].start)
-  @bytes[start..start + @prefixes[at].size]
-}
-
 // Abbreviates the keys from number `first` on, one for each record in `lows`, and replaces those
 // records with their entries' low halves.
 pub simd fn Prefixes.abbreviate(
   self,
-  all_keys: KeyList,
+  keys: KeyList,
   first: Int,
   edit highs: [Int],
   edit lows: [Int],
 ) {
   require 0 < lows.size <= lanes, highs.size == lows.size
 
-  var keys = [all_keys.key(first); lanes]
-  for lane in 0..lows.size { keys[lane] = all_keys.key(first + lane) }
-  nearest = @nearest(keys, lows.size)
+  starts = keys.starts[first..first + lows.size + 1]
+  nearest = @nearest(keys.bytes, starts[..lows.size])
   for lane in 0..lows.size {
     prefix = @prefixes[nearest[lane]]
     @bytes.prefetch(prefix.start)
-    @bytes.prefetch(Int(prefix.start) + prefix.size - 1)
+    @bytes.prefetch(Int(prefix.start) + (prefix.size + block_size) / 2)
+    @bytes.prefetch(Int(prefix.start) + prefix.size + block_size - 1)
   }
 
   for lane in 0..lows.size {
-    @entry(keys[lane], lows[lane], nearest[lane]).store(edit highs, edit lows, lane)
+    padded = keys.bytes[starts[lane]..]
+    size = starts[lane + 1] - starts[lane]
+    (place, shared) = @place(padded, size, nearest[lane])
+    @layout.pack(place, padded[shared..size], lows[lane]).store(edit highs, edit lows, lane)
   }
 }
 
 // Finds a prefix for each key that shares as many digits with it as any does. This only reads the
 // digits where the tree branches. If a node lacks the key's digit, it takes the one before, or else
-// its first.
-inline fn Prefixes.nearest(self, keys: [[u8]; lanes], count: Int) -> [Int; lanes] {
-  require 0 < count <= lanes
+// its first. Once a key has ended, any branch will do, so it doesn't matter what's read.
+inline fn Prefixes.nearest(self, bytes: [u8], starts: [Int]) -> [u32; lanes] {
+  require 0 < starts.size <= lanes, bytes.size > 0
+
+  var offsets = [Size(0); lanes]
+  for lane, start in starts { offsets[lane] = start }
 
   // The lanes that are still searching are a mask and not a list, since a store to an address that
   // depends on a node would hold up the next lanes' loads.
-  var reached = [0; lanes], searching = u64.max_value() >> (64 - count)
+  var reached = [u32(0); lanes], searching = u64.max_value() >> (64 - starts.size)
   while searching != 0 {
     var waiting = searching
     while waiting != 0 {
       lane = masks.first_set_bit(waiting)
       waiting = masks.clear_first_set_bit(waiting)
       node = @nodes[reached[lane]]
-      up_to_digit = node.digits <<% (31 - digit_at(keys[lane], node.depth))
-      next = Int(node.first) + max(up_to_digit.count_ones(), 1) - 1
+      byte = bytes[min(offsets[lane] + node.offset, bytes.size - 1)]
+      next = node.first + u32((node.digits <<% (~(u32(byte) >> node.shift) & 31)).count_ones())
       reached[lane] = next
       @nodes.prefetch(next)
       searching ^= u64(node.digits == 0) << lane
@@ -185,15 +186,20 @@ inline fn Prefixes.nearest(self, keys: [[u8]; lanes], count: Int) -> [Int; lanes
   reached
 }
 
-inline fn Prefixes.entry(self, key: [u8], record: Int, nearest: Int) -> Entry {
-  prefix = @bytes_of(nearest)
-  shared = key.common_prefix(prefix).size
-  ours = key.get(shared) else 0
-  theirs = prefix.get(shared) else 0
-  side = Int(ours > theirs)
-  depth = if shared == key.size { 2 * shared } else { parting_depth(shared, ours, theirs) }
+// Returns a key's place, and how many of its bytes come before that.
+inline fn Prefixes.place(self, padded_key: [u8], key_size: Int, nearest: Int) -> (Int, Int) {
+  prefix = @prefixes[nearest]
+  padded_prefix = @bytes[prefix.start..]
+  shared = shared_size(padded_key, padded_prefix, min(key_size, prefix.size))
+  (ours, theirs) = (padded_key[shared], padded_prefix[shared])
+
+  // A key that has ended comes before every prefix that starts with it. If the prefix has ended,
+  // both sides give the same place, and it has no neighbor that deep.
+  goes_on = shared < key_size
+  side = Int(goes_on & (ours > theirs))
+  depth = if goes_on { parting_depth(shared, ours, theirs) } else { 2 * shared }
 
   // The key passes all the prefixes that agree with the nearest one past that depth.
   passed = @prefixes[@outermost(nearest, side, depth)].sides[side]
-  @layout.pack(Int(passed.place) + shared * (1 - 2 * side), key[shared..], record)
+  (Int(passed.place) + shared * (1 - 2 * side), shared)
 }
