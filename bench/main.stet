@@ -1,6 +1,7 @@
 // Times the sorter beside two plain sorts, on several shapes of key. Its argument is the number of
-// records. A fetch here only copies bytes, so these times are the sorter's own work, and the counts
-// of fetches say what a costlier key would add.
+// records, and a small sort is repeated until it has sorted a million. A fetch here only copies
+// bytes, so these times are the sorter's own work, and the counts of fetches say what a costlier
+// key would add.
 import abbrevsort
 import random
 
@@ -61,9 +62,10 @@ fn sort_keeping_all(records: Records, count: Int) -> List<Int> {
   order
 }
 
-fn timed<R>(work: fn() -> R) -> (R, Text) {
+fn timed<R>(repeats: Int, work: fn() -> R) -> (R, Text) {
   start = Clock.monotonic()
-  answer = work()
+  var answer = work()
+  for _ in 1..repeats { answer = work() }
   (answer, "{(Clock.monotonic() - start).ms()} ms".pad_start(10))
 }
 
@@ -79,12 +81,13 @@ fn main() -> u8 {
   Console.print("keys            abbrevsort fetches    always fetches  keep all")
   for shape in Shape.all {
     records = Records(shape, count)
-    (sorted, sorted_time) = timed(() => {
+    repeats = max(1_000_000 / count, 1)
+    (sorted, sorted_time) = timed(repeats, () => {
       abbrevsort.sort(count, (record, edit key) => key.extend(records.key(record)))
     })
 
-    (plain, plain_time) = timed(() => sort_fetching_always(records, count))
-    (kept, kept_time) = timed(() => sort_keeping_all(records, count))
+    (plain, plain_time) = timed(repeats, () => sort_fetching_always(records, count))
+    (kept, kept_time) = timed(repeats, () => sort_keeping_all(records, count))
     if sorted.order != plain.order or kept != plain.order { panic("the sorts disagree") }
 
     ours = "{sorted_time}{per_record(sorted.fetches, count)}"

@@ -7,6 +7,9 @@ import ./sample
 // Stands in a group for a record that was sampled, and so mustn't be fetched again.
 const sampled_mark = -1
 
+// A batch of very long keys ends early, so that it doesn't hold one for every lane.
+const max_batch_bytes = 1 << 16
+
 // What's left of a sample once its keys are freed: its prefixes, and its records' entries.
 pub type Plan { prefixes: Prefixes, positions: List<Int>, highs: List<Int>, lows: List<Int> }
 
@@ -38,6 +41,8 @@ pub fn Plan.abbreviate<E>(
   while start < group.size {
     batch.clear()
     for edit record in group[start..min(start + lanes, group.size)] {
+      if batch.byte_count() >= max_batch_bytes { break }
+
       // A sampled record gets a blank entry, which is replaced below.
       if record == sampled_mark {
         record = 0

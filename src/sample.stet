@@ -13,14 +13,17 @@ const stretch_size = 128
 // A sample grows by this factor, up to this fraction of its group.
 const growth = 4
 
-// A sampled key costs about as much extra time as this many fetches of a tie.
-const sampling_cost = 1.5
+// A sampled key costs about as much extra time as this many fetches of a tie. It's less while the
+// sample fits the processor's cache.
+fn sampling_cost(sample_size: Int) -> F64 {
+  if sample_size < 1 << 15 { 0.75 } else { 1.5 }
+}
 
 // This covers a sampled key's items in the lists here, and in those that sort and abbreviate it.
 const bytes_per_key = 64
 
-// This keeps the numbers of a sample's keys and bytes within 32 bits.
-const max_sample_memory = 1 << 30
+// Past this, the cache misses of more prefixes cost more than the fetches that they save.
+const max_sample_memory = 32 << 20
 
 // `positions` says where each key's record is in its group.
 pub type Sample { pub readonly keys: KeyList, pub readonly positions: List<Int> }
@@ -56,7 +59,8 @@ pub fn take_sample<E>(
     next_run = min(next_run, run * max_memory / sample.memory())
 
     // Doubling the sample would find about as many more records' clusters as lone keys have found.
-    is_worth_growing = survey.lone_share() > sampling_cost * F64(run * stretches) / F64(group.size)
+    size = sample.keys.count()
+    is_worth_growing = survey.lone_share() * F64(group.size) > sampling_cost(size) * F64(size)
     if next_run <= run or not is_worth_growing {
       prefixes = survey.prefixes(sample.keys, layout, max_memory / 2)
       return (sample, prefixes)

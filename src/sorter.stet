@@ -53,6 +53,7 @@ fn Sorter.sort<E>(
     return merge.sort(edit group, edit scratch, edit @held, fetch)
   }
 
+  @held = HeldKeys()  // This frees the last merge's keys, which may be long.
   plan = Plan(group, @layout, spare_bytes * group.size, fetch)
   @run_round(plan, edit group, edit scratch, poor_rounds, fetch)
 }

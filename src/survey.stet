@@ -5,7 +5,7 @@ import ./prefixes { Builder, Prefixes, bytes_per_prefix, max_prefix_size }
 
 // Two neighbors in the sample stand for many keys between them, which need the rest of the word. So
 // their prefix is kept if it skips just this many more bytes.
-const min_gain = 3
+const min_gain = 2
 
 // A cluster is a set of keys that share this many more bytes with each other than with the rest,
 // such as a folder's files. That leaves too little of the word to tell them apart.
@@ -60,8 +60,11 @@ pub fn Survey.lone_share(self) -> F64 {
 // once, it adds those of lone keys, as far as `max_memory` allows. The keys that go on longest past
 // their neighbors come first, since they're the likeliest to start a cluster.
 pub fn Survey.prefixes(self, keys: KeyList, layout: Layout, max_memory: Int) -> Prefixes {
-  var min_lone_gain = if @lone_share() >= min_lone_share { 1 } else { max_prefix_size }
-  while min_lone_gain < max_prefix_size and @prefix_memory(min_lone_gain) > max_memory {
+  var longest = 0
+  for key in @ranking { longest = max(longest, Int(key.size)) }
+
+  var min_lone_gain = if @lone_share() >= min_lone_share { min_gain } else { longest }
+  while min_lone_gain < longest and @prefix_memory(min_lone_gain) > max_memory {
     min_lone_gain += 1 + min_lone_gain / 8
   }
 
