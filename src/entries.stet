@@ -41,11 +41,20 @@ pub fn Layout.pack(self, place: Int, rest: [u8], record: Int) -> Entry {
   claim @holds(result, place, rest, record)
 
   word = rest.load_le64_padded().swap_bytes()
-  length = min(rest.size, longer_than_word)
+  @join(u64(place), word, u64(min(rest.size, longer_than_word)), u64(record))
+}
+
+inline fn Layout.join(self, place: u64, word: u64, length: u64, record: u64) -> Entry {
+  proved require place >> (60 - @record_bits) == 0, length < 16, record >> @record_bits == 0
+  claim @place(result) == place by bits
+  claim @word(result) == word by bits
+  claim @length(result) == length by bits
+  claim @record(result) == record by bits
+
   below_word = @record_bits + 4
   Entry {
-    high: (u64(place) << below_word) | (word >> (64 - below_word)),
-    low: (word <<% below_word) | (u64(length) << @record_bits) | u64(record),
+    high: (place << below_word) | (word >> (64 - below_word)),
+    low: (word <<% below_word) | (length << @record_bits) | record,
   }
 }
 

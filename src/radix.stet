@@ -23,11 +23,12 @@ pub fn RadixSorter.sort(edit self, edit highs: [Int], edit lows: [Int]) {
   if is_sorted(highs, lows) { return }
 
   differing = differing_bits(highs, lows)
+
+  // allow(may-not-terminate): each level's entries agree on more bits, and they have only 128.
   if lows.size <= max_buffered { return @sort_in_buffers(edit highs, edit lows, differing) }
 
   var start = 0
   for end in split_in_place(edit highs, edit lows, Digit(differing, digit_bits)) {
-    // allow(may-not-terminate): a bucket's entries agree on the digit's bits, and have only 128.
     @sort(edit highs[start..end], edit lows[start..end])
     start = end
   }

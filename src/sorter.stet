@@ -91,7 +91,7 @@ fn Sorter.run_round<E>(
 // returns where they end.
 fn unpack_tie(layout: Layout, highs: [Int], edit lows: [Int], start: Int) -> Int {
   require 0 <= start < lows.size, highs.size == lows.size
-  tested claim start < result <= lows.size
+  claim start < result <= lows.size
 
   first = Entry.at(highs, lows, start)
   lows[start] = layout.record(first)
