@@ -1,9 +1,55 @@
-// This file is only here for its proofs. They're about two keys once each has been given a place,
-// and `a` and `b` are the keys' bytes from there on. That places are in their keys' order is only
-// tested, in src/prefixes.tests.
+// This file is only here for its proofs. They cover the whole of an abbreviation against one
+// prefix. Against several, they cover all but finding the key's place, which src/prefixes.tests
+// tests.
 import ./src/entries { Entry, Layout }
 
+// No one prefix, however misleading, can make the abbreviations disagree with the keys.
+pub proof fn one_prefix_keeps_the_order(
+  layout: Layout,
+  prefix: [u8],
+  a: [u8],
+  b: [u8],
+  i: Size,
+  j: Size,
+) {
+  require 2 * prefix.size < layout.places(), max(i, j) < 1 << layout.record_bits
+
+  spec first = layout.abbreviate(a, prefix, i)
+  spec second = layout.abbreviate(b, prefix, j)
+  spec are_tied = layout.are_tied(first, second)
+  spec p = a.common_prefix(prefix).size
+  claim layout.record(first) == i
+  claim if not are_tied { first.is_before(second) == a.less(b) }
+  claim if are_tied { first.is_before(second) == (i < j) }
+  claim if are_tied and layout.is_whole_key(first) { a == b }
+  claim if are_tied { a == b or a.common_prefix(b).size >= p + 8 }
+
+  fields_decide(layout, first, second)
+  if a.less(b) { lesser_key_is_not_later(layout, prefix, a, b, i, j) }
+  if b.less(a) { lesser_key_is_not_later(layout, prefix, b, a, j, i) }
+  if are_tied {
+    prove p == b.common_prefix(prefix).size
+    equal_words_have_equal_bytes(a[p..], b[p..])
+  }
+}
+
+proof fn lesser_key_is_not_later(layout: Layout, prefix: [u8], a: [u8], b: [u8], i: Size, j: Size) {
+  require 2 * prefix.size < layout.places(), max(i, j) < 1 << layout.record_bits, a.less(b)
+
+  spec first = layout.abbreviate(a, prefix, i)
+  spec second = layout.abbreviate(b, prefix, j)
+  claim fields(layout, first) < fields(layout, second)
+    or (fields(layout, first) == fields(layout, second) and layout.length(first) == 9)
+
+  spec p = a.common_prefix(prefix).size
+  if layout.place(first) == layout.place(second) {
+    less_past(a, b, p)
+    lesser_bytes_have_no_greater_word(a[p..], b[p..])
+  }
+}
+
 // Sorting the entries puts the keys in order, apart from ties that are known to need more bytes.
+// Here `p` and `q` are two keys' places, and `a` and `b` are their bytes from there on.
 pub proof fn abbreviations_agree_with_keys(
   layout: Layout,
   p: Size,

@@ -36,6 +36,41 @@ pub fn Plan.abbreviate<E>(
   require highs.size == group.size
 
   for at in @positions { group[at] = sampled_mark }
+  if @prefixes.only_prefix() is some(prefix) {
+    abbreviate_past(prefix, @prefixes.layout, edit highs, edit group, fetch)
+  } else {
+    abbreviate_in_batches(@prefixes, edit highs, edit group, fetch)
+  }
+
+  for number, at in @positions {
+    Entry.at(@highs, @lows, number).store(edit highs, edit group, at)
+  }
+}
+
+fn abbreviate_past<E>(
+  prefix: [u8],
+  layout: Layout,
+  edit highs: [Int],
+  edit group: [Int],
+  fetch: fn(Record, edit List<u8>) fails E,
+) fails E {
+  require highs.size == group.size
+
+  var key = List<u8>()
+  for at in 0..group.size {
+    if group[at] == sampled_mark { continue }
+    fetch(group[at], edit key)
+    layout.abbreviate(key, prefix, group[at]).store(edit highs, edit group, at)
+  }
+}
+
+fn abbreviate_in_batches<E>(
+  prefixes: Prefixes,
+  edit highs: [Int],
+  edit group: [Int],
+  fetch: fn(Record, edit List<u8>) fails E,
+) fails E {
+  require highs.size == group.size
 
   var batch = KeyList(), key = List<u8>(), start = 0
   while start < group.size {
@@ -43,7 +78,7 @@ pub fn Plan.abbreviate<E>(
     for edit record in group[start..min(start + lanes, group.size)] {
       if batch.byte_count() >= max_batch_bytes { break }
 
-      // A sampled record gets a blank entry, which is replaced below.
+      // A sampled record gets a blank entry, which is replaced later.
       if record == sampled_mark {
         record = 0
         key.clear()
@@ -55,12 +90,8 @@ pub fn Plan.abbreviate<E>(
     }
 
     end = start + batch.count()
-    abbreviate_keys(@prefixes, batch, edit highs[start..end], edit group[start..end])
+    abbreviate_keys(prefixes, batch, edit highs[start..end], edit group[start..end])
     start = end
-  }
-
-  for number, at in @positions {
-    Entry.at(@highs, @lows, number).store(edit highs, edit group, at)
   }
 }
 

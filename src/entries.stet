@@ -35,6 +35,23 @@ pub fn Layout.new(count: Size) -> Layout {
 // Returns how many places fit their field.
 pub fn Layout.places(self) -> Int { 1 << (60 - @record_bits) }
 
+// Abbreviates a key against just one prefix. Its place is how many of the prefix's bytes it has. If
+// it sorts after all the keys with the prefix, it's the prefix's size plus the bytes that it lacks.
+pub inline fn Layout.abbreviate(self, key: [u8], prefix: [u8], record: Int) -> Entry {
+  require 2 * prefix.size < @places(), 0 <= record < 1 << @record_bits
+
+  spec shared = key.common_prefix(prefix).size
+  spec is_after = shared < min(key.size, prefix.size) and key[shared] > prefix[shared]
+  spec place = if is_after { 2 * prefix.size - shared } else { shared }
+  claim @holds(result, place, key[shared..], record)
+
+  if key.starts_with(prefix) { return @pack(prefix.size, key[prefix.size..], record) }
+
+  matched = key.common_prefix(prefix).size
+  is_before = matched == key.size or key[matched] < prefix[matched]
+  @pack(if is_before { matched } else { 2 * prefix.size - matched }, key[matched..], record)
+}
+
 // `rest` is the key from its place on.
 pub fn Layout.pack(self, place: Int, rest: [u8], record: Int) -> Entry {
   require 0 <= place < @places(), 0 <= record < 1 << @record_bits

@@ -35,7 +35,12 @@ type Prefix { start: u32, size: u32, sides: [Side; 2] }
 type Node { digits: u32, first: u32, offset: u32, shift: u32 where it <= 5 }
 
 // No prefix starts with another.
-pub type Prefixes { layout: Layout, bytes: List<u8>, prefixes: List<Prefix>, nodes: List<Node> }
+pub type Prefixes {
+  pub readonly layout: Layout,
+  bytes: List<u8>,
+  prefixes: List<Prefix>,
+  nodes: List<Node>,
+}
 
 // This covers a Prefix, and up to two Nodes.
 pub const bytes_per_prefix = 64
@@ -127,6 +132,11 @@ fn Prefixes.add_nodes(edit self) {
 
     @nodes.push(node)
   }
+}
+
+// Returns the prefix if there's only one, so that there's no need to look keys up.
+pub fn Prefixes.only_prefix(self) -> [u8]? {
+  if @prefixes.size == 1 { @bytes[..@prefixes[0].size] } else { none }
 }
 
 // Abbreviates the keys from number `first` on, one for each record in `lows`, and replaces those

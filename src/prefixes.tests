@@ -58,6 +58,12 @@ test "no prefixes make abbreviations disagree with keys" (a: Twig, b: Twig, pref
   }
 }
 
+test "one prefix gives the same entry with no lookup" (key: Twig, prefix: Twig) {
+  set = built([prefix.bytes()])
+  expect set.only_prefix() == prefix.bytes()[..]
+  expect set.entries_of([key.bytes()]) == [small.abbreviate(key.bytes(), prefix.bytes(), 0)]
+}
+
 // The plain version takes the walk. An edge of the tree is a prefix's first few bytes. The walk has
 // gone down each edge that isn't after the key, and back up those that the key doesn't start with.
 fn plain_entry(key: [u8], prefixes: [List<u8>]) -> Entry {

@@ -62,7 +62,7 @@ pub fn take_sample<E>(
     size = sample.keys.count()
     is_worth_growing = survey.lone_share() * F64(group.size) > sampling_cost(size) * F64(size)
     if next_run <= run or not is_worth_growing {
-      prefixes = survey.prefixes(sample.keys, layout, max_memory / 2)
+      prefixes = survey.prefixes(sample.keys, group.size, layout, max_memory / 2)
       return (sample, prefixes)
     }
 

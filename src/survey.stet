@@ -14,6 +14,9 @@ const cluster_size = 5
 // More prefixes slow every lookup, so those of lone keys have to spare this share of the records.
 const min_lone_share = 0.03
 
+// Looking keys up among several prefixes costs about as much as fetching this share of them again.
+const lookup_cost = 0.04
+
 // `shared` is how many bytes a key has of the next one. Both sizes leave out the bytes that no
 // prefix can reach.
 type Ranked { number: u32, size: u32, shared: u32 }
@@ -56,10 +59,33 @@ pub fn Survey.lone_share(self) -> F64 {
   2.0 * F64(pairs) / F64(@ranking.size)
 }
 
+// Returns the size of the prefix that all the keys have, if it's the only one worth skipping. A
+// pair of records is seldom in the sample, so that takes a large sample with hardly any ties.
+fn Survey.sufficient_prefix(self, group_size: Int) -> Int? {
+  var common = max_prefix_size
+  for key in @ranking[..@ranking.size - 1] { common = min(common, Int(key.shared)) }
+
+  ties = @ranking.count(key => key.shared >= common + word_size)
+  tied_share = 2.0 * F64(ties + 1) * F64(group_size) / F64(@ranking.size).powi(2)
+  if tied_share <= lookup_cost { common } else { none }
+}
+
 // Picks the prefixes that neighbors share. If many records are in clusters that were sampled only
 // once, it adds those of lone keys, as far as `max_memory` allows. The keys that go on longest past
 // their neighbors come first, since they're the likeliest to start a cluster.
-pub fn Survey.prefixes(self, keys: KeyList, layout: Layout, max_memory: Int) -> Prefixes {
+pub fn Survey.prefixes(
+  self,
+  keys: KeyList,
+  group_size: Int,
+  layout: Layout,
+  max_memory: Int,
+) -> Prefixes {
+  var builder = Builder(layout)
+  if @sufficient_prefix(group_size) is some(size) {
+    builder.add(keys.key(0)[..size])
+    return builder.finish()
+  }
+
   var longest = 0
   for key in @ranking { longest = max(longest, Int(key.size)) }
 
@@ -68,7 +94,6 @@ pub fn Survey.prefixes(self, keys: KeyList, layout: Layout, max_memory: Int) -> 
     min_lone_gain += 1 + min_lone_gain / 8
   }
 
-  var builder = Builder(layout)
   @each_prefix(min_lone_gain, (number, size) => builder.add(keys.key(number)[..size]))
   builder.finish()
 }

@@ -27,3 +27,13 @@ test "only clusters of two count toward the lone share, and not if a word covers
   keys = ["a-long-one/1", "a-long-one/2", "b-long-one/1", "b-long-one/2", "b-long-one/3"]
   expect Survey(key_list(keys[..] + ["c-short", "c-short", "d"])).lone_share() == 0.25
 }
+
+test "one prefix is enough if a large sample has hardly any ties past it" {
+  keys = List.filled_by(1000, n => "id:{n}-and-a-long-tail")
+  survey = Survey(key_list(keys.map(key => key[..])))
+  expect survey.sufficient_prefix(20_000) == 3
+  expect survey.sufficient_prefix(20_001) is none
+
+  tied = Survey(key_list(keys.map(key => key[..]) + ["id:7-and-a-twin"]))
+  expect tied.sufficient_prefix(20_000) is none
+}

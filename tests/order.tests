@@ -22,6 +22,15 @@ test "sizes around the number of held keys, and its square" {
   _ = checked_sort(keys_of(count, _ => "{rng.below(count)}"))
 }
 
+test "a fetch may wait" {
+  sorted = abbrevsort.sort(100, (record, edit key) => {
+    _ = Timer.sleep(1ms)
+    key.push(u8(99 - record))
+  })
+
+  expect sorted.order == List.filled_by(100, at => 99 - at)
+}
+
 data Unreadable { record: Int }
 
 test "a failed fetch stops the sort" {
