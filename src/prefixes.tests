@@ -91,3 +91,14 @@ test "a key's place is where the walk passes it" (count: u8, seed: u32) {
   keys = List.filled_by(lanes, _ => few_bytes(min(kinds + 1, 8), edit rng))
   expect built(prefixes).entries_of(keys) == keys.map(key => plain_entry(key, prefixes))
 }
+
+test "keys that part from their prefixes on either side of a block's end" (seed: u32) {
+  var rng = random.new(seed)
+  stem = rng.bytes(2 * block_size + 2)
+  keys = List.filled_by(lanes, _ => {
+    concat([stem[..rng.between(1, 2) * block_size + rng.between(-3, 2)], few_bytes(8, edit rng)])
+  })
+
+  prefixes = keys[..6]
+  expect built(prefixes).entries_of(keys) == keys.map(key => plain_entry(key, prefixes))
+}

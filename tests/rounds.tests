@@ -75,7 +75,7 @@ test "keys that are prefixes of each other" {
 type Count = Int where 0 <= it <= 700
 type Small = Int where 1 <= it <= 12
 
-fn generated_keys(count: Count, part_count: Small, depth: Small, seed: u32) -> List<List<u8>> {
+fn generated_keys(count: Size, part_count: Small, depth: Small, seed: u32) -> List<List<u8>> {
   var rng = random.new(seed)
   parts = List.filled_by(part_count, _ => {
     List.filled_by(rng.below(14), _ => [u8(0), 0, 1, 0xff][rng.below(4)])
@@ -103,11 +103,25 @@ fn distinct_records(keys: [List<u8>]) -> List<Int> {
 }
 
 test "tangled keys keep every rule" (count: Count, part_count: Small, depth: Small, seed: u32) {
-  keys = generated_keys(700 - count, part_count, depth, seed)
+  expect_every_rule(generated_keys(700 - count, part_count, depth, seed))
+}
+
+test "many tangled keys keep every rule, shuffled or in order" {
+  (part_count, depth) = each((2, 12), (12, 4))
+  keys = generated_keys(6000, part_count, depth, 1)
+  expect_every_rule(if each(false, true) { keys.sorted() } else { keys })
+}
+
+fn expect_every_rule(keys: [List<u8>]) {
   fetches = checked_sort(keys)
   for record in distinct_records(keys) { expect fetches[record] <= 1 }
 
   var log8 = 0
   while 8.pow(log8) < keys.size { log8 += 1 }
   expect fetches.all(each_record => each_record <= 2 + log8)
+}
+
+test "keys so long that a batch ends early" {
+  keys = keys_of(200, n => "{n % 2}{filler.repeat(400)}{n * 7919 % 10_007}")
+  expect checked_sort(keys).all(fetches => fetches == 1)
 }
