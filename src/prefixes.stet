@@ -52,6 +52,13 @@ pub fn Builder.new(layout: Layout) -> Builder {
   Builder { set: Prefixes { layout, bytes: [], prefixes: [empty], nodes: [] } }
 }
 
+// Lists that grow bit by bit would leave behind about as much memory again.
+pub fn Builder.reserve(edit self, count: Int, bytes: Int) {
+  @set.bytes.reserve_exact(bytes + block_size)
+  @set.prefixes.reserve_exact(count)
+  @set.nodes.reserve_exact(2 * count)
+}
+
 // Adds a prefix that's no less than the last one, unless there are too few places left for it.
 // Leaving one out only costs fetches.
 pub fn Builder.add(edit self, prefix: [u8]) {

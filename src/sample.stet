@@ -23,7 +23,7 @@ fn sampling_cost(sample_size: Int) -> F64 {
 const bytes_per_key = 64
 
 // Past this, the cache misses of more prefixes cost more than the fetches that they save.
-const max_sample_memory = 32 << 20
+const max_sample_memory = 28 << 20
 
 // `positions` says where each key's record is in its group.
 pub type Sample { pub readonly keys: KeyList, pub readonly positions: List<Int> }

@@ -16,7 +16,7 @@ const max_poor_rounds = 3
 // A round's sample and prefixes may take this many bytes for each of its records. The first round's
 // may take more, since its sample is freed before the scratch list is made.
 const spare_bytes = 12
-const first_spare_bytes = 21
+const first_spare_bytes = 18
 
 // The buffers that every group of a sort reuses.
 type Sorter { layout: Layout, held: HeldKeys, radix: RadixSorter }
@@ -55,6 +55,9 @@ fn Sorter.sort<E>(
 
   @held = HeldKeys()  // This frees the last merge's keys, which may be long.
   plan = Plan(group, @layout, spare_bytes * group.size, fetch)
+
+  // allow(may-not-terminate): each level is one of three poor rounds or an eighth of the last, so
+  // there are at most 16.
   @run_round(plan, edit group, edit scratch, poor_rounds, fetch)
 }
 
@@ -77,9 +80,6 @@ fn Sorter.run_round<E>(
     end = unpack_tie(@layout, scratch, edit group, start)
     if end - start > 1 and not @layout.is_whole_key(first) {
       was_poor = (end - start) * poor_share > group.size
-
-      // allow(may-not-terminate): each level is one of three poor rounds or an eighth of the last,
-      // so there are at most 16.
       @sort(edit group[start..end], edit scratch[start..end], poor_rounds + Int(was_poor), fetch)
     }
 

@@ -90,18 +90,27 @@ pub fn Survey.prefixes(
   for key in @ranking { longest = max(longest, Int(key.size)) }
 
   var min_lone_gain = if @lone_share() >= min_lone_share { min_gain } else { longest }
-  while min_lone_gain < longest and @prefix_memory(min_lone_gain) > max_memory {
+  var total = @total(min_lone_gain)
+  while min_lone_gain < longest and total.bytes + total.count * bytes_per_prefix > max_memory {
     min_lone_gain += 1 + min_lone_gain / 8
+    total = @total(min_lone_gain)
   }
 
+  builder.reserve(total.count, total.bytes)
   @each_prefix(min_lone_gain, (number, size) => builder.add(keys.key(number)[..size]))
   builder.finish()
 }
 
-fn Survey.prefix_memory(self, min_lone_gain: Int) -> Int {
-  var memory = 0
-  @each_prefix(min_lone_gain, (_, size) => { memory += size + bytes_per_prefix })
-  memory
+type Total { count: Int = 0, bytes: Int = 0 }
+
+fn Survey.total(self, min_lone_gain: Int) -> Total {
+  var total = Total {}
+  @each_prefix(min_lone_gain, (_, size) => {
+    total.count += 1
+    total.bytes += size
+  })
+
+  total
 }
 
 // Visits each prefix in order, as a key's number and a size.
