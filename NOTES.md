@@ -3,6 +3,7 @@
 ## Open questions
 - SPEC.md doesn't say how keys compare. They compare as unsigned bytes, and a key comes before any longer key that starts with it.
 - SPEC.md doesn't say what to do if the caller's function gives one record different keys. That can't always be noticed without more fetches, so it isn't reported. Each record is still listed once, in no promised order.
+- SPEC.md says that the sample is for skipping "common prefixes". That's read as any number of them, each common to some of the keys, and not as one that all have. The word that's kept is still eight of the key's own bytes.
 
 ## Rules that must always hold
 1. I get exactly the order that a stable sort of my full keys would give.

@@ -1,5 +1,5 @@
 # abbrevsort
-A stable sort for records whose keys are costly to get, as when each one has to be decoded. You give it the number of records and a function that writes one record's key. It returns the order, and how many keys it fetched. That's usually one to three for each record, where an ordinary sort of a million fetches about 40. It needs 32 bytes for each record, however long the keys are.
+A stable sort for records whose keys are costly to get, as when each one has to be decoded. You give it the number of records and a function that writes one record's key. It returns the order, and how many keys it fetched. That's usually little more than one for each record, where an ordinary sort of a million fetches about 40. It needs 16 bytes for each record, or up to 32 if it takes a large sample, however long the keys are.
 
 Add it with `stet add DIR local/abbrevsort`, where DIR is this folder.
 
@@ -18,36 +18,55 @@ Your function gets a record's number and an empty list, and adds the whole key t
 demo/main.stet sorts JSON records by a name and then a descending number, and shows how to write such a key. Build it with `stet build demo/main.stet -o tmp/demo`.
 
 ## How it works
-1. **Sample.** It fetches 16 keys, and takes the prefix that the middle half of them share.
-2. **Abbreviate.** It keeps the eight bytes after that prefix, beside each record's number. A key that lacks the prefix keeps the eight bytes from where it differs. The sampled keys aren't fetched a second time.
-3. **Sort the words,** by radix.
+1. **Sample.** It fetches one key in 128, and at least 16, and picks the prefixes that neighboring keys share. If the keys fall in many small clusters, as files do in folders, the sample grows to as many as one in four. If one prefix is enough, as for random keys, it keeps just that.
+2. **Abbreviate.** For each record it keeps the place where the key parts from those prefixes, the next eight bytes, and the record's number. Records are fetched in the order that they're stored, and the sampled ones aren't fetched a second time.
+3. **Sort the words,** by radix in place, and then by a vector sort.
 4. **Refine.** Each group that's still tied goes through the same round, unless its keys ended within the word and so are equal. A group of up to 64 is fetched once and compared whole.
 5. **Abandon.** A round is poor for a tie that's more than an eighth of its group. After three poor rounds, those records are merged on whole keys, 64 runs at a time.
 
-So a record is fetched only once if its key differs from every other within eight bytes of the prefix that all of them share. Of n records, none is fetched more than 2 + ⌈log₈ n⌉ times. Besides the 32 bytes for each record, the sort holds at most 65 whole keys, and under 1 MB of counters.
+So a record is fetched only once if its key differs from every other within eight bytes of the prefix that all of them share. Of n records, none is fetched more than 2 + ⌈log₈ n⌉ times.
+
+The 16 bytes for each record include the order that's returned. A sample and its prefixes have a budget that keeps the total within 32, and the budget stops growing at 42 MB. Besides that, the sort holds at most 65 whole keys, and under 1 MB of buffers. It runs on the caller's thread.
 
 At most 524,287 bytes of a prefix are skipped, so keys that share more than that cost more fetches. A sort takes up to 2⁴⁰ records.
 
 ## Speed
-These are for a million records on one core of a Xeon server, from bench/main.stet. Its fetch only copies bytes, so add your own fetch's cost for each one counted.
+These are from one core of an EPYC server. In bench/load.stet a record is about 200 bytes of JSON, and a fetch decodes it. That takes 100 to 270 ns if the records are fetched in order, and several times as long if they aren't. No sort could take less than one fetch of each.
+
+| Keys | Records | abbrevsort | One fetch of each | Fetches a record | Bytes a record |
+|-|-:|-:|-:|-:|-:|
+| UUIDs as text | 5,000,000 | 1,257 ms | 1,134 ms | 1.00 | 16 |
+| Surnames and given names | 3,000,000 | 1,177 ms | 811 ms | 1.06 | 17 |
+| Timestamps | 4,000,000 | 1,155 ms | 917 ms | 1.02 | 16 |
+| Timestamps, nearly in order | 4,000,000 | 1,085 ms | 925 ms | 1.00 | 16 |
+| A tenant, a status and a time | 2,000,000 | 511 ms | 376 ms | 1.01 | 18 |
+| URLs | 2,000,000 | 797 ms | 459 ms | 1.09 | 28 |
+| File paths | 1,000,000 | 326 ms | 102 ms | 1.20 | 27 |
+| Five 64-bit numbers | 3,000,000 | 837 ms | 736 ms | 1.00 | 16 |
+
+The bytes are the growth of the process's peak over four sorts, measured by hand and given as at least the 16 that are allocated. To repeat the rest, build it with `stet build bench/load.stet -o tmp/load`, and run `tmp/load`.
+
+In bench/main.stet a fetch only copies bytes, so its times are the sorter's own work. These are for a million records.
 
 | Keys | abbrevsort | Fetches a record | Fetching at each comparison | Fetches a record | Keeping every key |
 |-|-:|-:|-:|-:|-:|
-| Random bytes | 69 ms | 1.00 | 535 ms | 41 | 138 ms |
-| Nine-digit numbers | 66 ms | 1.01 | 602 ms | 41 | 149 ms |
-| Already in order | 27 ms | 1.00 | 13 ms | 2 | 40 ms |
-| Timestamps | 202 ms | 2.00 | 629 ms | 41 | 261 ms |
-| URLs | 230 ms | 3.00 | 1,112 ms | 41 | 459 ms |
-| Copies of 1,000 long keys | 201 ms | 2.00 | 697 ms | 38 | 275 ms |
-| One useful bit in each word (abandoned) | 1,900 ms | 6.00 | 1,872 ms | 41 | 1,478 ms |
+| Random bytes | 24 ms | 1.00 | 384 ms | 41 | 79 ms |
+| Nine-digit numbers | 20 ms | 1.01 | 374 ms | 41 | 64 ms |
+| Already in order | 10 ms | 1.00 | 4 ms | 2 | 16 ms |
+| Timestamps | 41 ms | 1.00 | 392 ms | 41 | 117 ms |
+| URLs | 46 ms | 1.00 | 582 ms | 41 | 242 ms |
+| Copies of 1,000 long keys | 39 ms | 1.00 | 428 ms | 38 | 156 ms |
+| One useful bit in each word | 369 ms | 1.97 | 1,013 ms | 41 | 848 ms |
 
 To repeat it, build it with `stet build bench/main.stet -o tmp/bench`, and run `tmp/bench 1000000`.
 
 ## What's proved
-These hold for any two keys and any prefix that a sample could suggest, right or wrong (proved.stet).
+In a round with one prefix, these hold for any two keys and any prefix that a sample could suggest, right or wrong (proved.stet).
 - If two abbreviations differ, they're in the same order as their keys. If they tie, the earlier record comes first.
 - Tied records that are taken as finished have equal keys.
 - Two different keys only tie if they agree for eight bytes past as much of the prefix as they have.
 
+In a round with several prefixes, the same is proved of two keys' places and the bytes that follow them. Finding a key's place is only tested.
+
 ## What's only tested
-The code that sorts the abbreviations, refines ties and merges isn't proved, and so nor is the final order. Tests compare it with a plain stable sort, on generated keys and on samples that are built to mislead. They also count each record's fetches, and check the limits on them that are given above. test/large.stet checks the order, the fetches and the peak memory on a million records. Indexes and sums that the compiler couldn't prove safe are checked at run time.
+Tests compare the places with a plain walk through the prefixes. The code that samples, sorts the abbreviations, refines ties and merges isn't proved either, and so nor is the final order. Tests compare it with a plain stable sort, on generated keys and on samples that are built to mislead, and test/tables.stet does so on the tables above. They also count each record's fetches, and check the limits on them that are given above. test/large.stet checks the order, the fetches and the peak memory on a million records. Indexes and sums that the compiler couldn't prove safe are checked at run time.
