@@ -2,6 +2,7 @@
 // peak memory. Keeping the long keys would take over 200 MB.
 import abbrevsort
 import unix { Process }
+import ./checks { is_stable_order }
 
 const count = 1_000_000
 
@@ -33,20 +34,6 @@ fn add_key(shape: Shape, record: Int, edit key: List<u8>) {
   }
 }
 
-// If each pair of neighbors is strictly in order, then no record is listed twice either.
-fn is_stable_order(shape: Shape, order: [Int]) -> Bool {
-  var previous = List<u8>(), key = List<u8>()
-  for at, record in order {
-    key.clear()
-    add_key(shape, record, edit key)
-    if not (0 <= record < count) { return false }
-    if at > 0 and (previous[..], order[at - 1]) >= (key[..], record) { return false }
-    swap(edit previous, edit key)
-  }
-
-  order.size == count
-}
-
 fn peak_memory() -> Int {
   :ok(_, _, peak) = Process.resource_usage() else panic("can't read the peak memory")
   peak
@@ -58,7 +45,9 @@ fn main() {
     sorted = abbrevsort.sort(count, (record, edit key) => add_key(shape, record, edit key))
     used = peak_memory() - at_start
     Console.print("{shape.name}: {sorted.fetches} fetches, {used} bytes")
-    if not is_stable_order(shape, sorted.order) { panic("the order is wrong") }
+    is_right =
+      is_stable_order(sorted.order, count, (record, edit key) => add_key(shape, record, edit key))
+    if not is_right { panic("the order is wrong") }
     if sorted.fetches > count * shape.max_fetches_each { panic("too many fetches") }
     if used > count * shape.bytes_per_record + spare_bytes { panic("too much memory") }
   }
