@@ -5,8 +5,9 @@ import sorted/numbers { sort_u64s }
 import ./digit { Digit }
 import ./entries { Entry }
 
-// These were measured on one to five million entries.
-const max_buffered = 1 << 15
+// These were measured on one to five million entries. An entry takes 24 bytes of the buffers, and 8
+// more if `sort_u64s` has no vectors to use, and all that has to stay under 1 MB.
+pub const max_buffered = 30_000
 const digit_bits = 9
 
 // An insertion sort is faster up to here.
@@ -39,6 +40,8 @@ pub fn RadixSorter.sort(edit self, edit highs: [Int], edit lows: [Int]) {
 fn RadixSorter.sort_in_buffers(edit self, edit highs: [Int], edit lows: [Int], differing: Entry) {
   require highs.size == lows.size, lows.size > 1
 
+  @part.reserve_exact(max(lows.size - @part.size, 0))  // Doubling could take them past 1 MB.
+  @numbers.reserve_exact(max(lows.size - @numbers.size, 0))
   @part.grow_to(lows.size, Entry.zero())
   @numbers.grow_to(lows.size, 0)
   edit part = @part[..lows.size]

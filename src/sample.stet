@@ -25,10 +25,30 @@ const bytes_per_key = 64
 // Past this, the cache misses of more prefixes cost more than the fetches that they save.
 const max_sample_memory = 28 << 20
 
-// `positions` says where each key's record is in its group.
-pub type Sample { pub readonly keys: KeyList, pub readonly positions: List<Int> }
+// A sample's buffer grows by at least this many bytes.
+const min_room = 1 << 10
+
+// `positions` says where each key's record is in its group. `room` is how many bytes of keys fit
+// their buffer.
+pub type Sample { pub readonly keys: KeyList, pub readonly positions: List<Int>, room: Int = 0 }
 
 fn Sample.memory(self) -> Int { @keys.byte_count() + @keys.count() * bytes_per_key }
+
+fn Sample.reserve(edit self, keys: Int, bytes: Int) {
+  @keys.reserve(keys, bytes)
+  @positions.reserve_exact(keys)
+  @room = max(@room, @keys.byte_count() + bytes)
+}
+
+fn Sample.add(edit self, position: Int, key: [u8], max_memory: Int) {
+  // The buffer doubles, as it would by itself, but not past the budget.
+  if @keys.byte_count() + key.size > @room {
+    @reserve(0, max(min(@keys.byte_count(), max_memory - @memory()), max(key.size, min_room)))
+  }
+
+  @keys.push(key)
+  @positions.push(position)
+}
 
 // Returns a sample and its prefixes, which together take about `spare_bytes` at most.
 pub fn take_sample<E>(
@@ -48,8 +68,7 @@ pub fn take_sample<E>(
       for position in start + run..start + next_run {
         if sample.keys.count() >= min_sample_size and sample.memory() > max_memory { break }
         fetch(group[position], edit key)
-        sample.keys.push(key)
-        sample.positions.push(position)
+        sample.add(position, key, max_memory)
       }
     }
 
@@ -67,8 +86,7 @@ pub fn take_sample<E>(
     }
 
     more_keys = (next_run - run) * stretches
-    sample.keys.reserve(more_keys, sample.keys.byte_count() / run * (next_run - run) * 9 / 8)
-    sample.positions.reserve_exact(more_keys)
+    sample.reserve(more_keys, sample.keys.byte_count() / run * (next_run - run) * 9 / 8)
   }
 }
 

@@ -91,9 +91,16 @@ pub fn Survey.prefixes(
 
   var min_lone_gain = if @lone_share() >= min_lone_share { min_gain } else { longest }
   var total = @total(min_lone_gain)
-  while min_lone_gain < longest and total.bytes + total.count * bytes_per_prefix > max_memory {
+  while min_lone_gain < longest and total.memory() > max_memory {
     min_lone_gain += 1 + min_lone_gain / 8
     total = @total(min_lone_gain)
+  }
+
+  // The total also counts prefixes that later ones take over from. If it's still too much, they're
+  // all neighbors' prefixes, and each one that stays has two keys of its own.
+  if total.memory() > max_memory {
+    total.count = min(total.count, keys.count() / 2)
+    total.bytes = min(total.bytes, keys.byte_count() / 2)
   }
 
   builder.reserve(total.count, total.bytes)
@@ -102,6 +109,8 @@ pub fn Survey.prefixes(
 }
 
 type Total { count: Int = 0, bytes: Int = 0 }
+
+fn Total.memory(self) -> Int { @bytes + @count * bytes_per_prefix }
 
 fn Survey.total(self, min_lone_gain: Int) -> Total {
   var total = Total {}

@@ -1,0 +1,79 @@
+// Holds sorts of long keys to the memory that README.md promises. Each case leans on one of the
+// things that keep memory fixed, and needs more than the promise if that's taken away.
+import /src/radix { max_buffered }
+import ./checks { is_stable_order, sort_within }
+import ./decoys { Decoys, hash }
+
+// Keys in one cluster only differ at their ends. A case with a misled round does its work in the
+// second, which has less memory to spare.
+table Case           | count: Int | key_size: Int | clusters: Int | misled_rounds: u8 {
+  // A sample stops at its budget.
+  long_sample        | 100_000    | 8000          | 8             | 0
+  long_later_sample  | 100_000    | 8000          | 8             | 1
+  // The sample's buffer would double just before it's full, and most of its keys give a prefix.
+  full_sample        | 360_000    | 2000          | 722           | 0
+  full_later_sample  | 540_000    | 2000          | 1082          | 1
+  // The sample grows, to find many small clusters.
+  grown_sample       | 400_000    | 40            | 20_000        | 0
+  grown_later_sample | 400_000    | 40            | 20_000        | 1
+  // A batch doesn't hold a key in every lane, on top of the prefixes.
+  long_batches       | 300        | 500_000       | 6             | 0
+  // These prefixes are too long to skip. So the first 64 keys are held whole, and have to be freed
+  // before the next cluster is sampled. That one is abandoned, and merged.
+  held_then_sampled  | 200        | 1_000_000     | 2             | 0
+  // The budget stops growing, even though each key's prefix takes over from the one before.
+  nested_prefixes    | 4_000_000  | 1000          | 1500          | 1
+}
+
+fn add_key(case: Case, decoys: Decoys, record: Int, edit key: List<u8>) {
+  key.reserve_exact(case.key_size)  // Spare room in a key is the caller's own doing.
+  decoys.add_key(record, edit key, (edit tail) => {
+    tail.put_be64(
+      if case is :held_then_sampled { u64(record >= 64) } else { hash(record) % u64(case.clusters) }
+    )
+    if case is :nested_prefixes {
+      return tail.grow_to(case.key_size - Int(hash(record) >> 56), 0)
+    }
+
+    tail.grow_to(case.key_size - 8, '-')
+    tail.put_be64(hash(record))
+  })
+}
+
+fn promised_bytes(count: Int, key_size: Int) -> Int {
+  16 * count + min(16 * count, 42 << 20) + 65 * key_size + 1_000_000
+}
+
+fn is_sorted_within(bytes: Int, count: Int, add: concurrent fn(Int, edit List<u8>)) -> Bool {
+  sort_within(bytes, count, add) is some(sorted) and is_stable_order(sorted.order, count, add)
+}
+
+fn main() -> u8 {
+  var failures = 0
+  for case in Case.all {
+    decoys = Decoys(case.count, case.misled_rounds)
+    bytes = promised_bytes(case.count, case.key_size)
+    if not is_sorted_within(
+      bytes,
+      case.count,
+      (record, edit key) => add_key(case, decoys, record, edit key),
+    ) {
+      Log.line("{case.name} wasn't sorted within {bytes} bytes")
+      failures += 1
+    }
+  }
+
+  // The radix sort's buffers fill up, and then need one more entry, where a list would double. The
+  // sample is tiny, so all that's past 16 bytes a record is buffers.
+  count = 2 * max_buffered - 1
+  if not is_sorted_within(
+    16 * count + (1 << 20),
+    count,
+    (record, edit key) => key.push(u8(1 - record % 2)),
+  ) {
+    Log.line("the buffers took over 1 MB")
+    failures += 1
+  }
+
+  u8(failures)
+}
