@@ -4,9 +4,12 @@
 // back up every edge, in order. A key follows the tree for some bytes and then parts from it. Its
 // place is the number of steps that the walk takes to get there. So keys with different places are
 // in the order of their places, and keys with the same place agree up to it.
+part proofs/places
+
 import masks
 import ./entries { Entry, Layout }
 import ./key_list { KeyList, block_size, shared_size }
+import ./proofs/strings { between, next_byte_decides, parts_before, shared_bytes }
 
 // This is the longest prefix whose places fit every layout.
 pub const max_prefix_size = (1 << 19) - 1
@@ -34,18 +37,22 @@ type Prefix { start: u32, size: u32, sides: [Side; 2] }
 // number of its prefix.
 type Node { digits: u32, first: u32, offset: u32, shift: u32 where it <= 5 }
 
-// No prefix starts with another.
+// No prefix starts with another. `words` has each one's bytes, for the proofs.
 pub type Prefixes {
   pub readonly layout: Layout,
   bytes: List<u8>,
   prefixes: List<Prefix>,
   nodes: List<Node>,
+  words: ProofOnly<List<List<u8>>> = proof_only([[]]),
 }
 
 // This covers a Prefix, and up to two Nodes.
 pub const bytes_per_prefix = 64
 
 pub type Builder { set: Prefixes }
+  claim is_walk(@set.words, @set.prefixes)
+  claim are_stored(@set.words, @set.prefixes, @set.bytes)
+  claim @set.prefixes.last() is some(last) and last.start + last.size == @set.bytes.size
 
 pub fn Builder.new(layout: Layout) -> Builder {
   empty = Prefix { start: 0, size: 0, sides: [Side { depth: 0, skip: 0, place: 0 }; 2] }
@@ -76,6 +83,7 @@ pub fn Builder.add(edit self, prefix: [u8]) {
   if shared == last.size {
     last.size = u32(prefix.size)
     last.sides[after].place = u32(end_place)
+    @set.words = proof_only(@set.words.with_item_at(@set.words.size - 1, prefix))
     return @set.bytes.extend(prefix[shared..])
   }
 
@@ -88,6 +96,7 @@ pub fn Builder.add(edit self, prefix: [u8]) {
 
   @set.prefixes.push(Prefix { start, size: u32(prefix.size), sides })
   @set.bytes.extend(prefix)
+  @set.words = proof_only(@set.words + [prefix])
 }
 
 pub fn Builder.finish(take self) -> Prefixes {
@@ -219,4 +228,34 @@ inline fn Prefixes.place(self, padded_key: [u8], key_size: Int, nearest: Int) ->
   // The key passes all the prefixes that agree with the nearest one past that depth.
   passed = @prefixes[@outermost(nearest, side, depth)].sides[side]
   (Int(passed.place) + shared * (1 - 2 * side), shared)
+}
+
+// The claims are written in terms of these definitions, which are never compiled.
+
+pub spec fn Prefixes.is_valid(self) -> Bool {
+  is_walk(@words, @prefixes) and are_stored(@words, @prefixes, @bytes)
+}
+
+// Returns the most bytes that a key has of any prefix.
+pub spec fn Prefixes.skipped(self, key: [u8]) -> Int {
+  claim 0 <= result <= key.size or @words.is_empty()
+
+  skipped_in(@words, key, gap_of(@words, key))
+}
+
+pub spec fn Prefixes.place_of(self, key: [u8]) -> Int {
+  require @is_valid()
+
+  place_in(@words, @prefixes, key, gap_of(@words, key))
+}
+
+// Places are in the order of their keys, and keys with the same place agree up to it.
+pub proof fn places_agree_with_keys(set: Prefixes, a: [u8], b: [u8]) {
+  require set.is_valid(), not b.less(a)
+  claim set.place_of(a) <= set.place_of(b)
+  claim if set.place_of(a) == set.place_of(b) {
+    set.skipped(a) == set.skipped(b) <= shared_bytes(a, b)
+  }
+
+  places_rise(set.words, set.prefixes, a, b, gap_of(set.words, a), gap_of(set.words, b))
 }
