@@ -32,8 +32,14 @@ pub fn KeyList.clear(edit self) { @starts.truncate(1) }
 // Returns how many bytes are the same at the start of both, up to `limit`. Each has to go on for a
 // block past that.
 pub inline fn shared_size(a: [u8], b: [u8], limit: Int) -> Int {
+  claim min(limit, 0) <= result <= min(limit, min(a.size, b.size))
+  claim every i in 0..result { a[i] == b[i] }
+  claim result == limit or a.get(result) != b.get(result)
+
   var at: Size = 0
   loop {
+    invariant at <= min(a.size, b.size), every i in 0..at { a[i] == b[i] }
+
     block_a = a[at..at + block_size]
     block_b = b[at..at + block_size]
     differing = masks.bitmask_x32(k => block_a[k] != block_b[k])

@@ -4,12 +4,15 @@
 // back up every edge, in order. A key follows the tree for some bytes and then parts from it. Its
 // place is the number of steps that the walk takes to get there. So keys with different places are
 // in the order of their places, and keys with the same place agree up to it.
-part proofs/places
+part proofs/places, proofs/lookup
 
 import masks
 import ./entries { Entry, Layout }
 import ./key_list { KeyList, block_size, shared_size }
-import ./proofs/strings { between, next_byte_decides, parts_before, shared_bytes }
+import ./proofs/strings {
+  between, digit_at, next_byte_decides, next_digit_decides, parts_before, shared_bytes,
+  shared_digits, triangle,
+}
 
 // This is the longest prefix whose places fit every layout.
 pub const max_prefix_size = (1 << 19) - 1
@@ -20,7 +23,11 @@ pub const lanes = 64
 // A byte is two digits: its top three bits and its low five, which tell letters apart in one step.
 // A depth counts digits from the start of a key, whose first digit is at depth 1. This returns the
 // depth where two keys part, given how many bytes they share and their next bytes.
-fn parting_depth(shared: Int, a: u8, b: u8) -> Int { 2 * shared + 1 + Int((a ^ b) < 32) }
+fn parting_depth(shared: Int, a: u8, b: u8) -> Int {
+  claim result == 2 * shared + 1 + Int(a / 32 == b / 32)
+
+  2 * shared + 1 + Int((a ^ b) < 32)
+}
 
 // What lies on one side of a prefix. `depth` is where it parts from its neighbor there, or 0.
 // `skip` is the nearest prefix on that side that parts from its own neighbor sooner. `place` is for
@@ -50,7 +57,7 @@ pub type Prefixes {
 pub const bytes_per_prefix = 64
 
 pub type Builder { set: Prefixes }
-  claim is_walk(@set.words, @set.prefixes)
+  claim is_walk(@set.words, @set.prefixes), has_depths(@set.words, @set.prefixes)
   claim are_stored(@set.words, @set.prefixes, @set.bytes)
   claim @set.prefixes.last() is some(last) and last.start + last.size == @set.bytes.size
 
@@ -100,25 +107,67 @@ pub fn Builder.add(edit self, prefix: [u8]) {
 }
 
 pub fn Builder.finish(take self) -> Prefixes {
+  claim result.is_valid(), result.layout == @set.layout
+
   var set = take @set
-  for at in 1..set.prefixes.size { set.link(at, before, at - 1) }
-  for at in reverse 0..set.prefixes.size - 1 { set.link(at, after, at + 1) }
+  link_before(edit set.prefixes)
+  link_after(edit set.prefixes)
   set.add_nodes()
   set.bytes.grow_by(block_size, 0)
   set
 }
 
-fn Prefixes.link(edit self, at: Int, side: Int, neighbor: Int) {
-  depth = Int(@prefixes[at].sides[side].depth)
+fn link_before(edit prefixes: [Prefix]) {
+  proved require prefixes.size > 0 and prefixes[0].sides[before].depth == 0
+  claim are_relinked(prefixes, old prefixes, before), are_linked(prefixes, before, 0, prefixes.size)
+
+  for at in 1..prefixes.size {
+    invariant are_relinked(prefixes, old prefixes, before), are_linked(prefixes, before, 0, at)
+
+    link(edit prefixes, at, before, at - 1)
+  }
+}
+
+fn link_after(edit prefixes: [Prefix]) {
+  proved require prefixes.last() is some(last) and last.sides[after].depth == 0
+  claim are_relinked(prefixes, old prefixes, after), are_linked(prefixes, after, 0, prefixes.size)
+
+  for at in reverse 0..prefixes.size - 1 {
+    invariant are_relinked(prefixes, old prefixes, after),
+      are_linked(prefixes, after, at, prefixes.size)
+
+    link(edit prefixes, at, after, at + 1)
+  }
+}
+
+inline fn link(edit prefixes: [Prefix], at: Int, side: Int, neighbor: Int) {
+  depth = Int(prefixes[at].sides[side].depth)
   if depth > 0 {
-    @prefixes[at].sides[side].skip = u32(@outermost(neighbor, side, depth - 1))
+    prefixes[at].sides[side].skip = u32(outermost(prefixes, neighbor, side, depth - 1))
   }
 }
 
 // Returns the farthest prefix on one side of `from` that agrees with it past a depth.
-fn Prefixes.outermost(self, from: Int, side: Int, depth: Int) -> Int {
+fn outermost(prefixes: [Prefix], from: Int, side: Int, depth: Int) -> Int {
+  spec is_linked = depth >= 0
+    and if side == after {
+      are_linked(prefixes, after, from, prefixes.size)
+    } else {
+      are_linked(prefixes, before, 0, from + 1)
+    }
+
+  claim 0 <= result < prefixes.size, 0 <= side <= 1, prefixes[result].sides[side].depth <= depth
+  claim if is_linked { agree_past(prefixes, from, result, side, depth) }
+
   var at = from
-  while @prefixes[at].sides[side].depth > depth { at = @prefixes[at].sides[side].skip }
+  while prefixes[at].sides[side].depth > depth {
+    invariant if is_linked and 0 <= from < prefixes.size {
+      agree_past(prefixes, from, at, side, depth)
+    }
+
+    at = prefixes[at].sides[side].skip
+  }
+
   at
 }
 
@@ -139,7 +188,7 @@ fn Prefixes.add_nodes(edit self) {
     var node = Node { digits: 0, first: children, offset: (depth - 1) / 2, shift: depth % 2 * 5 }
     var start = first
     while start <= last {
-      end = @outermost(start, after, depth)
+      end = outermost(@prefixes, start, after, depth)
       digit = (@bytes[@prefixes[start].start + node.offset] >> node.shift) & 31
       if start > first { node.digits |= u32(1) << digit }
       ranges.push_back((start, end))
@@ -214,6 +263,13 @@ inline fn Prefixes.nearest(self, bytes: [u8], starts: [Int]) -> [u32; lanes] {
 
 // Returns a key's place, and how many of its bytes come before that.
 inline fn Prefixes.place(self, padded_key: [u8], key_size: Int, nearest: Int) -> (Int, Int) {
+  spec is_nearest = @is_valid()
+    and 0 <= key_size <= padded_key.size
+    and leads_to(@words, @prefixes, padded_key[..key_size], nearest, nearest)
+  claim if is_nearest {
+    result.0 == @place_of(padded_key[..key_size]) and result.1 == @skipped(padded_key[..key_size])
+  }
+
   prefix = @prefixes[nearest]
   padded_prefix = @bytes[prefix.start..]
   shared = shared_size(padded_key, padded_prefix, min(key_size, prefix.size))
@@ -226,14 +282,33 @@ inline fn Prefixes.place(self, padded_key: [u8], key_size: Int, nearest: Int) ->
   depth = if goes_on { parting_depth(shared, ours, theirs) } else { 2 * shared }
 
   // The key passes all the prefixes that agree with the nearest one past that depth.
-  passed = @prefixes[@outermost(nearest, side, depth)].sides[side]
-  (Int(passed.place) + shared * (1 - 2 * side), shared)
+  passed = outermost(@prefixes, nearest, side, depth)
+  proof if is_nearest {
+    spec key = padded_key[..key_size]
+    prove shared == shared_bytes(key, @words[nearest])
+    if shared == prefix.size {
+      prove passed == nearest
+      whole_prefix_is_next(@words, @prefixes, key, nearest)
+      place_from_neighbor(self, key, nearest, after)
+    } else {
+      next_byte_decides(key, @words[nearest])
+      unfold shared_digits(key, @words[nearest])
+      passed_prefix_is_next(@words, @prefixes, key, nearest, passed, side, depth)
+      place_from_neighbor(self, key, passed, side)
+    }
+  }
+
+  (Int(@prefixes[passed].sides[side].place) + shared * (1 - 2 * side), shared)
 }
 
 // The claims are written in terms of these definitions, which are never compiled.
 
 pub spec fn Prefixes.is_valid(self) -> Bool {
-  is_walk(@words, @prefixes) and are_stored(@words, @prefixes, @bytes)
+  is_walk(@words, @prefixes)
+    and has_depths(@words, @prefixes)
+    and are_stored(@words, @prefixes, @bytes)
+    and are_linked(@prefixes, before, 0, @prefixes.size)
+    and are_linked(@prefixes, after, 0, @prefixes.size)
 }
 
 // Returns the most bytes that a key has of any prefix.
