@@ -1,7 +1,38 @@
-// This file is only here for its proofs. They cover the whole of an abbreviation against one
-// prefix. Against several, they cover all but finding the key's place, which src/prefixes.tests
-// tests.
+// This file is only here for its proofs, of the laws that abbreviations keep.
 import ./src/entries { Entry, Layout }
+import ./src/prefixes { Prefixes }
+import ./src/proofs/strings { shared_bytes }
+
+// No prefixes, however many and however misleading, can make abbreviations disagree with keys.
+pub proof fn any_prefixes_keep_the_order(
+  set: Prefixes,
+  first: Entry,
+  second: Entry,
+  a: [u8],
+  b: [u8],
+  i: Int,
+  j: Int,
+) {
+  require set.abbreviates(first, a, i), set.abbreviates(second, b, j)
+
+  spec are_tied = set.layout.are_tied(first, second)
+  claim if not are_tied { first.is_before(second) == a.less(b) and a != b }
+  claim if are_tied { first.is_before(second) == (i < j) }
+  claim if are_tied and set.layout.is_whole_key(first) { a == b }
+  claim if are_tied { a == b or shared_bytes(a, b) >= set.skipped(a) + 8 }
+
+  spec p = set.skipped(a)
+  fields_decide(set.layout, first, second)
+  if not b.less(a) { prefixes.places_agree_with_keys(set, a, b) }
+  if not a.less(b) { prefixes.places_agree_with_keys(set, b, a) }
+  if set.place_of(a) == set.place_of(b) {
+    less_past(a, b, p)
+    less_past(b, a, p)
+    if a.less(b) { lesser_bytes_have_no_greater_word(a[p..], b[p..]) }
+    if b.less(a) { lesser_bytes_have_no_greater_word(b[p..], a[p..]) }
+    if are_tied { equal_words_have_equal_bytes(a[p..], b[p..]) }
+  }
+}
 
 // No one prefix, however misleading, can make the abbreviations disagree with the keys.
 pub proof fn one_prefix_keeps_the_order(

@@ -12,6 +12,7 @@ const max_batch_bytes = 1 << 16
 
 // What's left of a sample once its keys are freed: its prefixes, and its records' entries.
 pub type Plan { prefixes: Prefixes, positions: List<Int>, highs: List<Int>, lows: List<Int> }
+  claim @prefixes.is_valid()
 
 // Samples the group, with about `spare_bytes` of memory at most.
 pub fn Plan.new<E>(
@@ -71,6 +72,7 @@ fn abbreviate_in_batches<E>(
   fetch: fn(Record, edit List<u8>) fails E,
 ) fails E {
   require highs.size == group.size
+  proved require prefixes.is_valid()
 
   var batch = KeyList(), key = List<u8>(), start = 0
   while start < group.size {
@@ -98,6 +100,7 @@ fn abbreviate_in_batches<E>(
 // Replaces each key's record in `lows` with its entry's low half.
 fn abbreviate_keys(prefixes: Prefixes, keys: KeyList, edit highs: [Int], edit lows: [Int]) {
   require highs.size == keys.count(), lows.size == keys.count()
+  proved require prefixes.is_valid()
 
   for start in 0..lows.size by lanes {
     end = min(start + lanes, lows.size)

@@ -4,7 +4,7 @@
 // back up every edge, in order. A key follows the tree for some bytes and then parts from it. Its
 // place is the number of steps that the walk takes to get there. So keys with different places are
 // in the order of their places, and keys with the same place agree up to it.
-part proofs/places, proofs/lookup
+part proofs/places, proofs/lookup, proofs/tree
 
 import masks
 import ./entries { Entry, Layout }
@@ -44,13 +44,15 @@ type Prefix { start: u32, size: u32, sides: [Side; 2] }
 // number of its prefix.
 type Node { digits: u32, first: u32, offset: u32, shift: u32 where it <= 5 }
 
-// No prefix starts with another. `words` has each one's bytes, for the proofs.
+// No prefix starts with another. For the proofs, `words` has each one's bytes, and `spans` has the
+// first and the last prefix below each node.
 pub type Prefixes {
   pub readonly layout: Layout,
   bytes: List<u8>,
   prefixes: List<Prefix>,
   nodes: List<Node>,
   words: ProofOnly<List<List<u8>>> = proof_only([[]]),
+  spans: ProofOnly<List<(Int, Int)>> = proof_only([]),
 }
 
 // This covers a Prefix, and up to two Nodes.
@@ -60,6 +62,7 @@ pub type Builder { set: Prefixes }
   claim is_walk(@set.words, @set.prefixes), has_depths(@set.words, @set.prefixes)
   claim are_stored(@set.words, @set.prefixes, @set.bytes)
   claim @set.prefixes.last() is some(last) and last.start + last.size == @set.bytes.size
+  claim @set.nodes.is_empty()
 
 pub fn Builder.new(layout: Layout) -> Builder {
   empty = Prefix { start: 0, size: 0, sides: [Side { depth: 0, skip: 0, place: 0 }; 2] }
@@ -173,34 +176,122 @@ fn outermost(prefixes: [Prefix], from: Int, side: Int, depth: Int) -> Int {
 
 // Builds the tree a level at a time, which keeps its busiest nodes together.
 fn Prefixes.add_nodes(edit self) {
+  proved require @has_prefixes(), @nodes.is_empty()
+  claim is_tree(@words, @prefixes, @spans, @nodes), @nodes.size == @spans.size
+
   var ranges = Deque<(Int, Int)>()
   ranges.push_back((0, @prefixes.size - 1))
-  while ranges.pop_front() is some((first, last)) {
+  @spans = proof_only([(0, @prefixes.size - 1)])
+  loop {
+    invariant is_tree(@words, @prefixes, @spans, @nodes), ranges.items() == @spans[@nodes.size..]
+    invariant every span in @spans { is_span(@prefixes, span) }
+
+    (first, last) = ranges.pop_front() else break
     if first == last {
       @nodes.push(Node { digits: 0, first: u32(first), offset: 0, shift: 0 })
       continue
     }
 
-    var depth = u32.max_value()
-    for prefix in @prefixes[first..last] { depth = min(depth, prefix.sides[after].depth) }
-
-    children = u32(@nodes.size + 1 + ranges.size)
-    var node = Node { digits: 0, first: children, offset: (depth - 1) / 2, shift: depth % 2 * 5 }
-    var start = first
-    while start <= last {
-      end = outermost(@prefixes, start, after, depth)
-      digit = (@bytes[@prefixes[start].start + node.offset] >> node.shift) & 31
-      if start > first { node.digits |= u32(1) << digit }
-      ranges.push_back((start, end))
-      start = end + 1
-    }
-
+    spec waiting = ranges.items()
+    spec spans = @spans
+    node = @fork(first, last, @nodes.size + 1, edit ranges)
+    @spans = proof_only(@spans + ranges.items()[waiting.size..])
+    proof more_spans(@words, @prefixes, spans, @spans, @nodes)
+    prove is_node(@words, @prefixes, @spans, node, (first, last))
     @nodes.push(node)
   }
 }
 
+// Returns the node for two or more prefixes, and queues its children. The queue's first range will
+// be node number `next`.
+inline fn Prefixes.fork(
+  self,
+  first: Int,
+  last: Int,
+  next: Int,
+  edit ranges: Deque<(Int, Int)>,
+) -> Node {
+  proved require @has_prefixes(), first < last, is_span(@prefixes, (first, last))
+
+  spec queued = (old ranges).size
+  claim (old ranges).items().is_prefix_of(ranges.items())
+  claim every i in queued..ranges.size { is_span(@prefixes, ranges.items()[i]) }
+  claim result.digits != 0, result.first == next + queued, result.shift == 0 or result.shift == 5
+  claim agree_past(@prefixes, first, last, after, result.depth() - 1)
+  claim are_children(
+    @words,
+    @prefixes,
+    (first, last),
+    result.depth(),
+    result.digits,
+    ranges.items(),
+    queued,
+    32,
+  )
+
+  var depth = u32.max_value()
+  for at in first..last {
+    invariant agree_past(@prefixes, first, at, after, Int(depth) - 1)
+    invariant at == first or not agree_past(@prefixes, first, at, after, depth)
+    invariant at > first or depth == u32.max_value()
+
+    depth = min(depth, @prefixes[at].sides[after].depth)
+  }
+
+  (offset, shift) = ((depth - 1) / 2, depth % 2 * 5)
+  children = u32(next + ranges.size)
+  var digits = u32(0), start = first
+  while start <= last {
+    spec limit = if start == first {
+      0
+    } else if start <= last {
+      digit_at(@words[start], depth)
+    } else {
+      32
+    }
+
+    invariant first <= start <= last + 1, (old ranges).items().is_prefix_of(ranges.items())
+    invariant every i in queued..ranges.size { is_span(@prefixes, ranges.items()[i]) }
+    invariant ranges.size == queued + digits.count_ones() + Int(start > first)
+    invariant if start == first {
+      digits == 0
+    } else {
+      digits != 0 or agree_past(@prefixes, first, start - 1, after, depth)
+    }
+
+    invariant if first < start <= last {
+      @prefixes[start].sides[before].depth == depth and limit >= 0 and digits >> limit == 0
+    }
+
+    invariant are_children(
+      @words,
+      @prefixes,
+      (first, last),
+      depth,
+      digits,
+      ranges.items(),
+      queued,
+      limit,
+    )
+
+    end = outermost(@prefixes, start, after, depth)
+    prove end <= last
+    digit = (@bytes[@prefixes[start].start + offset] >> shift) & 31
+    prove if start > first { digit == digit_at(@words[start], depth) }
+    proof if end < last { digits_rise(@words, @prefixes, start, end, depth) }
+    proof if start > first { new_child_is_last(digits, digit) }
+    if start > first { digits |= u32(1) << digit }
+    ranges.push_back((start, end))
+    start = end + 1
+  }
+
+  Node { digits, first: children, offset, shift }
+}
+
 // Returns the prefix if there's only one, so that there's no need to look keys up.
 pub fn Prefixes.only_prefix(self) -> [u8]? {
+  claim if @is_valid() and result is some(prefix) { @is_just(prefix) }
+
   if @prefixes.size == 1 { @bytes[..@prefixes[0].size] } else { none }
 }
 
@@ -214,6 +305,11 @@ pub simd fn Prefixes.abbreviate(
   edit lows: [Int],
 ) {
   require 0 < lows.size <= lanes, highs.size == lows.size
+  proved require @is_valid()
+  claim 0 <= first <= keys.keys.size - lows.size
+  claim every lane in 0..lows.size {
+    @abbreviates(Entry.at(highs, lows, lane), keys.keys[first + lane], (old lows)[lane])
+  }
 
   starts = keys.starts[first..first + lows.size + 1]
   nearest = @nearest(keys.bytes, starts[..lows.size])
@@ -225,8 +321,14 @@ pub simd fn Prefixes.abbreviate(
   }
 
   for lane in 0..lows.size {
+    invariant lows[lane..] == (old lows)[lane..]
+    invariant every k in 0..lane {
+      @abbreviates(Entry.at(highs, lows, k), keys.keys[first + k], (old lows)[k])
+    }
+
     padded = keys.bytes[starts[lane]..]
     size = starts[lane + 1] - starts[lane]
+    prove padded[..size] == keys.keys[first + lane]
     (place, shared) = @place(padded, size, nearest[lane])
     @layout.pack(place, padded[shared..size], lows[lane]).store(edit highs, edit lows, lane)
   }
@@ -237,21 +339,39 @@ pub simd fn Prefixes.abbreviate(
 // its first. Once a key has ended, any branch will do, so it doesn't matter what's read.
 inline fn Prefixes.nearest(self, bytes: [u8], starts: [Int]) -> [u32; lanes] {
   require 0 < starts.size <= lanes, bytes.size > 0
+  proved require @is_valid(), every start in starts { 0 <= start <= bytes.size }
+  claim every lane in 0..starts.size { @has_led(bytes[starts[lane]..], result[lane], false) }
 
   var offsets = [Size(0); lanes]
   for lane, start in starts { offsets[lane] = start }
+  prove every lane in 0..starts.size { @has_led(bytes[starts[lane]..], 0, true) } by {
+    root_leads(self, bytes[starts[lane]..])
+  }
 
   // The lanes that are still searching are a mask and not a list, since a store to an address that
   // depends on a node would hold up the next lanes' loads.
   var reached = [u32(0); lanes], searching = u64.max_value() >> (64 - starts.size)
   while searching != 0 {
+    invariant every k in starts.size..lanes { not has_bit(searching, k) }
+    invariant every k in 0..starts.size {
+      @has_led(bytes[starts[k]..], reached[k], has_bit(searching, k))
+    }
+
     var waiting = searching
     while waiting != 0 {
+      invariant every k in starts.size..lanes { not has_bit(searching, k) }
+      invariant every k in 0..starts.size {
+        @has_led(bytes[starts[k]..], reached[k], has_bit(searching, k))
+      }
+
+      invariant every k in 0..lanes { has_bit(searching, k) or not has_bit(waiting, k) }
+
       lane = masks.first_set_bit(waiting)
       waiting = masks.clear_first_set_bit(waiting)
       node = @nodes[reached[lane]]
       byte = bytes[min(offsets[lane] + node.offset, bytes.size - 1)]
       next = node.first + u32((node.digits <<% (~(u32(byte) >> node.shift) & 31)).count_ones())
+      proof node_leads_on(self, bytes[starts[lane]..], reached[lane], byte, next)
       reached[lane] = next
       @nodes.prefetch(next)
       searching ^= u64(node.digits == 0) << lane
@@ -263,12 +383,10 @@ inline fn Prefixes.nearest(self, bytes: [u8], starts: [Int]) -> [u32; lanes] {
 
 // Returns a key's place, and how many of its bytes come before that.
 inline fn Prefixes.place(self, padded_key: [u8], key_size: Int, nearest: Int) -> (Int, Int) {
-  spec is_nearest = @is_valid()
-    and 0 <= key_size <= padded_key.size
-    and leads_to(@words, @prefixes, padded_key[..key_size], nearest, nearest)
-  claim if is_nearest {
-    result.0 == @place_of(padded_key[..key_size]) and result.1 == @skipped(padded_key[..key_size])
-  }
+  proved require @is_valid(), 0 <= key_size <= padded_key.size, @has_led(padded_key, nearest, false)
+
+  spec key = padded_key[..key_size]
+  claim result.0 == @place_of(key), result.1 == @skipped(key)
 
   prefix = @prefixes[nearest]
   padded_prefix = @bytes[prefix.start..]
@@ -283,8 +401,9 @@ inline fn Prefixes.place(self, padded_key: [u8], key_size: Int, nearest: Int) ->
 
   // The key passes all the prefixes that agree with the nearest one past that depth.
   passed = outermost(@prefixes, nearest, side, depth)
-  proof if is_nearest {
-    spec key = padded_key[..key_size]
+  proof {
+    unfold @has_led(padded_key, nearest, false)
+    prove leads_to(@words, @prefixes, key, nearest, nearest)
     prove shared == shared_bytes(key, @words[nearest])
     if shared == prefix.size {
       prove passed == nearest
@@ -304,6 +423,10 @@ inline fn Prefixes.place(self, padded_key: [u8], key_size: Int, nearest: Int) ->
 // The claims are written in terms of these definitions, which are never compiled.
 
 pub spec fn Prefixes.is_valid(self) -> Bool {
+  @has_prefixes() and is_tree(@words, @prefixes, @spans, @nodes) and @nodes.size == @spans.size
+}
+
+spec fn Prefixes.has_prefixes(self) -> Bool {
   is_walk(@words, @prefixes)
     and has_depths(@words, @prefixes)
     and are_stored(@words, @prefixes, @bytes)
@@ -324,6 +447,11 @@ pub spec fn Prefixes.place_of(self, key: [u8]) -> Int {
   place_in(@words, @prefixes, key, gap_of(@words, key))
 }
 
+// Whether this is a record's entry, if it has that key.
+pub spec fn Prefixes.abbreviates(self, entry: Entry, key: [u8], record: Int) -> Bool {
+  @is_valid() and @layout.holds(entry, @place_of(key), key[@skipped(key)..], record)
+}
+
 // Places are in the order of their keys, and keys with the same place agree up to it.
 pub proof fn places_agree_with_keys(set: Prefixes, a: [u8], b: [u8]) {
   require set.is_valid(), not b.less(a)
@@ -333,4 +461,18 @@ pub proof fn places_agree_with_keys(set: Prefixes, a: [u8], b: [u8]) {
   }
 
   places_rise(set.words, set.prefixes, a, b, gap_of(set.words, a), gap_of(set.words, b))
+}
+
+pub spec fn Prefixes.is_just(self, prefix: [u8]) -> Bool { @is_valid() and @words == [prefix] }
+
+// `Layout.abbreviate` gives the same entry as a lookup would.
+pub proof fn one_prefix_needs_no_lookup(set: Prefixes, prefix: [u8], key: [u8]) {
+  require set.is_just(prefix)
+
+  spec shared = shared_bytes(key, prefix)
+  spec is_after = shared < min(key.size, prefix.size) and key[shared] > prefix[shared]
+  claim set.skipped(key) == shared
+  claim set.place_of(key) == if is_after { 2 * prefix.size - shared } else { shared }
+
+  next_byte_decides(key, prefix)
 }

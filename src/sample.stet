@@ -58,6 +58,7 @@ pub fn take_sample<E>(
   fetch: fn(Record, edit List<u8>) fails E,
 ) -> (Sample, Prefixes) fails E {
   require group.size >= min_sample_size
+  claim if succeeds { result.1.is_valid() and result.1.layout == layout }
 
   stretches = max(group.size / stretch_size, min_sample_size)
   max_memory = min(spare_bytes / 3 * 2, max_sample_memory)

@@ -80,6 +80,8 @@ pub fn Survey.prefixes(
   layout: Layout,
   max_memory: Int,
 ) -> Prefixes {
+  claim result.is_valid(), result.layout == layout
+
   var builder = Builder(layout)
   if @sufficient_prefix(group_size) is some(size) {
     builder.add(keys.key(0)[..size])

@@ -114,6 +114,8 @@ proof fn places_rise(words: [List<u8>], prefixes: [Prefix], a: [u8], b: [u8], i:
 
 spec fn are_stored(words: [List<u8>], prefixes: [Prefix], bytes: [u8]) -> Bool {
   words.size == prefixes.size and every i in 0..words.size {
-    prefixes[i].size == words[i].size and appears_at(bytes, words[i], prefixes[i].start)
+    (i > 0 or prefixes[i].start == 0)
+      and prefixes[i].size == words[i].size
+      and appears_at(bytes, words[i], prefixes[i].start)
   }
 }
