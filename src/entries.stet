@@ -135,3 +135,7 @@ pub spec fn Layout.holds(self, entry: Entry, place: Int, rest: [u8], record: Int
     and @length(entry) == min(rest.size, 9)
     and @record(entry) == record
 }
+
+pub spec fn Entry.differs_only_in(self, bits: Entry, other: Entry) -> Bool {
+  (@high ^ other.high) & ~bits.high == 0 and (@low ^ other.low) & ~bits.low == 0
+}
