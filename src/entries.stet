@@ -94,6 +94,11 @@ pub fn Entry.is_before(self, other: Entry) -> Bool {
 
 pub fn Entry.zero() -> Entry { Entry { high: 0, low: 0 } }
 
+// Also sets the bits in which `a` and `b` differ.
+pub fn Entry.with_differences(self, a: Entry, b: Entry) -> Entry {
+  Entry { high: @high | (a.high ^ b.high), low: @low | (a.low ^ b.low) }
+}
+
 pub fn Entry.leading_zeros(self) -> Int {
   if @high != 0 { @high.leading_zeros() } else { 64 + @low.leading_zeros() }
 }
@@ -138,4 +143,15 @@ pub spec fn Layout.holds(self, entry: Entry, place: Int, rest: [u8], record: Int
 
 pub spec fn Entry.differs_only_in(self, bits: Entry, other: Entry) -> Bool {
   (@high ^ other.high) & ~bits.high == 0 and (@low ^ other.low) & ~bits.low == 0
+}
+
+// Returns the entries that two lists of halves stand for.
+pub spec fn entries_of(highs: [Int], lows: [Int]) -> [Entry] {
+  opaque
+
+  require highs.size == lows.size
+  claim result.size == lows.size
+  claim every i in 0..lows.size { result[i] == Entry.of_halves(highs[i], lows[i]) }
+
+  range_list(0, lows.size).map(i => Entry.of_halves(highs[i], lows[i]))
 }
