@@ -3,6 +3,7 @@
 pub module
 
 import ./src/entries { max_record_bits }
+import ./src/fetcher { Fetcher }
 import ./src/sorter
 
 // A record's number is stored in 40 bits. Sorting this many would take 16 TiB of memory.
@@ -17,12 +18,9 @@ pub data Sorted { order: List<Int>, fetches: Int }
 // `fetch` is given a record's number and an empty list, and adds that record's whole key to the
 // list. It should give the same bytes each time. If it fails, the sort stops with that failure.
 pub fn sort<E>(count: RecordCount, fetch: fn(Int, edit List<u8>) fails E) -> Sorted fails E {
-  var fetches = 0
-  order = sorter.sorted_records(count, (record, edit key) => {
-    fetches += 1
-    key.clear()
-    fetch(record, edit key)
-  })
+  claim if succeeds { result.fetches == fetcher.call_fetch.calls.size }
 
-  Sorted { order, fetches }
+  var counter = Fetcher()
+  order = sorter.sorted_records(count, edit counter, fetch)
+  Sorted { order, fetches: counter.fetches }
 }

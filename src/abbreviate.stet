@@ -1,5 +1,6 @@
 // Turns a group of records into entries, and fetches each record exactly once to do so.
 import ./entries { Entry, Layout, Record }
+import ./fetcher { Fetcher }
 import ./key_list { KeyList }
 import ./prefixes { Prefixes, lanes }
 import ./sample
@@ -19,9 +20,12 @@ pub fn Plan.new<E>(
   group: [Int],
   layout: Layout,
   spare_bytes: Int,
-  fetch: fn(Record, edit List<u8>) fails E,
+  edit fetcher: Fetcher,
+  fetch: fn(Int, edit List<u8>) fails E,
 ) -> Plan fails E {
-  (taken, prefixes) = sample.take_sample(group, layout, spare_bytes, fetch)
+  claim if succeeds { fetcher.has_counted(old fetcher) }
+
+  (taken, prefixes) = sample.take_sample(group, layout, spare_bytes, edit fetcher, fetch)
   var lows = taken.positions.map(at => group[at]), highs = List.filled(lows.size, 0)
   abbreviate_keys(prefixes, taken.keys, edit highs, edit lows)
   Plan { prefixes, positions: taken.positions, highs, lows }
@@ -32,15 +36,17 @@ pub fn Plan.abbreviate<E>(
   take self,
   edit highs: [Int],
   edit group: [Int],
-  fetch: fn(Record, edit List<u8>) fails E,
+  edit fetcher: Fetcher,
+  fetch: fn(Int, edit List<u8>) fails E,
 ) fails E {
   require highs.size == group.size
+  claim if succeeds { fetcher.has_counted(old fetcher) }
 
   for at in @positions { group[at] = sampled_mark }
   if @prefixes.only_prefix() is some(prefix) {
-    abbreviate_past(prefix, @prefixes.layout, edit highs, edit group, fetch)
+    abbreviate_past(prefix, @prefixes.layout, edit highs, edit group, edit fetcher, fetch)
   } else {
-    abbreviate_in_batches(@prefixes, edit highs, edit group, fetch)
+    abbreviate_in_batches(@prefixes, edit highs, edit group, edit fetcher, fetch)
   }
 
   for number, at in @positions {
@@ -53,14 +59,16 @@ fn abbreviate_past<E>(
   layout: Layout,
   edit highs: [Int],
   edit group: [Int],
-  fetch: fn(Record, edit List<u8>) fails E,
+  edit fetcher: Fetcher,
+  fetch: fn(Int, edit List<u8>) fails E,
 ) fails E {
   require highs.size == group.size
+  claim if succeeds { fetcher.has_counted(old fetcher) }
 
   var key = List<u8>()
   for at in 0..group.size {
     if group[at] == sampled_mark { continue }
-    fetch(group[at], edit key)
+    fetcher.get(group[at], edit key, fetch)
     layout.abbreviate(key, prefix, group[at]).store(edit highs, edit group, at)
   }
 }
@@ -69,10 +77,12 @@ fn abbreviate_in_batches<E>(
   prefixes: Prefixes,
   edit highs: [Int],
   edit group: [Int],
-  fetch: fn(Record, edit List<u8>) fails E,
+  edit fetcher: Fetcher,
+  fetch: fn(Int, edit List<u8>) fails E,
 ) fails E {
   require highs.size == group.size
   proved require prefixes.is_valid()
+  claim if succeeds { fetcher.has_counted(old fetcher) }
 
   var batch = KeyList(), key = List<u8>(), start = 0
   while start < group.size {
@@ -85,7 +95,7 @@ fn abbreviate_in_batches<E>(
         record = 0
         key.clear()
       } else {
-        fetch(record, edit key)
+        fetcher.get(record, edit key, fetch)
       }
 
       batch.push(key)

@@ -1,5 +1,6 @@
 // The only place where whole keys are kept: a fixed number of slots, ranked by their keys.
 import ./entries { Record }
+import ./fetcher { Fetcher }
 
 pub const max_held = 64
 
@@ -16,9 +17,12 @@ pub fn HeldKeys.hold<E>(
   edit self,
   slot: Slot,
   record: Record,
-  fetch: fn(Record, edit List<u8>) fails E,
+  edit fetcher: Fetcher,
+  fetch: fn(Int, edit List<u8>) fails E,
 ) fails E {
-  fetch(record, edit @keys[slot])
+  claim if succeeds { fetcher.has_counted(old fetcher) }
+
+  fetcher.get(record, edit @keys[slot], fetch)
   @rank(slot)
 }
 
@@ -28,12 +32,14 @@ pub fn HeldKeys.hold_all<E>(
   edit self,
   count: Int,
   record_for: fn(Int) -> Record,
-  fetch: fn(Record, edit List<u8>) fails E,
+  edit fetcher: Fetcher,
+  fetch: fn(Int, edit List<u8>) fails E,
 ) fails E {
   require 0 <= count <= max_held
+  claim if succeeds { fetcher.has_counted(old fetcher) }
 
   @ranking.clear()
-  for slot in 0..count { fetch(record_for(slot), edit @keys[slot]) }
+  for slot in 0..count { fetcher.get(record_for(slot), edit @keys[slot], fetch) }
   for slot in 0..count { @rank(Slot(slot)) }
 }
 

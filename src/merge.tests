@@ -5,10 +5,9 @@ fn checked_merge(count: Int) -> List<Int> {
   var rng = random.new(count)
   keys = List.filled_by(count, _ => "{rng.below(count / 3 + 1)}")
   var group = List.filled_by(count, record => record)
-  var scratch = copy group, held = HeldKeys(), fetches = List.filled(count, 0)
-  sort(edit group, edit scratch, edit held, (record, edit key) => {
+  var scratch = copy group, held = HeldKeys(), fetcher = Fetcher(), fetches = List.filled(count, 0)
+  sort(edit group, edit scratch, edit held, edit fetcher, (record, edit key) => {
     fetches[record] += 1
-    key.clear()
     key.extend(keys[record])
   })
 

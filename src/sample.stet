@@ -1,5 +1,6 @@
 // Samples a group's keys, for the prefixes that they should be abbreviated past.
 import ./entries { Layout, Record }
+import ./fetcher { Fetcher }
 import ./key_list { KeyList }
 import ./prefixes { Prefixes }
 import ./survey { Survey }
@@ -55,9 +56,11 @@ pub fn take_sample<E>(
   group: [Int],
   layout: Layout,
   spare_bytes: Int,
-  fetch: fn(Record, edit List<u8>) fails E,
+  edit fetcher: Fetcher,
+  fetch: fn(Int, edit List<u8>) fails E,
 ) -> (Sample, Prefixes) fails E {
   require group.size >= min_sample_size
+  claim if succeeds { fetcher.has_counted(old fetcher) }
   claim if succeeds { result.1.is_valid() and result.1.layout == layout }
 
   stretches = max(group.size / stretch_size, min_sample_size)
@@ -68,7 +71,7 @@ pub fn take_sample<E>(
       start = run_start(stretch, stretches, group.size)
       for position in start + run..start + next_run {
         if sample.keys.count() >= min_sample_size and sample.memory() > max_memory { break }
-        fetch(group[position], edit key)
+        fetcher.get(group[position], edit key, fetch)
         sample.add(position, key, max_memory)
       }
     }

@@ -2,6 +2,7 @@
 // records that's still tied then becomes a group of its own.
 import ./abbreviate { Plan }
 import ./entries { Entry, Layout, Record }
+import ./fetcher { Fetcher }
 import ./held_keys { HeldKeys, max_held }
 import ./merge
 import ./radix { RadixSorter }
@@ -22,17 +23,22 @@ const first_spare_bytes = 18
 type Sorter { layout: Layout, held: HeldKeys, radix: RadixSorter }
 
 // Returns the records' numbers, in the order of their keys.
-pub fn sorted_records<E>(count: Size, fetch: fn(Record, edit List<u8>) fails E) -> List<Int>
-    fails E {
+pub fn sorted_records<E>(
+  count: Size,
+  edit fetcher: Fetcher,
+  fetch: fn(Int, edit List<u8>) fails E,
+) -> List<Int> fails E {
+  claim if succeeds { fetcher.has_counted(old fetcher) }
+
   var records = List.filled_by(count, record => record)
   var sorter = Sorter { layout: Layout(count), held: HeldKeys(), radix: RadixSorter() }
   if count <= max_held {
     var scratch = List.filled(count, 0)
-    sorter.sort(edit records, edit scratch, 0, fetch)
+    sorter.sort(edit records, edit scratch, 0, edit fetcher, fetch)
   } else {
-    plan = Plan(records, sorter.layout, first_spare_bytes * count, fetch)
+    plan = Plan(records, sorter.layout, first_spare_bytes * count, edit fetcher, fetch)
     var scratch = List.filled(count, 0)
-    sorter.run_round(plan, edit records, edit scratch, 0, fetch)
+    sorter.run_round(plan, edit records, edit scratch, 0, edit fetcher, fetch)
   }
 
   records
@@ -44,21 +50,23 @@ fn Sorter.sort<E>(
   edit group: [Int],
   edit scratch: [Int],
   poor_rounds: Int,
-  fetch: fn(Record, edit List<u8>) fails E,
+  edit fetcher: Fetcher,
+  fetch: fn(Int, edit List<u8>) fails E,
 ) fails E {
   require scratch.size == group.size
+  claim if succeeds { fetcher.has_counted(old fetcher) }
 
   // A group whose keys can all be held is merged too, since one fetch of each then settles it.
   if group.size <= max_held or poor_rounds >= max_poor_rounds {
-    return merge.sort(edit group, edit scratch, edit @held, fetch)
+    return merge.sort(edit group, edit scratch, edit @held, edit fetcher, fetch)
   }
 
   @held = HeldKeys()  // This frees the last merge's keys, which may be long.
-  plan = Plan(group, @layout, spare_bytes * group.size, fetch)
+  plan = Plan(group, @layout, spare_bytes * group.size, edit fetcher, fetch)
 
   // allow(may-not-terminate): each level is one of three poor rounds or an eighth of the last, so
   // there are at most 16.
-  @run_round(plan, edit group, edit scratch, poor_rounds, fetch)
+  @run_round(plan, edit group, edit scratch, poor_rounds, edit fetcher, fetch)
 }
 
 fn Sorter.run_round<E>(
@@ -67,11 +75,13 @@ fn Sorter.run_round<E>(
   edit group: [Int],
   edit scratch: [Int],
   poor_rounds: Int,
-  fetch: fn(Record, edit List<u8>) fails E,
+  edit fetcher: Fetcher,
+  fetch: fn(Int, edit List<u8>) fails E,
 ) fails E {
   require scratch.size == group.size
+  claim if succeeds { fetcher.has_counted(old fetcher) }
 
-  plan.abbreviate(edit scratch, edit group, fetch)
+  plan.abbreviate(edit scratch, edit group, edit fetcher, fetch)
   @radix.sort(edit scratch, edit group)
 
   var start = 0
@@ -80,7 +90,13 @@ fn Sorter.run_round<E>(
     end = unpack_tie(@layout, scratch, edit group, start)
     if end - start > 1 and not @layout.is_whole_key(first) {
       was_poor = (end - start) * poor_share > group.size
-      @sort(edit group[start..end], edit scratch[start..end], poor_rounds + Int(was_poor), fetch)
+      @sort(
+        edit group[start..end],
+        edit scratch[start..end],
+        poor_rounds + Int(was_poor),
+        edit fetcher,
+        fetch,
+      )
     }
 
     start = end
