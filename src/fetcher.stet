@@ -1,5 +1,6 @@
 // Every fetch goes through here, so that it's counted, and so that claims can say what was fetched.
 import ./entries { Record }
+import ./proofs/order { key_of }
 
 pub type Fetcher { pub readonly fetches: Int }
 
@@ -28,4 +29,9 @@ fn call_fetch<E>(record: Int, edit key: List<u8>, fetch: fn(Int, edit List<u8>) 
 // Whether the count has gone up by one for each call of the caller's function, since it was `was`.
 pub spec fn Fetcher.has_counted(self, was: Fetcher) -> Bool {
   @fetches == was.fetches + call_fetch.calls.size
+}
+
+// Whether the caller's function has given each record its key from `keys`, every time so far.
+pub spec fn gave(keys: [List<u8>]) -> Bool {
+  every call_fetch(record, key, _) returned _ { key == key_of(keys, record) }
 }

@@ -1,6 +1,7 @@
 // The only place where whole keys are kept: a fixed number of slots, ranked by their keys.
 import ./entries { Record }
-import ./fetcher { Fetcher }
+import ./fetcher { Fetcher, gave }
+import ./proofs/order { key_of }
 
 pub const max_held = 64
 
@@ -9,6 +10,9 @@ pub type Slot = u8 where it < max_held
 // `ranking` lists the slots in use, least key first. Of two equal keys, the lower slot comes first.
 // A slot keeps its buffer when it's released, so that most fetches don't allocate.
 pub type HeldKeys { keys: [List<u8>; max_held], pub readonly ranking: List<Slot> }
+  claim every j in 0..@ranking.size {
+    every i in 0..j { is_before(@keys, @ranking[i], @ranking[j]) }
+  }
 
 pub fn HeldKeys.new() -> HeldKeys { HeldKeys { keys: [List<u8>(); max_held], ranking: [] } }
 
@@ -20,41 +24,110 @@ pub fn HeldKeys.hold<E>(
   edit fetcher: Fetcher,
   fetch: fn(Int, edit List<u8>) fails E,
 ) fails E {
+  proved require not @is_in_use(slot)
   claim if succeeds { fetcher.has_counted(old fetcher) }
+  claim if succeeds {
+    every other in 0..max_held {
+      @is_in_use(other) == (other == slot or (old self).is_in_use(other))
+    }
+  }
+
+  claim every other: Slot { other == slot or @key(other) == (old self).key(other) }
+  claim if succeeds {
+    every keys: List<List<u8>> {
+      if gave(keys) { @key(slot) == key_of(keys, record) }
+    }
+  }
 
   fetcher.get(record, edit @keys[slot], fetch)
   @rank(slot)
 }
 
-// Releases every slot, and fills the first `count` of them. All the keys are fetched before any is
-// compared, so that the processor can overlap the fetches' cache misses.
+// Releases every slot, and fills the first `count` of them, from records that are `step` apart. All
+// the keys are fetched before any is compared, so that the processor can overlap the fetches' cache
+// misses.
 pub fn HeldKeys.hold_all<E>(
   edit self,
   count: Int,
-  record_for: fn(Int) -> Record,
+  records: [Int],
+  step: Int,
   edit fetcher: Fetcher,
   fetch: fn(Int, edit List<u8>) fails E,
 ) fails E {
   require 0 <= count <= max_held
   claim if succeeds { fetcher.has_counted(old fetcher) }
+  claim if succeeds {
+    @ranking.size == count and every slot in 0..max_held { @is_in_use(slot) == (slot < count) }
+  }
+
+  claim if succeeds {
+    every keys: List<List<u8>> {
+      if gave(keys) { @has_keys(keys, count, records, step) }
+    }
+  }
 
   @ranking.clear()
-  for slot in 0..count { fetcher.get(record_for(slot), edit @keys[slot], fetch) }
-  for slot in 0..count { @rank(Slot(slot)) }
+  for slot in 0..count {
+    invariant @ranking.is_empty(),
+      every keys: List<List<u8>> {
+        if gave(keys) { @has_keys(keys, slot, records, step) }
+      }
+
+    fetcher.get(records[slot * step], edit @keys[slot], fetch)
+  }
+
+  for slot in 0..count {
+    invariant @ranking.size == slot,
+      every other in 0..max_held { @is_in_use(other) == (other < slot) }
+
+    @rank(Slot(slot))
+  }
 }
 
 fn HeldKeys.rank(edit self, slot: Slot) {
-  at = @ranking.partition_point(other => @is_before(other, slot))
+  proved require not @is_in_use(slot)
+  claim @ranking.size == old @ranking.size + 1
+  claim every other in 0..max_held {
+    @is_in_use(other) == (other == slot or (old self).is_in_use(other))
+  }
+
+  at = @ranking.partition_point(other => is_before(@keys, other, slot))
+  spec was = @ranking
+  prove every i in 0..at { is_before(@keys, was[i], slot) }
+  prove every i in at..was.size { is_before(@keys, slot, was[i]) }
   @ranking.insert(at, slot)
 }
 
 pub fn HeldKeys.key(self, slot: Slot) -> [u8] { @keys[slot] }
 
-fn HeldKeys.is_before(self, a: Slot, b: Slot) -> Bool {
-  if a < b { not @keys[b].less(@keys[a]) } else { @keys[a].less(@keys[b]) }
+fn is_before(keys: [List<u8>; max_held], a: Slot, b: Slot) -> Bool {
+  if a < b { not keys[b].less(keys[a]) } else { keys[a].less(keys[b]) }
 }
 
 // Releases the slot that has the least key, and returns it.
 pub fn HeldKeys.release_least(edit self) -> Slot? {
+  claim result == (old @ranking).first()
+  claim every slot in 0..max_held {
+    @is_in_use(slot) == ((old self).is_in_use(slot) and result != Slot(slot))
+  }
+
   if @ranking.is_empty() { none } else { @ranking.remove(0) }
+}
+
+// The claims are written in terms of these definitions, which are never compiled.
+
+pub spec fn HeldKeys.is_in_use(self, slot: Int) -> Bool {
+  any other in @ranking { other == slot }
+}
+
+pub spec fn HeldKeys.has_keys(
+  self,
+  keys: [List<u8>],
+  count: Int,
+  records: [Int],
+  step: Int,
+) -> Bool {
+  every slot in 0..min(count, max_held) {
+    @keys[slot] == key_of(keys, records.get(slot * step) else 0)
+  }
 }

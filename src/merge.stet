@@ -1,7 +1,11 @@
 // A stable merge sort on whole keys. It merges 64 runs at a time and holds the first key of each,
 // so a record is fetched once in each pass, and not once for each comparison.
-import ./fetcher { Fetcher }
+part proofs/runs
+
+import ./fetcher { Fetcher, gave }
 import ./held_keys { HeldKeys, max_held }
+import ./proofs/lists
+import ./proofs/order { are_in_order, are_rising, key_of, precedes }
 
 // Sorts a group of records by their keys.
 pub fn sort<E>(
@@ -12,27 +16,95 @@ pub fn sort<E>(
   fetch: fn(Int, edit List<u8>) fails E,
 ) fails E {
   require scratch.size == group.size
-  claim if succeeds { fetcher.has_counted(old fetcher) }
+  claim if succeeds {
+    fetcher.has_counted(old fetcher) and is_permutation(group, old group)
+  }
 
+  claim if succeeds and are_rising(old group) {
+    every keys: List<List<u8>> {
+      if gave(keys) { are_in_order(keys, group) }
+    }
+  }
+
+  proof runs_of_one(group.size)
   var run_size = 1
   while run_size < group.size {
-    merged_size = run_size * max_held
-
-    // A last run that has nothing to merge with stays where it is, and isn't fetched.
-    for start in 0..group.size - run_size by merged_size {
-      end = min(start + merged_size, group.size)
-      merge_runs(
-        group[start..end],
-        run_size,
-        edit scratch[start..end],
-        edit held,
-        edit fetcher,
-        fetch,
-      )
-      group[start..end].copy_from(scratch[start..end])
+    invariant run_size > 0, is_permutation(group, old group)
+    invariant every keys: List<List<u8>> {
+      if gave(keys) and are_rising(old group) { has_runs(keys, group, run_size) }
     }
 
-    run_size = merged_size
+    merge_pass(edit group, run_size, edit scratch, edit held, edit fetcher, fetch)
+    run_size *= max_held
+  }
+
+  proof one_run(group.size, run_size)
+}
+
+fn merge_pass<E>(
+  edit group: [Int],
+  run_size: Int,
+  edit scratch: [Int],
+  edit held: HeldKeys,
+  edit fetcher: Fetcher,
+  fetch: fn(Int, edit List<u8>) fails E,
+) fails E {
+  require run_size > 0, scratch.size == group.size
+  claim if succeeds {
+    fetcher.has_counted(old fetcher) and is_permutation(group, old group)
+  }
+
+  claim if succeeds {
+    every keys: List<List<u8>> {
+      if gave(keys) and has_runs(keys, old group, run_size) {
+        has_runs(keys, group, run_size * max_held)
+      }
+    }
+  }
+
+  // A last run that has nothing to merge with stays where it is, and isn't fetched.
+  var start = 0
+  spec var merges = 0
+  while start < group.size - run_size {
+    invariant 0 <= start == merges * max_held * run_size, is_permutation(group, old group)
+    invariant every keys: List<List<u8>> {
+      if gave(keys) and has_runs(keys, old group, run_size) {
+        has_merged(keys, group, run_size, start)
+      }
+    }
+
+    end = min(start + run_size * max_held, group.size)
+    spec was = group
+    merge_runs(
+      group[start..end],
+      run_size,
+      edit scratch[start..end],
+      edit held,
+      edit fetcher,
+      fetch,
+    )
+    group[start..end].copy_from(scratch[start..end])
+    prove group[start..end] == scratch[start..end]
+    proof lists.part_reordered(group, was, start, end)
+    prove every keys: List<List<u8>> {
+      if gave(keys) and has_runs(keys, old group, run_size) {
+        has_merged(keys, group, run_size, start + run_size * max_held)
+      }
+    } by {
+      next_runs(keys, was, run_size, merges, start, end)
+      runs_merged(keys, group, was, run_size, merges, start, end)
+    }
+
+    start += run_size * max_held
+    spec merges += 1
+  }
+
+  prove every keys: List<List<u8>> {
+    if gave(keys) and has_runs(keys, old group, run_size) {
+      has_runs(keys, group, run_size * max_held)
+    }
+  } by {
+    pass_ends(keys, group, run_size, merges, start)
   }
 }
 
@@ -46,25 +118,68 @@ fn merge_runs<E>(
   fetch: fn(Int, edit List<u8>) fails E,
 ) fails E {
   require run_size > 0, merged.size == runs.size
-  claim if succeeds { fetcher.has_counted(old fetcher) }
+  claim if succeeds {
+    fetcher.has_counted(old fetcher) and is_permutation(merged, runs)
+  }
+
+  claim if succeeds {
+    every keys: List<List<u8>> {
+      if gave(keys) and has_runs(keys, runs, run_size) { are_in_order(keys, merged) }
+    }
+  }
 
   run_count = runs.size.ceil_div(run_size)
-  held.hold_all(run_count, run => runs[run * run_size], edit fetcher, fetch)
+  held.hold_all(run_count, runs, run_size, edit fetcher, fetch)
 
   // Runs of one record are merged as soon as they're ranked. Most ties take only this path.
   if run_size == 1 {
-    for at, run in held.ranking { merged[at] = runs[run] }
+    for at, run in held.ranking {
+      invariant every i in 0..at {
+        held.ranking[i] < runs.size and merged[i] == runs[held.ranking[i]]
+      }
+
+      merged[at] = runs[run]
+    }
+
+    proof runs_of_one(runs.size)
+    proof lists.gathered(merged, runs, held.ranking.map(run => Int(run)))
     return
   }
 
   var heads = [0; max_held]
   for run in 0..run_count { heads[run] = run * run_size }
 
-  for edit record in merged {
+  proof merge_starts(runs.size, run_size, run_count, heads, held)
+  spec var sources: [Int] = []
+  for at in 0..merged.size {
+    invariant sources.size == at, is_merging(runs.size, run_size, heads, held, sources)
+    invariant every i in 0..at { merged[i] == runs[sources[i]] }
+    invariant every keys: List<List<u8>> {
+      if gave(keys) and has_runs(keys, runs, run_size) {
+        holds_heads(keys, runs, heads, held)
+          and is_merged_so_far(keys, merged[..at], runs, run_size, heads)
+      }
+    }
+
+    spec (were_heads, was_held, done) = (heads, held, merged[..at])
     run = held.release_least() else panic("a run has records left until all are merged")
-    record = runs[heads[run]]
+    merged[at] = runs[heads[run]]
     heads[run] += 1
     run_end = min((Int(run) + 1) * run_size, runs.size)
     if heads[run] < run_end { held.hold(run, runs[heads[run]], edit fetcher, fetch) }
+
+    proof merge_goes_on(runs.size, run_size, were_heads, was_held, sources, held)
+    prove merged[..at + 1] == done + [runs[were_heads[run]]]
+    prove every keys: List<List<u8>> {
+      if gave(keys) and has_runs(keys, runs, run_size) {
+        is_merged_so_far(keys, merged[..at + 1], runs, run_size, heads)
+      }
+    } by {
+      least_head_is_next(keys, done, runs, run_size, were_heads, was_held, sources)
+    }
+
+    spec sources += [were_heads[run]]
   }
+
+  proof lists.gathered(merged, runs, sources)
 }

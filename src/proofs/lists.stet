@@ -51,3 +51,35 @@ pub proof fn part_sorted<T: Exact>(
 
   part_reordered(now, was, start, end)
 }
+
+// Whether each of these is a position in a list of that size, and none is repeated.
+pub spec fn are_distinct_positions(positions: [Int], size: Int) -> Bool {
+  positions.all_distinct(at => at) and every at in positions { 0 <= at < size }
+}
+
+// Taking the item at each position once reorders a list.
+pub proof fn gathered(now: [Int], was: [Int], positions: [Int]) {
+  require now.size == was.size == positions.size, are_distinct_positions(positions, was.size)
+  require every i in 0..now.size { now[i] == was[positions[i]] }
+  claim is_permutation(now, was)
+
+  spec all = range_list(0, was.size)
+  pigeonhole_in_range(positions, at => at, 0, was.size)
+  prove every at in positions + all { positions.count_of(at) == all.count_of(at) } by {
+    prove 0 <= at < was.size
+    prove all[at] == at, positions.has(at)
+    counted_once(positions, at)
+    counted_once(all, at)
+  }
+
+  prove now == positions.map(at => was.get(at) else 0), was == all.map(at => was.get(at) else 0)
+  permutation_map(positions, all, at => was.get(at) else 0)
+}
+
+proof fn counted_once(items: [Int], item: Int) {
+  require items.all_distinct(each => each)
+  decreases items.size
+  claim items.count_of(item) == Int(items.has(item))
+
+  if items.size > 0 { counted_once(items[..items.size - 1], item) }
+}
