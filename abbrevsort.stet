@@ -3,7 +3,7 @@
 pub module
 
 import ./src/entries { max_record_bits }
-import ./src/fetcher { Fetcher }
+import ./src/fetcher { Fetcher, gave }
 import ./src/sorter
 
 // A record's number is stored in 40 bits. Sorting this many would take 16 TiB of memory.
@@ -18,9 +18,32 @@ pub data Sorted { order: List<Int>, fetches: Int }
 // `fetch` is given a record's number and an empty list, and adds that record's whole key to the
 // list. It should give the same bytes each time. If it fails, the sort stops with that failure.
 pub fn sort<E>(count: RecordCount, fetch: fn(Int, edit List<u8>) fails E) -> Sorted fails E {
+  // These two hold whatever `fetch` does. `call_fetch` is the one line that calls it.
+  claim if succeeds { is_permutation(result.order, range_list(0, count)) }
   claim if succeeds { result.fetches == fetcher.call_fetch.calls.size }
+
+  // If `fetch` gave each record its key from some list, the order is that list's.
+  claim if succeeds {
+    every keys: List<List<u8>> {
+      if keys.size == count and gave(keys) { is_stable_order(keys, result.order) }
+    }
+  }
 
   var counter = Fetcher()
   order = sorter.sorted_records(count, edit counter, fetch)
+  proof permutation_distinct(order, range_list(0, count), record => record)
+  proof permutation_all(order, range_list(0, count), record => 0 <= record < count)
   Sorted { order, fetches: counter.fetches }
+}
+
+// Whether `order` lists each record once, least key first, and the earlier of two equal keys first.
+pub spec fn is_stable_order(keys: [List<u8>], order: [Int]) -> Bool {
+  is_permutation(order, range_list(0, keys.size))
+    and (every record in order { 0 <= record < keys.size })
+    and every j in 0..order.size {
+      every i in 0..j {
+        (a, b) = (order[i], order[j])
+        keys[a].less(keys[b]) or (keys[a] == keys[b] and a < b)
+      }
+    }
 }

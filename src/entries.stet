@@ -39,11 +39,7 @@ pub fn Layout.places(self) -> Int { 1 << (60 - @record_bits) }
 // it sorts after all the keys with the prefix, it's the prefix's size plus the bytes that it lacks.
 pub inline fn Layout.abbreviate(self, key: [u8], prefix: [u8], record: Int) -> Entry {
   require 2 * prefix.size < @places(), 0 <= record < 1 << @record_bits
-
-  spec shared = key.common_prefix(prefix).size
-  spec is_after = shared < min(key.size, prefix.size) and key[shared] > prefix[shared]
-  spec place = if is_after { 2 * prefix.size - shared } else { shared }
-  claim @holds(result, place, key[shared..], record)
+  claim @holds_past(result, key, prefix, record)
 
   if key.starts_with(prefix) { return @pack(prefix.size, key[prefix.size..], record) }
 
@@ -139,6 +135,12 @@ pub spec fn Layout.holds(self, entry: Entry, place: Int, rest: [u8], record: Int
     and @word(entry) == rest.load_le64_padded().swap_bytes()
     and @length(entry) == min(rest.size, 9)
     and @record(entry) == record
+}
+
+pub spec fn Layout.holds_past(self, entry: Entry, key: [u8], prefix: [u8], record: Int) -> Bool {
+  shared = key.common_prefix(prefix).size
+  is_after = shared < min(key.size, prefix.size) and key[shared] > prefix[shared]
+  @holds(entry, if is_after { 2 * prefix.size - shared } else { shared }, key[shared..], record)
 }
 
 pub spec fn Entry.differs_only_in(self, bits: Entry, other: Entry) -> Bool {

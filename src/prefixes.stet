@@ -423,6 +423,8 @@ inline fn Prefixes.place(self, padded_key: [u8], key_size: Int, nearest: Int) ->
 // The claims are written in terms of these definitions, which are never compiled.
 
 pub spec fn Prefixes.is_valid(self) -> Bool {
+  opaque
+
   @has_prefixes() and is_tree(@words, @prefixes, @spans, @nodes) and @nodes.size == @spans.size
 }
 
@@ -449,6 +451,10 @@ pub spec fn Prefixes.place_of(self, key: [u8]) -> Int {
 
 // Whether this is a record's entry, if it has that key.
 pub spec fn Prefixes.abbreviates(self, entry: Entry, key: [u8], record: Int) -> Bool {
+  opaque
+
+  claim if result { @layout.record(entry) == record }
+
   @is_valid() and @layout.holds(entry, @place_of(key), key[@skipped(key)..], record)
 }
 
@@ -466,13 +472,17 @@ pub proof fn places_agree_with_keys(set: Prefixes, a: [u8], b: [u8]) {
 pub spec fn Prefixes.is_just(self, prefix: [u8]) -> Bool { @is_valid() and @words == [prefix] }
 
 // `Layout.abbreviate` gives the same entry as a lookup would.
-pub proof fn one_prefix_needs_no_lookup(set: Prefixes, prefix: [u8], key: [u8]) {
-  require set.is_just(prefix)
-
-  spec shared = shared_bytes(key, prefix)
-  spec is_after = shared < min(key.size, prefix.size) and key[shared] > prefix[shared]
-  claim set.skipped(key) == shared
-  claim set.place_of(key) == if is_after { 2 * prefix.size - shared } else { shared }
+pub proof fn one_prefix_needs_no_lookup(
+  set: Prefixes,
+  prefix: [u8],
+  key: [u8],
+  record: Int,
+  entry: Entry,
+) {
+  require set.is_just(prefix), set.layout.holds_past(entry, key, prefix, record)
+  claim set.abbreviates(entry, key, record)
 
   next_byte_decides(key, prefix)
+  prove key.common_prefix(prefix).size == shared_bytes(key, prefix) == set.skipped(key)
+  unfold set.abbreviates(entry, key, record)
 }

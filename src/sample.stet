@@ -1,8 +1,9 @@
 // Samples a group's keys, for the prefixes that they should be abbreviated past.
 import ./entries { Layout, Record }
-import ./fetcher { Fetcher }
+import ./fetcher { Fetcher, gave }
 import ./key_list { KeyList }
 import ./prefixes { Prefixes }
+import ./proofs/order { key_of }
 import ./survey { Survey }
 
 const min_sample_size = 16
@@ -42,6 +43,8 @@ fn Sample.reserve(edit self, keys: Int, bytes: Int) {
 }
 
 fn Sample.add(edit self, position: Int, key: [u8], max_memory: Int) {
+  claim @keys.keys == old @keys.keys + [key], @positions == old @positions + [position]
+
   // The buffer doubles, as it would by itself, but not past the budget.
   if @keys.byte_count() + key.size > @room {
     @reserve(0, max(min(@keys.byte_count(), max_memory - @memory()), max(key.size, min_room)))
@@ -60,16 +63,37 @@ pub fn take_sample<E>(
   fetch: fn(Int, edit List<u8>) fails E,
 ) -> (Sample, Prefixes) fails E {
   require group.size >= min_sample_size
-  claim if succeeds { fetcher.has_counted(old fetcher) }
+  claim if succeeds { fetcher.has_counted(old fetcher) and result.0.is_from(group) }
+  claim if succeeds {
+    every keys: List<List<u8>> {
+      if gave(keys) { result.0.has_keys(keys, group) }
+    }
+  }
+
   claim if succeeds { result.1.is_valid() and result.1.layout == layout }
 
   stretches = max(group.size / stretch_size, min_sample_size)
   max_memory = min(spare_bytes / 3 * 2, max_sample_memory)
   var sample = Sample { keys: KeyList(), positions: [] }, key = List<u8>(), run = 0, next_run = 1
   loop {
+    invariant sample.is_from(group),
+      every keys: List<List<u8>> {
+        if gave(keys) { sample.has_keys(keys, group) }
+      }
+
     for stretch in 0..stretches {
+      invariant sample.is_from(group),
+        every keys: List<List<u8>> {
+          if gave(keys) { sample.has_keys(keys, group) }
+        }
+
       start = run_start(stretch, stretches, group.size)
       for position in start + run..start + next_run {
+        invariant sample.is_from(group),
+          every keys: List<List<u8>> {
+            if gave(keys) { sample.has_keys(keys, group) }
+          }
+
         if sample.keys.count() >= min_sample_size and sample.memory() > max_memory { break }
         fetcher.get(group[position], edit key, fetch)
         sample.add(position, key, max_memory)
@@ -106,4 +130,15 @@ fn run_start(stretch: Int, stretches: Int, group_size: Int) -> Int {
   choices = group_size / stretches - max_run(stretches, group_size) + 1
   hash = u64(stretch + 1) *% 0x9e37_79b9_7f4a_7c15
   stretch_start(stretch, stretches, group_size) + Int(hash.mul_high(u64(choices)))
+}
+
+// The claims are written in terms of these definitions, which are never compiled.
+
+pub spec fn Sample.is_from(self, group: [Int]) -> Bool {
+  @positions.size == @keys.keys.size and every at in @positions { 0 <= at < group.size }
+}
+
+pub spec fn Sample.has_keys(self, keys: [List<u8>], group: [Int]) -> Bool {
+  @is_from(group)
+    and every i in 0..@positions.size { @keys.keys[i] == key_of(keys, group[@positions[i]]) }
 }

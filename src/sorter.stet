@@ -1,11 +1,17 @@
 // Sorts in rounds. A round abbreviates a group's keys and sorts the abbreviations. Each set of
 // records that's still tied then becomes a group of its own.
-import ./abbreviate { Plan }
-import ./entries { Entry, Layout, Record }
-import ./fetcher { Fetcher }
+part proofs/rounds
+
+import ./abbreviate { Plan, is_entry }
+import ./entries { Entry, Layout, entries_of }
+import ./fetcher { Fetcher, gave }
 import ./held_keys { HeldKeys, max_held }
 import ./merge
-import ./radix { RadixSorter }
+import ./prefixes { Prefixes }
+import ./proofs/abbreviations { any_prefixes_keep_the_order, fields_decide }
+import ./proofs/lists
+import ./proofs/order { are_in_order, are_in_order_up_to, are_rising, key_of, precedes }
+import ./radix { RadixSorter, are_sorted_up_to }
 
 // A round is poor for the records of a tie that's more than an eighth of its group. A pass of the
 // merge costs as many fetches as a round and does the work of a 64-way split, so records that have
@@ -28,9 +34,18 @@ pub fn sorted_records<E>(
   edit fetcher: Fetcher,
   fetch: fn(Int, edit List<u8>) fails E,
 ) -> List<Int> fails E {
-  claim if succeeds { fetcher.has_counted(old fetcher) }
+  claim if succeeds {
+    fetcher.has_counted(old fetcher) and is_permutation(result, range_list(0, count))
+  }
+
+  claim if succeeds {
+    every keys: List<List<u8>> {
+      if gave(keys) { are_in_order(keys, result) }
+    }
+  }
 
   var records = List.filled_by(count, record => record)
+  prove records == range_list(0, count)
   var sorter = Sorter { layout: Layout(count), held: HeldKeys(), radix: RadixSorter() }
   if count <= max_held {
     var scratch = List.filled(count, 0)
@@ -54,7 +69,18 @@ fn Sorter.sort<E>(
   fetch: fn(Int, edit List<u8>) fails E,
 ) fails E {
   require scratch.size == group.size
-  claim if succeeds { fetcher.has_counted(old fetcher) }
+  proved require are_rising(group)
+  claim if succeeds {
+    fetcher.has_counted(old fetcher) and is_permutation(group, old group)
+  }
+
+  claim if succeeds {
+    every keys: List<List<u8>> {
+      if gave(keys) { are_in_order(keys, group) }
+    }
+  }
+
+  claim @layout == old @layout
 
   // A group whose keys can all be held is merged too, since one fetch of each then settles it.
   if group.size <= max_held or poor_rounds >= max_poor_rounds {
@@ -79,39 +105,103 @@ fn Sorter.run_round<E>(
   fetch: fn(Int, edit List<u8>) fails E,
 ) fails E {
   require scratch.size == group.size
-  claim if succeeds { fetcher.has_counted(old fetcher) }
+  proved require are_rising(group), plan.is_for(group), plan.prefixes.layout == @layout
+  claim if succeeds {
+    fetcher.has_counted(old fetcher) and is_permutation(group, old group)
+  }
 
+  claim if succeeds {
+    every keys: List<List<u8>> {
+      if gave(keys) and plan.has_keys(keys) { are_in_order(keys, group) }
+    }
+  }
+
+  claim @layout == old @layout
+
+  spec (layout, planned) = (@layout, plan)
   plan.abbreviate(edit scratch, edit group, edit fetcher, fetch)
+  spec unsorted = entries_of(scratch, group)
   @radix.sort(edit scratch, edit group)
+  spec entries = entries_of(scratch, group)
+  spec records = records_of(layout, entries)
+  prove records_of(layout, unsorted) == old group
+  proof permutation_map(entries, unsorted, entry => layout.record(entry))
+  prove every keys: List<List<u8>> {
+    if gave(keys) and planned.has_keys(keys) { all_agree(layout, keys, entries) }
+  } by {
+    entries_agree(planned.prefixes, keys, entries, unsorted)
+  }
 
   var start = 0
   while start < group.size {
+    invariant 0 <= start <= group.size, @layout == layout
+    invariant is_permutation(so_far(group, records, start), old group)
+    invariant every at in start..group.size { Entry.at(scratch, group, at) == entries[at] }
+    invariant every keys: List<List<u8>> {
+      if gave(keys) and planned.has_keys(keys) {
+        all_agree(layout, keys, entries)
+          and are_in_order_up_to(keys, so_far(group, records, start), start)
+      }
+    }
+
+    spec was = group
     first = Entry.at(scratch, group, start)
     end = unpack_tie(@layout, scratch, edit group, start)
+    prove is_tie(layout, entries, start, end), group[start..end] == records[start..end]
+    proof tie_is_rising(layout, entries, start, end)
+    spec unpacked = group
     if end - start > 1 and not @layout.is_whole_key(first) {
-      was_poor = (end - start) * poor_share > group.size
-      @sort(
-        edit group[start..end],
-        edit scratch[start..end],
-        poor_rounds + Int(was_poor),
-        edit fetcher,
-        fetch,
+      poor = poor_rounds + Int((end - start) * poor_share > group.size)
+      @sort(edit group[start..end], edit scratch[start..end], poor, edit fetcher, fetch)
+    }
+
+    proof tie_reordered(group, unpacked, was, records, start, end)
+    prove every keys: List<List<u8>> {
+      if gave(keys) and planned.has_keys(keys) {
+        are_in_order_up_to(keys, so_far(group, records, end), end)
+      }
+    } by {
+      if end - start == 1 or layout.is_whole_key(first) {
+        finished_tie_is_in_order(layout, keys, entries, start, end)
+      }
+
+      tie_sorted(
+        layout,
+        keys,
+        entries,
+        so_far(group, records, end),
+        so_far(was, records, start),
+        start,
+        end,
       )
     }
 
     start = end
   }
+
+  prove so_far(group, records, start) == group
 }
 
 // Turns the entries that share the abbreviation at `start` back into their records' numbers, and
 // returns where they end.
 fn unpack_tie(layout: Layout, highs: [Int], edit lows: [Int], start: Int) -> Int {
   require 0 <= start < lows.size, highs.size == lows.size
+
+  spec entries = entries_of(highs, old lows)
   claim start < result <= lows.size
+  claim is_tie(layout, entries, start, result)
+  claim every at in 0..lows.size {
+    lows[at] == if start <= at < result { layout.record(entries[at]) } else { (old lows)[at] }
+  }
 
   first = Entry.at(highs, lows, start)
   lows[start] = layout.record(first)
   for at in start + 1..lows.size {
+    invariant every i in start..at { layout.are_tied(entries[i], first) }
+    invariant every i in 0..lows.size {
+      lows[i] == if start <= i < at { layout.record(entries[i]) } else { (old lows)[i] }
+    }
+
     entry = Entry.at(highs, lows, at)
     if not layout.are_tied(entry, first) { return at }
     lows[at] = layout.record(entry)

@@ -16,9 +16,9 @@ pub spec fn are_in_order(keys: [List<u8>], records: [Int]) -> Bool {
   are_in_order_up_to(keys, records, records.size)
 }
 
-// Whether the records are in order of their numbers.
+// Whether these are records' numbers, in order.
 pub spec fn are_rising(records: [Int]) -> Bool {
   every j in 0..records.size {
-    every i in 0..j { records[i] <= records[j] }
+    records[j] >= 0 and every i in 0..j { records[i] <= records[j] }
   }
 }
