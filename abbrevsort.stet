@@ -3,7 +3,7 @@
 pub module
 
 import ./src/entries { max_record_bits }
-import ./src/fetcher { Fetcher, gave }
+import ./src/fetcher { Fetcher, call_fetch, gave }
 import ./src/sorter
 
 // A record's number is stored in 40 bits. Sorting this many would take 16 TiB of memory.
@@ -18,9 +18,11 @@ pub data Sorted { order: List<Int>, fetches: Int }
 // `fetch` is given a record's number and an empty list, and adds that record's whole key to the
 // list. It should give the same bytes each time. If it fails, the sort stops with that failure.
 pub fn sort<E>(count: RecordCount, fetch: fn(Int, edit List<u8>) fails E) -> Sorted fails E {
-  // These two hold whatever `fetch` does. `call_fetch` is the one line that calls it.
+  // These hold whatever `fetch` does. `call_fetch` is the one line that calls it.
+  claim before call_fetch(record, _, _) { 0 <= record < count }
+  claim never uses call_fetch except [Fetcher.get]
   claim if succeeds { is_permutation(result.order, range_list(0, count)) }
-  claim if succeeds { result.fetches == fetcher.call_fetch.calls.size }
+  claim if succeeds { result.fetches == call_fetch.calls.size }
 
   // If `fetch` gave each record its key from some list, the order is that list's.
   claim if succeeds {

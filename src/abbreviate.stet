@@ -1,6 +1,6 @@
 // Turns a group of records into entries, and fetches each record exactly once to do so.
 import ./entries { Entry, Layout, Record }
-import ./fetcher { Fetcher, gave }
+import ./fetcher { Fetcher, call_fetch, gave }
 import ./key_list { KeyList }
 import ./prefixes { Prefixes, lanes, one_prefix_needs_no_lookup }
 import ./proofs/order { key_of }
@@ -53,6 +53,7 @@ pub fn Plan.abbreviate<E>(
 ) fails E {
   require highs.size == group.size
   proved require @is_for(group), every record in group { record >= 0 }
+  claim before call_fetch(asked, _, _) { (old group).has(asked) }
   claim if succeeds { fetcher.has_counted(old fetcher) }
   claim if succeeds {
     every at in 0..group.size {
@@ -63,7 +64,9 @@ pub fn Plan.abbreviate<E>(
   claim if succeeds {
     every keys: List<List<u8>> {
       if gave(keys) and @has_keys(keys) {
-        every at in 0..group.size { is_entry(@prefixes, keys, Entry.at(highs, group, at)) }
+        every at in 0..group.size {
+          is_entry(@prefixes, keys, Entry.of_halves(highs[at], group[at]))
+        }
       }
     }
   }
@@ -111,6 +114,7 @@ fn abbreviate_past<E>(
 ) fails E {
   require highs.size == group.size
   proved require prefixes.is_just(prefix)
+  claim before call_fetch(asked, _, _) { asked != sampled_mark and (old group).has(asked) }
   claim if succeeds { fetcher.has_counted(old fetcher) }
   claim if succeeds {
     have_records(prefixes.layout, highs, group, old group, group.size)
@@ -149,6 +153,7 @@ fn abbreviate_in_batches<E>(
 ) fails E {
   require highs.size == group.size
   proved require prefixes.is_valid()
+  claim before call_fetch(asked, _, _) { asked != sampled_mark and (old group).has(asked) }
   claim if succeeds { fetcher.has_counted(old fetcher) }
   claim if succeeds {
     have_records(prefixes.layout, highs, group, old group, group.size)

@@ -22,7 +22,8 @@ pub inline fn Fetcher.get<E>(
 
 // A claim can't name the calls of a parameter, so it names this function's. Nothing else may call
 // `fetch`, since claims wouldn't see it.
-fn call_fetch<E>(record: Int, edit key: List<u8>, fetch: fn(Int, edit List<u8>) fails E) fails E {
+pub fn call_fetch<E>(record: Int, edit key: List<u8>, fetch: fn(Int, edit List<u8>) fails E)
+    fails E {
   fetch(record, edit key)
 }
 

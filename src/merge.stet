@@ -2,7 +2,7 @@
 // so a record is fetched once in each pass, and not once for each comparison.
 part proofs/runs
 
-import ./fetcher { Fetcher, gave }
+import ./fetcher { Fetcher, call_fetch, gave }
 import ./held_keys { HeldKeys, max_held }
 import ./proofs/lists
 import ./proofs/order { are_in_order, are_rising, key_of, precedes }
@@ -16,6 +16,7 @@ pub fn sort<E>(
   fetch: fn(Int, edit List<u8>) fails E,
 ) fails E {
   require scratch.size == group.size
+  claim before call_fetch(asked, _, _) { (old group).has(asked) }
   claim if succeeds {
     fetcher.has_counted(old fetcher) and is_permutation(group, old group)
   }
@@ -50,6 +51,7 @@ fn merge_pass<E>(
   fetch: fn(Int, edit List<u8>) fails E,
 ) fails E {
   require run_size > 0, scratch.size == group.size
+  claim before call_fetch(asked, _, _) { (old group).has(asked) }
   claim if succeeds {
     fetcher.has_counted(old fetcher) and is_permutation(group, old group)
   }
@@ -118,6 +120,7 @@ fn merge_runs<E>(
   fetch: fn(Int, edit List<u8>) fails E,
 ) fails E {
   require run_size > 0, merged.size == runs.size
+  claim before call_fetch(asked, _, _) { runs.has(asked) }
   claim if succeeds {
     fetcher.has_counted(old fetcher) and is_permutation(merged, runs)
   }

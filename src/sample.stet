@@ -1,6 +1,6 @@
 // Samples a group's keys, for the prefixes that they should be abbreviated past.
 import ./entries { Layout, Record }
-import ./fetcher { Fetcher, gave }
+import ./fetcher { Fetcher, call_fetch, gave }
 import ./key_list { KeyList }
 import ./prefixes { Prefixes }
 import ./proofs/order { key_of }
@@ -63,6 +63,7 @@ pub fn take_sample<E>(
   fetch: fn(Int, edit List<u8>) fails E,
 ) -> (Sample, Prefixes) fails E {
   require group.size >= min_sample_size
+  claim before call_fetch(asked, _, _) { group.has(asked) }
   claim if succeeds { fetcher.has_counted(old fetcher) and result.0.is_from(group) }
   claim if succeeds {
     every keys: List<List<u8>> {

@@ -4,7 +4,7 @@ part proofs/rounds
 
 import ./abbreviate { Plan, is_entry }
 import ./entries { Entry, Layout, entries_of }
-import ./fetcher { Fetcher, gave }
+import ./fetcher { Fetcher, call_fetch, gave }
 import ./held_keys { HeldKeys, max_held }
 import ./merge
 import ./prefixes { Prefixes }
@@ -34,6 +34,7 @@ pub fn sorted_records<E>(
   edit fetcher: Fetcher,
   fetch: fn(Int, edit List<u8>) fails E,
 ) -> List<Int> fails E {
+  claim before call_fetch(asked, _, _) { 0 <= asked < count }
   claim if succeeds {
     fetcher.has_counted(old fetcher) and is_permutation(result, range_list(0, count))
   }
@@ -70,6 +71,7 @@ fn Sorter.sort<E>(
 ) fails E {
   require scratch.size == group.size
   proved require are_rising(group)
+  claim before call_fetch(asked, _, _) { (old group).has(asked) }
   claim if succeeds {
     fetcher.has_counted(old fetcher) and is_permutation(group, old group)
   }
@@ -106,6 +108,7 @@ fn Sorter.run_round<E>(
 ) fails E {
   require scratch.size == group.size
   proved require are_rising(group), plan.is_for(group), plan.prefixes.layout == @layout
+  claim before call_fetch(asked, _, _) { (old group).has(asked) }
   claim if succeeds {
     fetcher.has_counted(old fetcher) and is_permutation(group, old group)
   }
