@@ -20,6 +20,7 @@ pub type Plan {
   lows: List<Int>,
 }
   claim @prefixes.is_valid(), @highs.size == @lows.size == @positions.size
+  claim @positions.all_distinct(at => at)
 
 // Samples the group, with about `spare_bytes` of memory at most.
 pub fn Plan.new<E>(
@@ -30,6 +31,7 @@ pub fn Plan.new<E>(
   fetch: fn(Int, edit List<u8>) fails E,
 ) -> Plan fails E {
   claim if succeeds { fetcher.has_counted(old fetcher) }
+  claim if succeeds { fetcher.since(old fetcher) == result.sample_size() }
   claim if succeeds { result.prefixes.layout == layout and result.is_for(group) }
   claim if succeeds {
     every keys: List<List<u8>> {
@@ -55,6 +57,7 @@ pub fn Plan.abbreviate<E>(
   proved require @is_for(group), every record in group { record >= 0 }
   claim before call_fetch(asked, _, _) { (old group).has(asked) }
   claim if succeeds { fetcher.has_counted(old fetcher) }
+  claim if succeeds { fetcher.since(old fetcher) == group.size - @sample_size() }
   claim if succeeds {
     every at in 0..group.size {
       @prefixes.layout.record(Entry.at(highs, group, at)) == (old group)[at]
@@ -72,6 +75,7 @@ pub fn Plan.abbreviate<E>(
   }
 
   for number, at in @positions {
+    invariant unsampled(group) == group.size - number
     invariant every i in 0..group.size {
       group[i] == (old group)[i]
         or (group[i] == sampled_mark and any n in 0..number { @positions[n] == i })
@@ -116,6 +120,7 @@ fn abbreviate_past<E>(
   proved require prefixes.is_just(prefix)
   claim before call_fetch(asked, _, _) { asked != sampled_mark and (old group).has(asked) }
   claim if succeeds { fetcher.has_counted(old fetcher) }
+  claim if succeeds { fetcher.since(old fetcher) == unsampled(old group) }
   claim if succeeds {
     have_records(prefixes.layout, highs, group, old group, group.size)
   }
@@ -131,6 +136,7 @@ fn abbreviate_past<E>(
   layout = prefixes.layout
   var key = List<u8>()
   for at in 0..group.size {
+    invariant fetcher.since(old fetcher) == unsampled((old group)[..at])
     invariant group[at..] == (old group)[at..], have_records(layout, highs, group, old group, at)
     invariant every keys: List<List<u8>> {
       if gave(keys) { have_keys(prefixes, keys, highs, group, old group, at) }
@@ -155,6 +161,7 @@ fn abbreviate_in_batches<E>(
   proved require prefixes.is_valid()
   claim before call_fetch(asked, _, _) { asked != sampled_mark and (old group).has(asked) }
   claim if succeeds { fetcher.has_counted(old fetcher) }
+  claim if succeeds { fetcher.since(old fetcher) == unsampled(old group) }
   claim if succeeds {
     have_records(prefixes.layout, highs, group, old group, group.size)
   }
@@ -169,7 +176,9 @@ fn abbreviate_in_batches<E>(
 
   var batch = KeyList(), key = List<u8>(), start = 0
   while start < group.size {
-    invariant 0 <= start <= group.size, group[start..] == (old group)[start..]
+    invariant 0 <= start <= group.size,
+      fetcher.since(old fetcher) == unsampled((old group)[..start])
+    invariant group[start..] == (old group)[start..]
     invariant have_records(prefixes.layout, highs, group, old group, start)
     invariant every keys: List<List<u8>> {
       if gave(keys) { have_keys(prefixes, keys, highs, group, old group, start) }
@@ -197,7 +206,9 @@ inline fn fetch_batch<E>(
   fetch: fn(Int, edit List<u8>) fails E,
 ) fails E {
   claim if succeeds {
-    fetcher.has_counted(old fetcher) and batch.keys.size <= records.size
+    fetcher.has_counted(old fetcher)
+      and batch.keys.size <= records.size
+      and fetcher.since(old fetcher) == unsampled((old records)[..batch.keys.size])
   }
 
   claim if succeeds {
@@ -214,7 +225,7 @@ inline fn fetch_batch<E>(
 
   batch.clear()
   for at, edit record in records {
-    invariant batch.keys.size == at
+    invariant batch.keys.size == at, fetcher.since(old fetcher) == unsampled((old records)[..at])
     invariant every i in 0..records.size {
       records[i] == (old records)[i] or (i < at and (old records)[i] == sampled_mark)
     }
@@ -279,6 +290,10 @@ pub spec fn Plan.has_keys(self, keys: [List<u8>]) -> Bool {
     is_entry(@prefixes, keys, Entry.of_halves(@highs[n], @lows[n]))
   }
 }
+
+pub spec fn Plan.sample_size(self) -> Int { @positions.size }
+
+spec fn unsampled(group: [Int]) -> Int { group.count(record => record != sampled_mark) }
 
 // Whether a position is among the sample's, from number `first` on.
 spec fn Plan.samples(self, position: Int, first: Int) -> Bool {

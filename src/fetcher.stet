@@ -27,10 +27,10 @@ pub fn call_fetch<E>(record: Int, edit key: List<u8>, fetch: fn(Int, edit List<u
   fetch(record, edit key)
 }
 
+pub spec fn Fetcher.since(self, was: Fetcher) -> Int { @fetches - was.fetches }
+
 // Whether the count has gone up by one for each call of the caller's function, since it was `was`.
-pub spec fn Fetcher.has_counted(self, was: Fetcher) -> Bool {
-  @fetches == was.fetches + call_fetch.calls.size
-}
+pub spec fn Fetcher.has_counted(self, was: Fetcher) -> Bool { @since(was) == call_fetch.calls.size }
 
 // Whether the caller's function has given each record its key from `keys`, every time so far.
 pub spec fn gave(keys: [List<u8>]) -> Bool {

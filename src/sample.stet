@@ -1,4 +1,6 @@
 // Samples a group's keys, for the prefixes that they should be abbreviated past.
+part proofs/stretches
+
 import ./entries { Layout, Record }
 import ./fetcher { Fetcher, call_fetch, gave }
 import ./key_list { KeyList }
@@ -71,6 +73,8 @@ pub fn take_sample<E>(
     }
   }
 
+  claim if succeeds { fetcher.since(old fetcher) == result.0.positions.size }
+  claim if succeeds { result.0.positions.all_distinct(at => at) }
   claim if succeeds { result.1.is_valid() and result.1.layout == layout }
 
   stretches = max(group.size / stretch_size, min_sample_size)
@@ -82,11 +86,29 @@ pub fn take_sample<E>(
         if gave(keys) { sample.has_keys(keys, group) }
       }
 
+    invariant fetcher.since(old fetcher) == sample.positions.size
+    invariant is_within(sample.positions, group.size, Progress {
+      stretches,
+      stretch: 0,
+      taken: run,
+      run,
+      next_run,
+    })
+
     for stretch in 0..stretches {
       invariant sample.is_from(group),
         every keys: List<List<u8>> {
           if gave(keys) { sample.has_keys(keys, group) }
         }
+
+      invariant fetcher.since(old fetcher) == sample.positions.size
+      invariant is_within(sample.positions, group.size, Progress {
+        stretches,
+        stretch,
+        taken: run,
+        run,
+        next_run,
+      })
 
       start = run_start(stretch, stretches, group.size)
       for position in start + run..start + next_run {
@@ -95,8 +117,23 @@ pub fn take_sample<E>(
             if gave(keys) { sample.has_keys(keys, group) }
           }
 
+        invariant fetcher.since(old fetcher) == sample.positions.size
+        invariant is_within(sample.positions, group.size, Progress {
+          stretches,
+          stretch,
+          taken: position - start,
+          run,
+          next_run,
+        })
+
         if sample.keys.count() >= min_sample_size and sample.memory() > max_memory { break }
         fetcher.get(group[position], edit key, fetch)
+        proof next_is_new(
+          sample.positions,
+          group.size,
+          Progress { stretches, stretch, taken: position - start, run, next_run },
+          position,
+        )
         sample.add(position, key, max_memory)
       }
     }
@@ -128,6 +165,9 @@ fn max_run(stretches: Int, group_size: Int) -> Int { max(group_size / stretches 
 // The position within the stretch is a hash, since even steps could fall in with a pattern in the
 // records. It isn't random, so that the same keys always take the same fetches.
 fn run_start(stretch: Int, stretches: Int, group_size: Int) -> Int {
+  require 0 <= stretch < stretches <= group_size
+  claim result == first_sampled(stretch, stretches, group_size)
+
   choices = group_size / stretches - max_run(stretches, group_size) + 1
   hash = u64(stretch + 1) *% 0x9e37_79b9_7f4a_7c15
   stretch_start(stretch, stretches, group_size) + Int(hash.mul_high(u64(choices)))

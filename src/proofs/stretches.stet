@@ -1,0 +1,64 @@
+// Why no record is sampled twice.
+part of sample
+
+// This is `run_start`, with no limits on its numbers.
+spec fn first_sampled(stretch: Int, stretches: Int, size: Int) -> Int {
+  opaque
+
+  require 0 <= stretch < stretches <= size
+
+  each = size / stretches
+  hash = (stretch + 1) * 0x9e37_79b9_7f4a_7c15 % (1 << 64)
+  stretch * each
+    + min(stretch, size % stretches)
+    + hash * (each - max(each / growth, 1) + 1) / (1 << 64)
+}
+
+proof fn runs_are_apart(a: Int, b: Int, stretches: Int, size: Int) {
+  require 0 <= a < b < stretches <= size
+  claim first_sampled(a, stretches, size) + max(size / stretches / growth, 1)
+    <= first_sampled(b, stretches, size)
+
+  unfold first_sampled(a, stretches, size)
+  unfold first_sampled(b, stretches, size)
+}
+
+// How far a pass over the stretches has got. Those before `stretch` have had `next_run` records
+// sampled at most, it has had `taken`, and those after it have had `run`.
+spec data Progress { stretches: Int, stretch: Int, taken: Int, run: Int, next_run: Int }
+
+spec fn is_within(positions: [Int], size: Int, done: Progress) -> Bool {
+  0 < done.stretches <= size
+    and 0 <= done.run <= done.taken <= done.next_run <= max(size / done.stretches / growth, 1)
+    and positions.all_distinct(at => at)
+    and every at in positions {
+      any stretch in 0..done.stretches {
+        taken = if stretch < done.stretch {
+          done.next_run
+        } else if stretch == done.stretch {
+          done.taken
+        } else {
+          done.run
+        }
+
+        0 <= at - first_sampled(stretch, done.stretches, size) < taken
+      }
+    }
+}
+
+proof fn next_is_new(positions: [Int], size: Int, done: Progress, next: Int) {
+  require is_within(positions, size, done),
+    0 <= done.stretch < done.stretches,
+    done.taken < done.next_run
+  require next == first_sampled(done.stretch, done.stretches, size) + done.taken
+  claim is_within(positions + [next], size, Progress { ..done, taken: done.taken + 1 })
+
+  prove every other in 0..done.stretches {
+    other == done.stretch
+      or not (0 <= next - first_sampled(other, done.stretches, size) < done.next_run)
+  } by {
+    if other != done.stretch {
+      runs_are_apart(min(other, done.stretch), max(other, done.stretch), done.stretches, size)
+    }
+  }
+}
