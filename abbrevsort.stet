@@ -4,6 +4,7 @@ pub module
 
 import ./src/entries { max_record_bits }
 import ./src/fetcher { Fetcher, call_fetch, gave }
+import ./src/proofs/levels { log8 }
 import ./src/sorter
 
 // A record's number is stored in 40 bits. Sorting this many would take 16 TiB of memory.
@@ -23,6 +24,7 @@ pub fn sort<E>(count: RecordCount, fetch: fn(Int, edit List<u8>) fails E) -> Sor
   claim never uses call_fetch except [Fetcher.get]
   claim if succeeds { is_permutation(result.order, range_list(0, count)) }
   claim if succeeds { result.fetches == call_fetch.calls.size }
+  claim if succeeds { result.fetches <= count * (2 + log8(count)) }
 
   // If `fetch` gave each record its key from some list, the order is that list's.
   claim if succeeds {

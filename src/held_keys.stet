@@ -25,7 +25,11 @@ pub fn HeldKeys.hold<E>(
   fetch: fn(Int, edit List<u8>) fails E,
 ) fails E {
   proved require not @is_in_use(slot)
-  claim if succeeds { fetcher.has_counted(old fetcher) }
+  claim if succeeds {
+    fetcher.has_counted(old fetcher) and fetcher.since(old fetcher) == 1
+  }
+
+  claim if succeeds { @ranking.size == old @ranking.size + 1 }
   claim if succeeds {
     every other in 0..max_held {
       @is_in_use(other) == (other == slot or (old self).is_in_use(other))
@@ -55,7 +59,10 @@ pub fn HeldKeys.hold_all<E>(
   fetch: fn(Int, edit List<u8>) fails E,
 ) fails E {
   require 0 <= count <= max_held
-  claim if succeeds { fetcher.has_counted(old fetcher) }
+  claim if succeeds {
+    fetcher.has_counted(old fetcher) and fetcher.since(old fetcher) == count
+  }
+
   claim if succeeds {
     @ranking.size == count and every slot in 0..max_held { @is_in_use(slot) == (slot < count) }
   }
@@ -106,7 +113,7 @@ fn is_before(keys: [List<u8>; max_held], a: Slot, b: Slot) -> Bool {
 
 // Releases the slot that has the least key, and returns it.
 pub fn HeldKeys.release_least(edit self) -> Slot? {
-  claim result == (old @ranking).first()
+  claim result == (old @ranking).first(), @ranking.size == max(old @ranking.size - 1, 0)
   claim every slot in 0..max_held {
     @is_in_use(slot) == ((old self).is_in_use(slot) and result != Slot(slot))
   }

@@ -4,6 +4,7 @@ part proofs/runs
 
 import ./fetcher { Fetcher, call_fetch, gave }
 import ./held_keys { HeldKeys, max_held }
+import ./proofs/levels { log8, log8_rises }
 import ./proofs/lists
 import ./proofs/order { are_in_order, are_rising, key_of, precedes }
 
@@ -18,6 +19,10 @@ pub fn sort<E>(
   require scratch.size == group.size
   claim before call_fetch(asked, _, _) { (old group).has(asked) }
   claim if succeeds {
+    fetcher.since(old fetcher) <= group.size * passes(group.size)
+  }
+
+  claim if succeeds {
     fetcher.has_counted(old fetcher) and is_permutation(group, old group)
   }
 
@@ -29,14 +34,19 @@ pub fn sort<E>(
 
   proof runs_of_one(group.size)
   var run_size = 1
+  spec var done = 0
   while run_size < group.size {
+    invariant log8(run_size + 1) == 2 * done + 1, done <= passes(group.size)
+    invariant fetcher.since(old fetcher) <= group.size * done
     invariant run_size > 0, is_permutation(group, old group)
     invariant every keys: List<List<u8>> {
       if gave(keys) and are_rising(old group) { has_runs(keys, group, run_size) }
     }
 
     merge_pass(edit group, run_size, edit scratch, edit held, edit fetcher, fetch)
+    proof pass_is_needed(run_size, group.size)
     run_size *= max_held
+    spec done += 1
   }
 
   proof one_run(group.size, run_size)
@@ -52,6 +62,7 @@ fn merge_pass<E>(
 ) fails E {
   require run_size > 0, scratch.size == group.size
   claim before call_fetch(asked, _, _) { (old group).has(asked) }
+  claim if succeeds { fetcher.since(old fetcher) <= group.size }
   claim if succeeds {
     fetcher.has_counted(old fetcher) and is_permutation(group, old group)
   }
@@ -68,6 +79,7 @@ fn merge_pass<E>(
   var start = 0
   spec var merges = 0
   while start < group.size - run_size {
+    invariant fetcher.since(old fetcher) <= min(start, group.size)
     invariant 0 <= start == merges * max_held * run_size, is_permutation(group, old group)
     invariant every keys: List<List<u8>> {
       if gave(keys) and has_runs(keys, old group, run_size) {
@@ -121,6 +133,7 @@ fn merge_runs<E>(
 ) fails E {
   require run_size > 0, merged.size == runs.size
   claim before call_fetch(asked, _, _) { runs.has(asked) }
+  claim if succeeds { fetcher.since(old fetcher) <= runs.size }
   claim if succeeds {
     fetcher.has_counted(old fetcher) and is_permutation(merged, runs)
   }
@@ -155,6 +168,7 @@ fn merge_runs<E>(
   proof merge_starts(runs.size, run_size, run_count, heads, held)
   spec var sources: [Int] = []
   for at in 0..merged.size {
+    invariant fetcher.since(old fetcher) == at + held.ranking.size
     invariant sources.size == at, is_merging(runs.size, run_size, heads, held, sources)
     invariant every i in 0..at { merged[i] == runs[sources[i]] }
     invariant every keys: List<List<u8>> {
@@ -185,4 +199,8 @@ fn merge_runs<E>(
   }
 
   proof lists.gathered(merged, runs, sources)
+  proof none_is_held(runs.size, run_size, heads, held, sources)
 }
+
+// Returns how many passes a group takes, which is ⌈log₆₄ size⌉. This is only for claims.
+pub spec fn passes(size: Int) -> Int { (log8(size) + 1) / 2 }

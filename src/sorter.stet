@@ -9,6 +9,7 @@ import ./held_keys { HeldKeys, max_held }
 import ./merge
 import ./prefixes { Prefixes }
 import ./proofs/abbreviations { any_prefixes_keep_the_order, fields_decide }
+import ./proofs/levels { log8, log8_rises }
 import ./proofs/lists
 import ./proofs/order { are_in_order, are_in_order_up_to, are_rising, key_of, precedes }
 import ./radix { RadixSorter, are_sorted_up_to }
@@ -35,6 +36,7 @@ pub fn sorted_records<E>(
   fetch: fn(Int, edit List<u8>) fails E,
 ) -> List<Int> fails E {
   claim before call_fetch(asked, _, _) { 0 <= asked < count }
+  claim if succeeds { fetcher.since(old fetcher) <= count * (2 + log8(count)) }
   claim if succeeds {
     fetcher.has_counted(old fetcher) and is_permutation(result, range_list(0, count))
   }
@@ -70,8 +72,12 @@ fn Sorter.sort<E>(
   fetch: fn(Int, edit List<u8>) fails E,
 ) fails E {
   require scratch.size == group.size
-  proved require are_rising(group)
+  proved require are_rising(group), 0 <= poor_rounds <= max_poor_rounds
   claim before call_fetch(asked, _, _) { (old group).has(asked) }
+  claim if succeeds {
+    fetcher.since(old fetcher) <= group.size * max_fetches(group.size, poor_rounds)
+  }
+
   claim if succeeds {
     fetcher.has_counted(old fetcher) and is_permutation(group, old group)
   }
@@ -83,6 +89,8 @@ fn Sorter.sort<E>(
   }
 
   claim @layout == old @layout
+
+  proof merge_is_within_limit(group.size, poor_rounds)
 
   // A group whose keys can all be held is merged too, since one fetch of each then settles it.
   if group.size <= max_held or poor_rounds >= max_poor_rounds {
@@ -108,7 +116,13 @@ fn Sorter.run_round<E>(
 ) fails E {
   require scratch.size == group.size
   proved require are_rising(group), plan.is_for(group), plan.prefixes.layout == @layout
+  proved require group.size > max_held, 0 <= poor_rounds < max_poor_rounds
   claim before call_fetch(asked, _, _) { (old group).has(asked) }
+  claim if succeeds {
+    fetcher.since(old fetcher)
+      <= group.size * max_fetches(group.size, poor_rounds) - plan.sample_size()
+  }
+
   claim if succeeds {
     fetcher.has_counted(old fetcher) and is_permutation(group, old group)
   }
@@ -135,8 +149,11 @@ fn Sorter.run_round<E>(
     entries_agree(planned.prefixes, keys, entries, unsorted)
   }
 
+  spec each = max_fetches(group.size, poor_rounds) - 1
+  proof merge_is_within_limit(group.size, poor_rounds)
   var start = 0
   while start < group.size {
+    invariant fetcher.since(old fetcher) <= group.size - planned.sample_size() + start * each
     invariant 0 <= start <= group.size, @layout == layout
     invariant is_permutation(so_far(group, records, start), old group)
     invariant every at in start..group.size { Entry.at(scratch, group, at) == entries[at] }
@@ -147,7 +164,7 @@ fn Sorter.run_round<E>(
       }
     }
 
-    spec was = group
+    spec (was, fetched) = (group, fetcher)
     first = Entry.at(scratch, group, start)
     end = unpack_tie(@layout, scratch, edit group, start)
     prove is_tie(layout, entries, start, end), group[start..end] == records[start..end]
@@ -155,9 +172,11 @@ fn Sorter.run_round<E>(
     spec unpacked = group
     if end - start > 1 and not @layout.is_whole_key(first) {
       poor = poor_rounds + Int((end - start) * poor_share > group.size)
+      proof tie_is_within_limit(group.size, poor_rounds, end - start, poor)
       @sort(edit group[start..end], edit scratch[start..end], poor, edit fetcher, fetch)
     }
 
+    proof fetches_add_up(start, end, each, fetcher.since(fetched))
     proof tie_reordered(group, unpacked, was, records, start, end)
     prove every keys: List<List<u8>> {
       if gave(keys) and planned.has_keys(keys) {

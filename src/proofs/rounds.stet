@@ -152,3 +152,33 @@ proof fn tie_sorted(
 
   lists.part_sorted(now, was, start, end, (a, b) => precedes(keys, a, b))
 }
+
+// The most fetches that a group can take for each of its records.
+spec fn max_fetches(size: Int, poor_rounds: Int) -> Int {
+  if size <= max_held { 1 } else { 2 + log8(size) - poor_rounds }
+}
+
+proof fn merge_is_within_limit(size: Int, poor_rounds: Int) {
+  require size >= 0, poor_rounds <= max_poor_rounds
+  claim max_fetches(size, poor_rounds) >= 1
+  claim size * merge.passes(size) <= size * max_fetches(size, poor_rounds)
+
+  unfold log8(size) 3
+  prove merge.passes(size) <= max_fetches(size, poor_rounds)
+}
+
+// A tie has either had another poor round, or is at most an eighth of its group.
+proof fn tie_is_within_limit(size: Int, poor_rounds: Int, tied: Int, poor: Int) {
+  require size > max_held, poor_rounds < max_poor_rounds, 0 <= tied <= size
+  require poor == poor_rounds + Int(tied * poor_share > size)
+  claim tied * max_fetches(tied, poor) <= tied * (max_fetches(size, poor_rounds) - 1)
+
+  unfold log8(size) 3
+  log8_rises(tied, if poor > poor_rounds { size } else { (size + 7) / 8 })
+  prove max_fetches(tied, poor) <= max_fetches(size, poor_rounds) - 1
+}
+
+proof fn fetches_add_up(start: Int, end: Int, each: Int, more: Int) {
+  require start <= end, each >= 0, more == 0 or more <= (end - start) * each
+  claim start * each + more <= end * each
+}

@@ -264,3 +264,19 @@ proof fn least_head_is_next(
       or at < heads[run_at(at, run_size)]
   }
 }
+
+proof fn none_is_held(size: Int, run_size: Int, heads: [Int], held: HeldKeys, sources: [Int]) {
+  require is_merging(size, run_size, heads, held, sources), sources.size == size
+  claim held.ranking.is_empty()
+
+  pigeonhole_in_range(sources, at => at, 0, size)
+  if held.ranking.size > 0 { prove sources.has(heads[held.ranking[0]]) }
+}
+
+proof fn pass_is_needed(run_size: Int, size: Int) {
+  require 0 < run_size < size
+  claim log8(run_size + 1) <= log8(size), log8(run_size * max_held + 1) == log8(run_size + 1) + 2
+
+  log8_rises(run_size + 1, size)
+  unfold log8(run_size * max_held + 1) 2
+}
