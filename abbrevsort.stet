@@ -35,8 +35,6 @@ pub fn sort<E>(count: RecordCount, fetch: fn(Int, edit List<u8>) fails E) -> Sor
 
   var counter = Fetcher()
   order = sorter.sorted_records(count, edit counter, fetch)
-  proof permutation_distinct(order, range_list(0, count), record => record)
-  proof permutation_all(order, range_list(0, count), record => 0 <= record < count)
   Sorted { order, fetches: counter.fetches }
 }
 

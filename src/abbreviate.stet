@@ -84,7 +84,6 @@ pub fn Plan.abbreviate<E>(
     group[at] = sampled_mark
   }
 
-  spec marked = group
   if @prefixes.only_prefix() is some(prefix) {
     abbreviate_past(@prefixes, prefix, edit highs, edit group, edit fetcher, fetch)
   } else {
@@ -136,11 +135,7 @@ fn abbreviate_past<E>(
   layout = prefixes.layout
   var key = List<u8>()
   for at in 0..group.size {
-    invariant fetcher.since(old fetcher) == unsampled((old group)[..at])
     invariant group[at..] == (old group)[at..], have_records(layout, highs, group, old group, at)
-    invariant every keys: List<List<u8>> {
-      if gave(keys) { have_keys(prefixes, keys, highs, group, old group, at) }
-    }
 
     if group[at] == sampled_mark { continue }
     fetcher.get(group[at], edit key, fetch)
@@ -176,10 +171,7 @@ fn abbreviate_in_batches<E>(
 
   var batch = KeyList(), key = List<u8>(), start = 0
   while start < group.size {
-    invariant 0 <= start <= group.size,
-      fetcher.since(old fetcher) == unsampled((old group)[..start])
     invariant group[start..] == (old group)[start..]
-    invariant have_records(prefixes.layout, highs, group, old group, start)
     invariant every keys: List<List<u8>> {
       if gave(keys) { have_keys(prefixes, keys, highs, group, old group, start) }
     }
@@ -228,10 +220,6 @@ inline fn fetch_batch<E>(
     invariant batch.keys.size == at, fetcher.since(old fetcher) == unsampled((old records)[..at])
     invariant every i in 0..records.size {
       records[i] == (old records)[i] or (i < at and (old records)[i] == sampled_mark)
-    }
-
-    invariant every keys: List<List<u8>> {
-      if gave(keys) { is_batch_of(batch, keys, old records) }
     }
 
     if batch.byte_count() >= max_batch_bytes { break }

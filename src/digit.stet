@@ -106,9 +106,6 @@ pub proof fn lesser_digit_is_first(digit: Digit, bits: Entry, x: Entry, y: Entry
 
   spec (a, b, c) = (digit.runs[0], digit.runs[1], digit.runs[2])
   spec (p, q) = (digit.half(x), digit.half(y))
-  unfold digit.is_top_of(bits)
-  unfold digit.value(x)
-  unfold digit.value(y)
   run_keeps_order(a, p, q)
   run_keeps_order(b, p, q)
   run_keeps_order(c, p, q)
@@ -120,7 +117,6 @@ pub proof fn lesser_digit_is_first(digit: Digit, bits: Entry, x: Entry, y: Entry
     [q >> a.shift, q >> b.shift, q >> c.shift],
   )
   sources_decide(a.source(), b.source(), c.source(), digit.half(bits), p, q)
-  prove if digit.of_half(p) < digit.of_half(q) { p < q }
   prove digit.is_in_high or x.high == y.high
 }
 

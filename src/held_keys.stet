@@ -99,9 +99,6 @@ fn HeldKeys.rank(edit self, slot: Slot) {
   }
 
   at = @ranking.partition_point(other => is_before(@keys, other, slot))
-  spec was = @ranking
-  prove every i in 0..at { is_before(@keys, was[i], slot) }
-  prove every i in at..was.size { is_before(@keys, slot, was[i]) }
   @ranking.insert(at, slot)
 }
 

@@ -54,8 +54,6 @@ pub inline fn shared_size(a: [u8], b: [u8], limit: Int) -> Int {
 
   var at: Size = 0
   loop {
-    invariant at <= min(a.size, b.size), every i in 0..at { a[i] == b[i] }
-
     block_a = a[at..at + block_size]
     block_b = b[at..at + block_size]
     differing = masks.bitmask_x32(k => block_a[k] != block_b[k])

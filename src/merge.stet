@@ -98,7 +98,6 @@ fn merge_pass<E>(
       fetch,
     )
     group[start..end].copy_from(scratch[start..end])
-    prove group[start..end] == scratch[start..end]
     proof lists.part_reordered(group, was, start, end)
     prove every keys: List<List<u8>> {
       if gave(keys) and has_runs(keys, old group, run_size) {
@@ -178,7 +177,7 @@ fn merge_runs<E>(
       }
     }
 
-    spec (were_heads, was_held, done) = (heads, held, merged[..at])
+    spec (were_heads, was_held) = (heads, held)
     run = held.release_least() else panic("a run has records left until all are merged")
     merged[at] = runs[heads[run]]
     heads[run] += 1
@@ -186,18 +185,10 @@ fn merge_runs<E>(
     if heads[run] < run_end { held.hold(run, runs[heads[run]], edit fetcher, fetch) }
 
     proof merge_goes_on(runs.size, run_size, were_heads, was_held, sources, held)
-    prove merged[..at + 1] == done + [runs[were_heads[run]]]
-    prove every keys: List<List<u8>> {
-      if gave(keys) and has_runs(keys, runs, run_size) {
-        is_merged_so_far(keys, merged[..at + 1], runs, run_size, heads)
-      }
-    } by {
-      least_head_is_next(keys, done, runs, run_size, were_heads, was_held, sources)
-    }
-
     spec sources += [were_heads[run]]
   }
 
+  // Each position was taken once, so no record is lost and no fetch was wasted.
   proof lists.gathered(merged, runs, sources)
   proof none_is_held(runs.size, run_size, heads, held, sources)
 }

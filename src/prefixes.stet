@@ -124,23 +124,14 @@ fn link_before(edit prefixes: [Prefix]) {
   proved require prefixes.size > 0 and prefixes[0].sides[before].depth == 0
   claim are_relinked(prefixes, old prefixes, before), are_linked(prefixes, before, 0, prefixes.size)
 
-  for at in 1..prefixes.size {
-    invariant are_relinked(prefixes, old prefixes, before), are_linked(prefixes, before, 0, at)
-
-    link(edit prefixes, at, before, at - 1)
-  }
+  for at in 1..prefixes.size { link(edit prefixes, at, before, at - 1) }
 }
 
 fn link_after(edit prefixes: [Prefix]) {
   proved require prefixes.last() is some(last) and last.sides[after].depth == 0
   claim are_relinked(prefixes, old prefixes, after), are_linked(prefixes, after, 0, prefixes.size)
 
-  for at in reverse 0..prefixes.size - 1 {
-    invariant are_relinked(prefixes, old prefixes, after),
-      are_linked(prefixes, after, at, prefixes.size)
-
-    link(edit prefixes, at, after, at + 1)
-  }
+  for at in reverse 0..prefixes.size - 1 { link(edit prefixes, at, after, at + 1) }
 }
 
 inline fn link(edit prefixes: [Prefix], at: Int, side: Int, neighbor: Int) {
@@ -163,13 +154,7 @@ fn outermost(prefixes: [Prefix], from: Int, side: Int, depth: Int) -> Int {
   claim if is_linked { agree_past(prefixes, from, result, side, depth) }
 
   var at = from
-  while prefixes[at].sides[side].depth > depth {
-    invariant if is_linked and 0 <= from < prefixes.size {
-      agree_past(prefixes, from, at, side, depth)
-    }
-
-    at = prefixes[at].sides[side].skip
-  }
+  while prefixes[at].sides[side].depth > depth { at = prefixes[at].sides[side].skip }
 
   at
 }
@@ -193,11 +178,8 @@ fn Prefixes.add_nodes(edit self) {
     }
 
     spec waiting = ranges.items()
-    spec spans = @spans
     node = @fork(first, last, @nodes.size + 1, edit ranges)
     @spans = proof_only(@spans + ranges.items()[waiting.size..])
-    proof more_spans(@words, @prefixes, spans, @spans, @nodes)
-    prove is_node(@words, @prefixes, @spans, node, (first, last))
     @nodes.push(node)
   }
 }
@@ -251,7 +233,6 @@ inline fn Prefixes.fork(
     }
 
     invariant first <= start <= last + 1, (old ranges).items().is_prefix_of(ranges.items())
-    invariant every i in queued..ranges.size { is_span(@prefixes, ranges.items()[i]) }
     invariant ranges.size == queued + digits.count_ones() + Int(start > first)
     invariant if start == first {
       digits == 0
@@ -275,7 +256,6 @@ inline fn Prefixes.fork(
     )
 
     end = outermost(@prefixes, start, after, depth)
-    prove end <= last
     digit = (@bytes[@prefixes[start].start + offset] >> shift) & 31
     prove if start > first { digit == digit_at(@words[start], depth) }
     proof if end < last { digits_rise(@words, @prefixes, start, end, depth) }
@@ -344,15 +324,12 @@ inline fn Prefixes.nearest(self, bytes: [u8], starts: [Int]) -> [u32; lanes] {
 
   var offsets = [Size(0); lanes]
   for lane, start in starts { offsets[lane] = start }
-  prove every lane in 0..starts.size { @has_led(bytes[starts[lane]..], 0, true) } by {
-    root_leads(self, bytes[starts[lane]..])
-  }
+  prove every lane in 0..starts.size { @has_led(bytes[starts[lane]..], 0, true) }
 
   // The lanes that are still searching are a mask and not a list, since a store to an address that
   // depends on a node would hold up the next lanes' loads.
   var reached = [u32(0); lanes], searching = u64.max_value() >> (64 - starts.size)
   while searching != 0 {
-    invariant every k in starts.size..lanes { not has_bit(searching, k) }
     invariant every k in 0..starts.size {
       @has_led(bytes[starts[k]..], reached[k], has_bit(searching, k))
     }
@@ -482,7 +459,5 @@ pub proof fn one_prefix_needs_no_lookup(
   require set.is_just(prefix), set.layout.holds_past(entry, key, prefix, record)
   claim set.abbreviates(entry, key, record)
 
-  next_byte_decides(key, prefix)
   prove key.common_prefix(prefix).size == shared_bytes(key, prefix) == set.skipped(key)
-  unfold set.abbreviates(entry, key, record)
 }

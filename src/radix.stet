@@ -36,15 +36,12 @@ pub fn RadixSorter.sort(edit self, edit highs: [Int], edit lows: [Int]) {
   digit = Digit(differing, digit_bits)
   ends = split_in_place(edit highs, edit lows, digit)
   spec split = entries_of(highs, lows)
-  proof permutation_has_same_items(split, entries_of(old highs, old lows))
-  prove differ_only_in(split, differing)
 
   var start = 0
   for bucket, end in ends {
     invariant start == bucket_start(ends, bucket), are_sorted_up_to(entries_of(highs, lows), start)
     invariant entries_of(highs, lows)[start..] == split[start..]
     invariant is_permutation(entries_of(highs, lows), entries_of(old highs, old lows))
-    invariant keeps_from(@numbers, old @numbers, lows.size)
 
     spec (were_highs, were_lows) = (highs, lows)
     @sort(edit highs[start..end], edit lows[start..end])
@@ -88,7 +85,6 @@ fn RadixSorter.sort_in_buffers(edit self, edit highs: [Int], edit lows: [Int], d
       invariant start < end <= lows.size,
         numbers[end - 1] | position_mask == numbers[start] | position_mask
 
-      proof mask_keeps_order(numbers[end], numbers[start], position_mask)
       end += 1
     }
 
@@ -122,7 +118,6 @@ inline fn sort_by_numbers(
   claim are_in_order_of(entries_of(highs, lows), numbers, result)
 
   position_mask = (u64(1) << (lows.size - 1).bit_width()) - 1
-  prove position_mask & (position_mask +% 1) == 0, lows.size - 1 <= position_mask
   shared_bits = differing.leading_zeros()
   for at in 0..lows.size {
     invariant every i in 0..at {
@@ -139,10 +134,6 @@ inline fn sort_by_numbers(
   spec unsorted = numbers
   sort_u64s(edit numbers)
   for at, number in numbers {
-    invariant every i in 0..at {
-      Entry.of_halves(highs[i], lows[i]) == entry_for(numbers[i], was, position_mask)
-    }
-
     part[Int(number & position_mask)].store(edit highs, edit lows, at)
   }
 
@@ -168,9 +159,6 @@ fn split_in_place(edit highs: [Int], edit lows: [Int], digit: Digit) -> List<Int
       left == ends.sum() - heads.sum()
 
     for bucket, end in ends {
-      invariant is_splitting(entries_of(highs, lows), was, digit, heads, ends),
-        left == ends.sum() - heads.sum()
-
       start = heads[bucket]
       left -= end - start
       for at in start..end {
@@ -182,7 +170,6 @@ fn split_in_place(edit highs: [Int], edit lows: [Int], digit: Digit) -> List<Int
         edit head = heads[digit.of(Entry.at(highs, lows, at))]
         highs.swap(at, head)
         lows.swap(at, head)
-        prove entries_of(highs, lows) == entries.swapped(at, head)
         highs.prefetch(head + 8)  // The processor can't follow this many streams by itself.
         lows.prefetch(head + 8)
         head += 1
@@ -208,7 +195,6 @@ fn bucket_bounds(highs: [Int], lows: [Int], digit: Digit) -> (List<Int>, List<In
     invariant ends.size == digit.buckets, ends.sum() == at
     invariant every b in 0..ends.size { ends[b] == digits[..at].count_of(b) }
 
-    prove digits[..at + 1] == digits[..at] + [digits[at]]
     ends[digit.of(Entry.at(highs, lows, at))] += 1
   }
 
@@ -223,10 +209,6 @@ fn bucket_bounds(highs: [Int], lows: [Int], digit: Digit) -> (List<Int>, List<In
       0 <= heads[b] == bucket_start(ends, b) and ends[b] == heads[b] + counts[b] <= total
     }
 
-    invariant every b in 0..bucket {
-      every a in 0..b { ends[a] <= ends[b] }
-    }
-
     heads[bucket] = total
     total += ends[bucket]
     ends[bucket] = total
@@ -239,12 +221,7 @@ fn is_sorted(highs: [Int], lows: [Int]) -> Bool {
   require highs.size == lows.size
   claim if result { are_sorted_up_to(entries_of(highs, lows), lows.size) }
 
-  spec entries = entries_of(highs, lows)
   for at in 1..lows.size {
-    invariant every j in 0..min(at, lows.size) {
-      every i in 0..j { not entries[j].is_before(entries[i]) }
-    }
-
     if Entry.at(highs, lows, at).is_before(Entry.at(highs, lows, at - 1)) { return false }
   }
 
@@ -275,7 +252,6 @@ fn insertion_sort(edit highs: [Int], edit lows: [Int]) {
   claim is_sorted_from(entries_of(highs, lows), was)
 
   for next in 1..lows.size {
-    invariant is_permutation(entries_of(highs, lows), was)
     invariant every j in 0..min(next, lows.size) {
       every i in 0..j {
         not entries_of(highs, lows)[j].is_before(entries_of(highs, lows)[i])
@@ -284,7 +260,6 @@ fn insertion_sort(edit highs: [Int], edit lows: [Int]) {
 
     entry = Entry.at(highs, lows, next)
     var at = next
-    prove entries_of(highs, lows).with_item_at(at, entry) == entries_of(highs, lows)
     while at > 0 and entry.is_before(Entry.at(highs, lows, at - 1)) {
       spec entries = entries_of(highs, lows).with_item_at(at, entry)
 

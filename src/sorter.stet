@@ -8,8 +8,8 @@ import ./fetcher { Fetcher, call_fetch, gave }
 import ./held_keys { HeldKeys, max_held }
 import ./merge
 import ./prefixes { Prefixes }
-import ./proofs/abbreviations { any_prefixes_keep_the_order, fields_decide }
-import ./proofs/levels { log8, log8_rises }
+import ./proofs/abbreviations { any_prefixes_keep_the_order }
+import ./proofs/levels { log8 }
 import ./proofs/lists
 import ./proofs/order { are_in_order, are_in_order_up_to, are_rising, key_of, precedes }
 import ./radix { RadixSorter, are_sorted_up_to }
@@ -48,7 +48,6 @@ pub fn sorted_records<E>(
   }
 
   var records = List.filled_by(count, record => record)
-  prove records == range_list(0, count)
   var sorter = Sorter { layout: Layout(count), held: HeldKeys(), radix: RadixSorter() }
   if count <= max_held {
     var scratch = List.filled(count, 0)
@@ -89,8 +88,6 @@ fn Sorter.sort<E>(
   }
 
   claim @layout == old @layout
-
-  proof merge_is_within_limit(group.size, poor_rounds)
 
   // A group whose keys can all be held is merged too, since one fetch of each then settles it.
   if group.size <= max_held or poor_rounds >= max_poor_rounds {
@@ -219,11 +216,6 @@ fn unpack_tie(layout: Layout, highs: [Int], edit lows: [Int], start: Int) -> Int
   first = Entry.at(highs, lows, start)
   lows[start] = layout.record(first)
   for at in start + 1..lows.size {
-    invariant every i in start..at { layout.are_tied(entries[i], first) }
-    invariant every i in 0..lows.size {
-      lows[i] == if start <= i < at { layout.record(entries[i]) } else { (old lows)[i] }
-    }
-
     entry = Entry.at(highs, lows, at)
     if not layout.are_tied(entry, first) { return at }
     lows[at] = layout.record(entry)

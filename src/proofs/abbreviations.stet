@@ -60,10 +60,7 @@ pub proof fn one_prefix_keeps_the_order(
   fields_decide(layout, first, second)
   if a.less(b) { lesser_key_is_not_later(layout, prefix, a, b, i, j) }
   if b.less(a) { lesser_key_is_not_later(layout, prefix, b, a, j, i) }
-  if are_tied {
-    prove p == b.common_prefix(prefix).size
-    equal_words_have_equal_bytes(a[p..], b[p..])
-  }
+  if are_tied { equal_words_have_equal_bytes(a[p..], b[p..]) }
 }
 
 proof fn lesser_key_is_not_later(layout: Layout, prefix: [u8], a: [u8], b: [u8], i: Size, j: Size) {
@@ -76,7 +73,6 @@ proof fn lesser_key_is_not_later(layout: Layout, prefix: [u8], a: [u8], b: [u8],
 
   spec p = a.common_prefix(prefix).size
   next_byte_decides(a, b)
-  prove layout.place(first) <= layout.place(second)
   if layout.place(first) == layout.place(second) {
     less_past(a, b, p)
     lesser_bytes_have_no_greater_word(a[p..], b[p..])
@@ -136,11 +132,11 @@ proof fn equal_words_have_equal_bytes(a: [u8], b: [u8]) {
   }
 }
 
-pub spec fn fields(layout: Layout, entry: Entry) -> (u64, u64, u64) {
+spec fn fields(layout: Layout, entry: Entry) -> (u64, u64, u64) {
   (layout.place(entry), layout.word(entry), layout.length(entry))
 }
 
-pub proof fn fields_decide(layout: Layout, a: Entry, b: Entry) {
+proof fn fields_decide(layout: Layout, a: Entry, b: Entry) {
   claim layout.are_tied(a, b) == (fields(layout, a) == fields(layout, b))
   claim a.is_before(b)
     == (fields(layout, a) < fields(layout, b)

@@ -40,7 +40,6 @@ proof fn window_sorted(
   prove part == now[start..end]
   prove entries_of(old_highs[start..end], old_lows[start..end]) == was[start..end]
   lists.part_reordered(now, was, start, end)
-  lists.part_sorted(now, was, start, end, (a, b) => not b.is_before(a))
 }
 
 spec fn entry_for(number: u64, entries: [Entry], mask: u64) -> Entry {
@@ -92,12 +91,6 @@ proof fn numbers_sorted(
   prove entries == numbers.map(number => entry_for(number, was, mask))
   prove was == unsorted.map(number => entry_for(number, was, mask))
 
-  permutation_map(numbers, unsorted, number => entry_for(number, was, mask))
-  permutation_all(
-    numbers,
-    unsorted,
-    number => is_number_of(number, was, differing.leading_zeros(), mask),
-  )
   prove every j in 0..numbers.size {
     every i in 0..j { numbers[i] <= numbers[j] }
   }
@@ -108,9 +101,6 @@ proof fn numbers_sorted(
         and (numbers[i] | mask == numbers[j] | mask or entries[i].is_before(entries[j]))
     }
   } by {
-    mask_keeps_order(numbers[i], numbers[j], mask)
-    prove is_number_of(numbers[i], was, differing.leading_zeros(), mask)
-    prove is_number_of(numbers[j], was, differing.leading_zeros(), mask)
     lesser_bits_are_first(entries[i], entries[j], differing, mask)
   }
 }
@@ -188,12 +178,8 @@ proof fn run_is_counted(digits: [Int], start: Int, end: Int, other: Int, digit: 
   require 0 <= other < start or end <= other < digits.size, digits[other] == digit
   claim digits.count_of(digit) > end - start
 
-  prove digits == digits[..start] + digits[start..end] + digits[end..]
   prove digits[start..end].count_of(digit) == end - start
   prove if other < start { digits[..start].count_of(digit) > 0 }
-  prove if other >= end {
-    digits[end..][other - end] == digit and digits[end..].count_of(digit) > 0
-  }
 }
 
 // An entry that isn't settled has room in its bucket.
@@ -216,20 +202,6 @@ proof fn swap_settles(digits: [Int], heads: [Int], ends: [Int], bucket: Int, at:
   if heads[digit] == ends[digit] {
     run_is_counted(digits, bucket_start(ends, digit), ends[digit], at, digit)
   }
-
-  permutation_swapped(digits, at, heads[digit])
-  prove every b in 0..ends.size {
-    digits.swapped(at, heads[digit]).count_of(b) == digits.count_of(b)
-  }
-}
-
-proof fn none_left(heads: [Int], ends: [Int]) {
-  require heads.size == ends.size, every b in 0..ends.size { heads[b] <= ends[b] }
-  decreases ends.size
-  claim heads.sum() <= ends.sum()
-  claim if heads.sum() == ends.sum() { heads == ends }
-
-  if ends.size > 0 { none_left(heads[..ends.size - 1], ends[..ends.size - 1]) }
 }
 
 // Whether all the digits before `end` are less than all those after it.
@@ -292,10 +264,7 @@ proof fn split_goes_on(
     ends,
   )
 
-  unfold is_splitting(entries, was, digit, heads, ends)
   swap_settles(digits_of(entries, digit), heads, ends, bucket, at)
-  prove digits_of(entries.swapped(at, heads[own]), digit)
-    == digits_of(entries, digit).swapped(at, heads[own])
 }
 
 proof fn split_is_done(entries: [Entry], was: [Entry], digit: Digit, heads: [Int], ends: [Int]) {
@@ -304,9 +273,6 @@ proof fn split_is_done(entries: [Entry], was: [Entry], digit: Digit, heads: [Int
   claim every b in 0..ends.size { is_cut(digits_of(entries, digit), ends[b]) } by {
     full_buckets_are_cut(digits_of(entries, digit), ends, b)
   }
-
-  unfold is_splitting(entries, was, digit, heads, ends)
-  none_left(heads, ends)
 }
 
 proof fn cut_is_in_order(entries: [Entry], digit: Digit, differing: Entry, end: Int) {

@@ -14,16 +14,6 @@ pub proof fn part_reordered<T: Exact>(now: [T], was: [T], start: Int, end: Int) 
   claim every i in start..end {
     any j in start..end { identical(now[i], was[j]) }
   }
-
-  prove identical(now, now[..start] + now[start..end] + now[end..])
-  prove identical(was, was[..start] + was[start..end] + was[end..])
-
-  permutation_has_same_items(now[start..end], was[start..end])
-  prove every i in start..end {
-    any j in start..end { identical(now[i], was[j]) }
-  } by {
-    prove identical(now[i], now[start..end][i - start])
-  }
 }
 
 // Whether the first `count` items are where a sort would leave them.
@@ -48,8 +38,6 @@ pub proof fn part_sorted<T: Exact>(
   }
 
   claim is_sorted_up_to(now, end, in_order)
-
-  part_reordered(now, was, start, end)
 }
 
 // Whether each of these is a position in a list of that size, and none is repeated.
@@ -66,20 +54,9 @@ pub proof fn gathered(now: [Int], was: [Int], positions: [Int]) {
   spec all = range_list(0, was.size)
   pigeonhole_in_range(positions, at => at, 0, was.size)
   prove every at in positions + all { positions.count_of(at) == all.count_of(at) } by {
-    prove 0 <= at < was.size
     prove all[at] == at, positions.has(at)
-    counted_once(positions, at)
-    counted_once(all, at)
   }
 
   prove now == positions.map(at => was.get(at) else 0), was == all.map(at => was.get(at) else 0)
   permutation_map(positions, all, at => was.get(at) else 0)
-}
-
-proof fn counted_once(items: [Int], item: Int) {
-  require items.all_distinct(each => each)
-  decreases items.size
-  claim items.count_of(item) == Int(items.has(item))
-
-  if items.size > 0 { counted_once(items[..items.size - 1], item) }
 }

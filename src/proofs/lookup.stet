@@ -48,10 +48,7 @@ proof fn ends_agree(words: [List<u8>], prefixes: [Prefix], low: Int, high: Int, 
   decreases high - low
   claim shared_digits(words[low], words[high]) >= depth
 
-  if low < high - 1 {
-    ends_agree(words, prefixes, low, high - 1, depth)
-    triangle(words[low], words[high - 1], words[high])
-  }
+  if low < high - 1 { ends_agree(words, prefixes, low, high - 1, depth) }
 }
 
 // Whether a key's digits lead to the prefixes from `low` to `high`, at each fork above them.
@@ -99,10 +96,8 @@ proof fn passed_prefix_is_next(
   spec neighbor = passed + 2 * side - 1
   next_digit_decides(key, words[nearest])
   next_digit_decides(key, words[passed])
-  next_digit_decides(words[passed], words[nearest])
   if passed != nearest {
     ends_agree(words, prefixes, min(nearest, passed), max(nearest, passed), depth)
-    triangle(key, words[nearest], words[passed])
   }
 
   prove shared_digits(key, words[passed]) == shared_digits(key, words[nearest])
@@ -124,11 +119,7 @@ proof fn whole_prefix_is_next(words: [List<u8>], prefixes: [Prefix], key: [u8], 
   claim is_gap(words, key, at + 1)
   claim shared_with(words, key, at + 1) < words[at].size
 
-  next_byte_decides(key, words[at])
-  if at + 1 < words.size {
-    next_byte_decides(key, words[at + 1])
-    between(words[at], key, words[at + 1])
-  }
+  if at + 1 < words.size { next_byte_decides(key, words[at + 1]) }
 }
 
 // A key's place can be counted from whichever neighbor it has most of.

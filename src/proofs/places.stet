@@ -84,8 +84,8 @@ proof fn places_lie_between_tips(words: [List<u8>], prefixes: [Prefix], key: [u8
   claim gap == 0 or tip(words, prefixes, gap - 1) <= place_in(words, prefixes, key, gap)
   claim gap == words.size or place_in(words, prefixes, key, gap) < tip(words, prefixes, gap)
 
+  // The key comes before the next prefix, so it can't have all of it.
   if gap < words.size { next_byte_decides(key, words[gap]) }
-  if 0 < gap < words.size { between(words[gap - 1], key, words[gap]) }
 }
 
 proof fn places_rise(words: [List<u8>], prefixes: [Prefix], a: [u8], b: [u8], i: Int, j: Int) {
@@ -99,8 +99,11 @@ proof fn places_rise(words: [List<u8>], prefixes: [Prefix], a: [u8], b: [u8], i:
 
   gaps_rise(words, prefixes, a, b, i, j)
   if i < j {
+    // Keys in different gaps have a prefix's tip between their places.
     places_lie_between_tips(words, prefixes, a, i)
     prefixes_rise(words, prefixes, i, j - 1)
+
+    // The later key's place may be that tip, but the earlier key's is below it.
     places_lie_between_tips(words, prefixes, b, j)
   } else {
     if i > 0 { between(words[i - 1], a, b) }

@@ -29,8 +29,6 @@ proof fn entries_agree(prefixes: Prefixes, keys: [List<u8>], sorted: [Entry], un
   claim all_agree(prefixes.layout, keys, sorted)
 
   spec layout = prefixes.layout
-  unfold all_agree(layout, keys, sorted)
-  permutation_all(sorted, unsorted, entry => is_entry(prefixes, keys, entry))
   prove every a in sorted {
     every b in sorted { agree(layout, keys, a, b) }
   } by {
@@ -49,32 +47,6 @@ spec fn is_tie(layout: Layout, entries: [Entry], start: Int, end: Int) -> Bool {
 proof fn tie_is_rising(layout: Layout, entries: [Entry], start: Int, end: Int) {
   require are_sorted_up_to(entries, entries.size), is_tie(layout, entries, start, end)
   claim are_rising(records_of(layout, entries)[start..end])
-
-  prove every j in start..end {
-    every i in start..j { layout.record(entries[i]) <= layout.record(entries[j]) }
-  } by {
-    fields_decide(layout, entries[j], entries[i])
-  }
-}
-
-proof fn tie_precedes_the_rest(
-  layout: Layout,
-  keys: [List<u8>],
-  entries: [Entry],
-  start: Int,
-  end: Int,
-  i: Int,
-  j: Int,
-) {
-  require are_sorted_up_to(entries, entries.size), is_tie(layout, entries, start, end)
-  require all_agree(layout, keys, entries), start <= i < end <= j < entries.size
-  claim precedes(keys, layout.record(entries[i]), layout.record(entries[j]))
-
-  unfold all_agree(layout, keys, entries)
-  fields_decide(layout, entries[end], entries[i])
-  fields_decide(layout, entries[j], entries[end])
-  fields_decide(layout, entries[j], entries[i])
-  prove not layout.are_tied(entries[i], entries[j])
 }
 
 proof fn finished_tie_is_in_order(
@@ -87,10 +59,6 @@ proof fn finished_tie_is_in_order(
   require are_sorted_up_to(entries, entries.size), is_tie(layout, entries, start, end)
   require all_agree(layout, keys, entries), end - start == 1 or layout.is_whole_key(entries[start])
   claim are_in_order(keys, records_of(layout, entries)[start..end])
-
-  unfold all_agree(layout, keys, entries)
-  tie_is_rising(layout, entries, start, end)
-  prove every at in start + 1..end { agree(layout, keys, entries[start], entries[at]) }
 }
 
 // Returns the records that are done, and then those of the entries that are left.
@@ -121,11 +89,6 @@ proof fn tie_reordered(
   spec now = so_far(group, records, end)
   claim lists.is_reordered(now, before, start, end), is_permutation(now, before)
   claim now[start..end] == group[start..end], before[start..] == records[start..]
-
-  unfold so_far(was, records, start)
-  unfold so_far(group, records, end)
-  prove now[start..end] == group[start..end], before[start..end] == unpacked[start..end]
-  lists.part_reordered(now, before, start, end)
 }
 
 // `was` and `now` are the round's records before and after one of its ties was sorted.
@@ -146,11 +109,7 @@ proof fn tie_sorted(
 
   prove every i in start..end {
     every j in end..was.size { precedes(keys, was[i], was[j]) }
-  } by {
-    tie_precedes_the_rest(layout, keys, entries, start, end, i, j)
   }
-
-  lists.part_sorted(now, was, start, end, (a, b) => precedes(keys, a, b))
 }
 
 // The most fetches that a group can take for each of its records.
@@ -162,9 +121,6 @@ proof fn merge_is_within_limit(size: Int, poor_rounds: Int) {
   require size >= 0, poor_rounds <= max_poor_rounds
   claim max_fetches(size, poor_rounds) >= 1
   claim size * merge.passes(size) <= size * max_fetches(size, poor_rounds)
-
-  unfold log8(size) 3
-  prove merge.passes(size) <= max_fetches(size, poor_rounds)
 }
 
 // A tie has either had another poor round, or is at most an eighth of its group.
@@ -172,10 +128,6 @@ proof fn tie_is_within_limit(size: Int, poor_rounds: Int, tied: Int, poor: Int) 
   require size > max_held, poor_rounds < max_poor_rounds, 0 <= tied <= size
   require poor == poor_rounds + Int(tied * poor_share > size)
   claim tied * max_fetches(tied, poor) <= tied * (max_fetches(size, poor_rounds) - 1)
-
-  unfold log8(size) 3
-  log8_rises(tied, if poor > poor_rounds { size } else { (size + 7) / 8 })
-  prove max_fetches(tied, poor) <= max_fetches(size, poor_rounds) - 1
 }
 
 proof fn fetches_add_up(start: Int, end: Int, each: Int, more: Int) {

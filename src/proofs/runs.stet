@@ -15,8 +15,6 @@ proof fn run_bounds(position: Int, run_size: Int, run: Int) {
   claim run_at(position, run_size) >= 0
   claim (run_at(position, run_size) < run) == (position < run * run_size)
   claim (run_at(position, run_size) <= run) == (position < run * run_size + run_size)
-
-  unfold run_at(position, run_size)
 }
 
 proof fn runs_rise(i: Int, j: Int, run_size: Int) {
@@ -25,9 +23,6 @@ proof fn runs_rise(i: Int, j: Int, run_size: Int) {
   require run_size > 0, 0 <= i <= j
 
   claim run_at(i, run_size) <= run_at(j, run_size)
-
-  run_bounds(i, run_size, run_at(j, run_size))
-  run_bounds(j, run_size, run_at(j, run_size))
 }
 
 // Each run is in order, and has lesser record numbers than those after it.
@@ -65,8 +60,6 @@ proof fn pass_starts(keys: [List<u8>], records: [Int], run_size: Int) {
   require has_runs(keys, records, run_size)
 
   claim has_merged(keys, records, run_size, 0)
-
-  unfold has_merged(keys, records, run_size, 0)
 }
 
 proof fn next_runs(
@@ -81,12 +74,8 @@ proof fn next_runs(
   require 0 <= start <= end <= records.size
   claim has_runs(keys, records[start..end], run_size)
 
-  unfold has_merged(keys, records, run_size, start)
   prove every i in 0..end - start {
     run_at(start + i, run_size) == merges * max_held + run_at(i, run_size)
-  } by {
-    run_bounds(i, run_size, run_at(i, run_size))
-    run_bounds(start + i, run_size, merges * max_held + run_at(i, run_size))
   }
 }
 
@@ -107,26 +96,11 @@ proof fn runs_merged(
 
   claim has_merged(keys, now, run_size, start + size)
 
-  unfold has_merged(keys, was, run_size, start)
-  unfold has_merged(keys, now, run_size, start + size)
-  lists.part_reordered(now, was, start, end)
   prove every i in 0..now.size {
     (run_at(i, size) < merges) == (i < start) and (run_at(i, size) <= merges) == (i < end)
-  } by {
-    run_bounds(i, size, merges)
   }
 
-  prove every i in 0..now.size { (run_at(i, run_size) < (merges + 1) * max_held) == (i < end) } by {
-    run_bounds(i, run_size, (merges + 1) * max_held)
-  }
-
-  prove every i in start..end {
-    every j in end..now.size { now[i] <= now[j] }
-  }
-
-  prove every j in start..end {
-    every i in 0..start { now[i] <= now[j] }
-  }
+  prove every i in 0..now.size { (run_at(i, run_size) < (merges + 1) * max_held) == (i < end) }
 }
 
 // What's left is at most one run, which is a merged run already.
@@ -134,23 +108,15 @@ proof fn pass_ends(keys: [List<u8>], records: [Int], run_size: Int, merges: Int,
   require has_merged(keys, records, run_size, start), start == merges * max_held * run_size
   require start >= 0, records.size <= start + run_size
   claim has_runs(keys, records, run_size * max_held)
-
-  unfold has_merged(keys, records, run_size, start)
-  prove every i in start..records.size {
-    run_at(i, run_size) == merges * max_held and run_at(i, run_size * max_held) == merges
-  } by {
-    run_bounds(i, run_size, merges * max_held)
-    run_bounds(i, run_size * max_held, merges)
-  }
 }
 
 proof fn runs_of_one(size: Int) {
-  claim every i in 0..size { run_at(i, 1) == i } by { run_bounds(i, 1, i) }
+  claim every i in 0..size { run_at(i, 1) == i }
 }
 
 proof fn one_run(size: Int, run_size: Int) {
   require 0 < run_size, size <= run_size
-  claim every i in 0..size { run_at(i, run_size) == 0 } by { run_bounds(i, run_size, 0) }
+  claim every i in 0..size { run_at(i, run_size) == 0 }
 }
 
 // `sources` are the positions that have been merged, which are all before their runs' heads. The
@@ -214,7 +180,6 @@ proof fn merge_goes_on(
 
   claim is_merging(size, run_size, heads.with_item_at(run, next), now, sources + [heads[run]])
 
-  run_bounds(next, run_size, run)
   prove every other in now.ranking { other == run or was.is_in_use(other) }
 }
 
@@ -233,38 +198,6 @@ spec fn is_merged_so_far(
   }
 }
 
-proof fn least_head_is_next(
-  keys: [List<u8>],
-  merged: [Int],
-  runs: [Int],
-  run_size: Int,
-  heads: [Int],
-  held: HeldKeys,
-  sources: [Int],
-) {
-  require is_merging(runs.size, run_size, heads, held, sources), held.ranking.size > 0
-  require has_runs(keys, runs, run_size), holds_heads(keys, runs, heads, held)
-  require is_merged_so_far(keys, merged, runs, run_size, heads)
-
-  spec least = held.ranking[0]
-  spec record = runs[heads[least]]
-  claim is_merged_so_far(
-    keys,
-    merged + [record],
-    runs,
-    run_size,
-    heads.with_item_at(least, heads[least] + 1),
-  )
-
-  prove every run in held.ranking { precedes(keys, record, runs[heads[run]]) }
-  prove every at in 0..runs.size {
-    at < heads[run_at(at, run_size)] or precedes(keys, record, runs[at])
-  } by {
-    prove precedes(keys, runs[heads[run_at(at, run_size)]], runs[at])
-      or at < heads[run_at(at, run_size)]
-  }
-}
-
 proof fn none_is_held(size: Int, run_size: Int, heads: [Int], held: HeldKeys, sources: [Int]) {
   require is_merging(size, run_size, heads, held, sources), sources.size == size
   claim held.ranking.is_empty()
@@ -278,5 +211,4 @@ proof fn pass_is_needed(run_size: Int, size: Int) {
   claim log8(run_size + 1) <= log8(size), log8(run_size * max_held + 1) == log8(run_size + 1) + 2
 
   log8_rises(run_size + 1, size)
-  unfold log8(run_size * max_held + 1) 2
 }

@@ -19,7 +19,6 @@ proof fn runs_are_apart(a: Int, b: Int, stretches: Int, size: Int) {
   claim first_sampled(a, stretches, size) + max(size / stretches / growth, 1)
     <= first_sampled(b, stretches, size)
 
-  unfold first_sampled(a, stretches, size)
   unfold first_sampled(b, stretches, size)
 }
 

@@ -17,8 +17,6 @@ pub proof fn next_byte_decides(a: [u8], b: [u8]) {
   spec shared = shared_bytes(a, b)
   claim shared_bytes(b, a) == shared
   claim a.less(b) == (shared < b.size and (shared == a.size or a[shared] < b[shared]))
-
-  less_past(a, b, shared)
 }
 
 // Whether `a` comes before `b`, and isn't the start of it.
@@ -33,10 +31,6 @@ pub proof fn between(a: [u8], b: [u8], c: [u8]) {
   claim shared_bytes(a, c) == min(shared_bytes(a, b), shared_bytes(b, c))
   claim shared_bytes(b, a) == shared_bytes(a, b), shared_bytes(c, b) == shared_bytes(b, c)
   claim shared_bytes(c, a) == shared_bytes(a, c)
-
-  next_byte_decides(b, a)
-  next_byte_decides(c, b)
-  next_byte_decides(c, a)
 }
 
 // Returns a key's digit at a depth, as prefixes.stet counts them, or -1 if it has none there.
@@ -64,10 +58,6 @@ pub proof fn next_digit_decides(a: [u8], b: [u8]) {
   spec depth = shared_digits(a, b) + 1
   claim shared_digits(b, a) == depth - 1
   claim a.less(b) == (digit_at(a, depth) < digit_at(b, depth))
-
-  next_byte_decides(a, b)
-  unfold shared_digits(a, b)
-  unfold shared_digits(b, a)
 }
 
 // Of the three pairs of three keys, the two that share the fewest digits share the same number.

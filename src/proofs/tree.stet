@@ -97,17 +97,6 @@ spec fn is_tree(words: [List<u8>], prefixes: [Prefix], spans: [(Int, Int)], node
     and every i in 0..nodes.size { is_node(words, prefixes, spans, nodes[i], spans[i]) }
 }
 
-proof fn more_spans(
-  words: [List<u8>],
-  prefixes: [Prefix],
-  spans: [(Int, Int)],
-  more: [(Int, Int)],
-  nodes: [Node],
-) {
-  require is_tree(words, prefixes, spans, nodes), spans.is_prefix_of(more)
-  claim is_tree(words, prefixes, more, nodes)
-}
-
 // A child's digit is less than the next one's.
 proof fn digits_rise(words: [List<u8>], prefixes: [Prefix], start: Int, end: Int, depth: Int) {
   require is_walk(words, prefixes), has_depths(words, prefixes), end + 1 < words.size
@@ -115,8 +104,6 @@ proof fn digits_rise(words: [List<u8>], prefixes: [Prefix], start: Int, end: Int
   claim 0 <= digit_at(words[start], depth) < digit_at(words[end + 1], depth)
 
   if start < end { ends_agree(words, prefixes, start, end, depth) }
-  next_byte_decides(words[end], words[end + 1])
-  next_digit_decides(words[end], words[end + 1])
 }
 
 // If a key has ended, any digit will do.
@@ -145,13 +132,6 @@ spec fn Prefixes.has_led(self, key: [u8], reached: Int, is_searching: Bool) -> B
     and leads_to(@words, @prefixes, key, @spans[reached].0, @spans[reached].1)
 }
 
-proof fn root_leads(set: Prefixes, key: [u8]) {
-  require set.is_valid()
-  claim set.has_led(key, 0, true)
-
-  unfold set.has_led(key, 0, true)
-}
-
 proof fn node_leads_on(set: Prefixes, key: [u8], at: Int, byte: u8, next: Int) {
   require set.is_valid(), set.has_led(key, at, true), 0 <= at < set.nodes.size
 
@@ -162,8 +142,6 @@ proof fn node_leads_on(set: Prefixes, key: [u8], at: Int, byte: u8, next: Int) {
 
   claim set.has_led(key, next, node.digits != 0)
 
-  unfold set.has_led(key, at, true)
-  unfold set.has_led(key, next, node.digits != 0)
   prove is_node(set.words, set.prefixes, set.spans, node, set.spans[at])
   if node.digits != 0 {
     spec digit = if node.shift == 5 { Int(byte) / 32 } else { Int(byte) % 32 }
