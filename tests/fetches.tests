@@ -1,3 +1,4 @@
+import abbrevsort
 import random
 import ./helpers { checked_sort, keys_of }
 
@@ -23,4 +24,21 @@ test "only the tied records are fetched again" {
   for record, fetches in checked_sort(keys) {
     expect fetches == if record % 100 == 7 { 2 } else { 1 }
   }
+}
+
+fn fetched_records(keys: [List<u8>]) -> List<Int> {
+  var fetched = List<Int>()
+  _ = abbrevsort.sort(keys.size, (record, edit key) => {
+    fetched.push(record)
+    key.extend(keys[record])
+  })
+
+  fetched
+}
+
+test "the same keys are always fetched in the same order" {
+  keys = keys_of(3000, n => "{n % 700}-a-long-shared-part-{n * 7919 % 10_007}")
+  first = fetched_records(keys)
+  expect first.size > keys.size
+  expect fetched_records(keys) == first
 }
