@@ -435,6 +435,20 @@ pub spec fn Prefixes.abbreviates(self, entry: Entry, key: [u8], record: Int) -> 
   @is_valid() and @layout.holds(entry, @place_of(key), key[@skipped(key)..], record)
 }
 
+pub proof fn no_prefix_skips_more(set: Prefixes, key: [u8], at: Int) {
+  require set.is_valid(), 0 <= at < set.words.size
+  claim shared_bytes(key, set.words[at]) <= set.skipped(key)
+
+  spec gap = gap_of(set.words, key)
+  if at < gap {
+    prefixes_rise(set.words, set.prefixes, at, gap - 1)
+    between(set.words[at], set.words[gap - 1], key)
+  } else {
+    prefixes_rise(set.words, set.prefixes, gap, at)
+    between(key, set.words[gap], set.words[at])
+  }
+}
+
 // Places are in the order of their keys, and keys with the same place agree up to it.
 pub proof fn places_agree_with_keys(set: Prefixes, a: [u8], b: [u8]) {
   require set.is_valid(), not b.less(a)
