@@ -61,12 +61,26 @@ In bench/main.stet a fetch only copies bytes, so its times are the sorter's own 
 To repeat it, build it with `stet build bench/main.stet -o tmp/bench`, and run `tmp/bench 1000000`.
 
 ## What's proved
-In a round with one prefix, these hold for any two keys and any prefix that a sample could suggest, right or wrong (proved.stet).
-- If two abbreviations differ, they're in the same order as their keys. If they tie, the earlier record comes first.
-- Tied records that are taken as finished have equal keys.
-- Two different keys only tie if they agree for eight bytes past as much of the prefix as they have.
+These are claims on `sort` itself, in abbrevsort.stet. They're about the code that runs, for any number of records, any keys and any sample, however misleading.
+- **The order.** If your function gives each record the same key every time, you get exactly the order of a stable sort on the full keys. proved.stet shows that it's the order that the prelude's sort gives.
+- **Each record is listed once,** even if your function gives a record different keys.
+- **The count of fetches** is the number of times that your function was called.
+- **The fetches don't run away.** Sorting n records takes at most n × (2 + ⌈log₈ n⌉) in all.
+- **Your function is only asked for records that exist,** and is always given an empty list.
 
-In a round with several prefixes, the same is proved of two keys' places and the bytes that follow them. Finding a key's place is only tested.
+The helpers have claims of their own, and their lemmas are in src/proofs/. Two of those say more than the order needs.
+- In every round, with one prefix or many, two different keys only tie if they agree for eight bytes past as much of a prefix as they have (src/proofs/abbreviations.stet).
+- Abbreviating a group takes as many fetches as it has records, counting those of its sample (src/abbreviate.stet).
+
+### Where the proofs stop
+- They're about a sort that returns. That it doesn't panic, that it ends, and that it stops with your function's failure are only tested. Indexes, sums and `require` lines that the compiler couldn't prove safe are checked at run time, and so is the order in which prefixes are added.
+- A claim can't name your function, so they name `call_fetch` in src/fetcher.stet, whose one line calls it. They wouldn't see a call that went round that line, so tests count the calls too.
+- They assume the claims of Stet's own libraries, such as that `sort_u64s` sorts.
 
 ## What's only tested
-Tests compare the places with a plain walk through the prefixes. The code that samples, sorts the abbreviations, refines ties and merges isn't proved either, and so nor is the final order. Tests compare it with a plain stable sort, on generated keys and on samples that are built to mislead, and test/tables.stet does so on the tables above. They also count each record's fetches, and check the limits on them that are given above. test/large.stet checks the order, the fetches and the peak memory on a million records. Indexes and sums that the compiler couldn't prove safe are checked at run time.
+- **Each record's own fetches.** The proved limit is on the total. Tests count each record's fetches, on generated keys and on samples that are built to mislead. They check that a record with a unique abbreviation is fetched once, and that none is fetched more than 2 + ⌈log₈ n⌉ times.
+- **That samples find good prefixes.** test/tables.stet limits the fetches on the tables above.
+- **Memory.** test/memory.stet sorts keys of up to 1 MB, in first and later rounds, under a heap limit of just what's promised above. It leaves out any spare room that your function gives a key's list. test/large.stet checks the process's peak on a million records.
+- **When abbreviation is abandoned.** test/abandoned.stet misleads the samples of a million records, and checks their order, each one's fetches and the memory.
+
+Tests also compare the order with a plain stable sort, and the places with a plain walk through the prefixes.
