@@ -1,5 +1,5 @@
 // Forces a million records to be abandoned, and checks the order, each record's fetches and the
-// memory. Going on with rounds would take nine fetches of each, and keeping the keys 200 MB.
+// memory. Going on with rounds would take about ten fetches each, and keeping the keys 200 MB.
 import abbrevsort
 import ./checks { is_stable_order, sort_within }
 import ./decoys { Decoys, hash }
