@@ -13,3 +13,44 @@ stet add "$package" local/abbrevsort
 sed -n '/^```stet$/,/^```$/p' "$package/README.md" | grep -v '^```' > src/main.stet
 stet release
 test "$(out/main)" = "[2, 1, 3, 0] in 4 fetches"
+
+# A release checks `sort` again for each function that it's given, so try every kind.
+cat > src/main.stet << 'END'
+import local/abbrevsort
+
+data Unreadable {}
+
+fn main() {
+  // This function fails.
+  _ = abbrevsort.sort(100, (record, edit key) => {
+    if record == 50 { fail Unreadable {} }
+    key.push(u8(record))
+  }) catch _ {
+    Console.print("failed")
+  }
+
+  // This one waits, and changes a variable.
+  var calls = 0
+  _ = abbrevsort.sort(3, (record, edit key) => {
+    _ = Timer.sleep(1ms)
+    calls += 1
+    key.push(u8(record))
+  })
+
+  Console.print("{calls} calls")
+
+  // This one sorts each record's own tags.
+  records = [["c", "b"], ["d", "a"]]
+  sorted = abbrevsort.sort(records.size, (record, edit key) => {
+    tags = records[record]
+    by_name = abbrevsort.sort(tags.size, (tag, edit name) => name.extend(tags[tag]))
+    for tag in by_name.order { key.extend(tags[tag]) }
+  })
+
+  Console.print("{sorted.order} in {sorted.fetches} fetches")
+}
+END
+stet release
+test "$(out/main)" = "failed
+3 calls
+[1, 0] in 2 fetches"
