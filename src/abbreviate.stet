@@ -46,7 +46,7 @@ pub fn Plan.new<E>(
 }
 
 // Replaces each record in `group` with its entry's low half.
-pub fn Plan.abbreviate<E>(
+internal fn Plan.abbreviate<E>(
   take self,
   edit highs: [Int],
   edit group: [Int],

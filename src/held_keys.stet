@@ -17,7 +17,7 @@ pub type HeldKeys { keys: [List<u8>; max_held], pub readonly ranking: List<Slot>
 pub fn HeldKeys.new() -> HeldKeys { HeldKeys { keys: [List<u8>(); max_held], ranking: [] } }
 
 // Fetches a record's key into a slot that isn't in use, and ranks it.
-pub fn HeldKeys.hold<E>(
+internal fn HeldKeys.hold<E>(
   edit self,
   slot: Slot,
   record: Record,

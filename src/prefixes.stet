@@ -277,7 +277,7 @@ pub fn Prefixes.only_prefix(self) -> [u8]? {
 
 // Abbreviates the keys from number `first` on, one for each record in `lows`, and replaces those
 // records with their entries' low halves.
-pub simd fn Prefixes.abbreviate(
+internal simd fn Prefixes.abbreviate(
   self,
   keys: KeyList,
   first: Int,
