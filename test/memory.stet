@@ -75,5 +75,15 @@ fn main() -> u8 {
     failures += 1
   }
 
+  // Two ties are held in turn, and each key of the second is a little longer than its slot's last.
+  filler = List.filled(1_000_000, u8('-'))
+  if not is_sorted_within(promised_bytes(128, filler.size), 128, (record, edit key) => {
+    key.push(u8(record / 64))
+    key.extend(filler[128 - record..])
+  }) {
+    Log.line("the held keys took more than their own size")
+    failures += 1
+  }
+
   u8(failures)
 }
