@@ -26,7 +26,6 @@ table Case           | count: Int | key_size: Int | clusters: Int | misled_round
 }
 
 fn add_key(case: Case, decoys: Decoys, record: Int, edit key: List<u8>) {
-  key.reserve_exact(case.key_size)  // Spare room in a key is the caller's own doing.
   decoys.add_key(record, edit key, (edit tail) => {
     tail.put_be64(
       if case is :held_then_sampled { u64(record >= 64) } else { hash(record) % u64(case.clusters) }
@@ -40,26 +39,39 @@ fn add_key(case: Case, decoys: Decoys, record: Int, edit key: List<u8>) {
   })
 }
 
-fn promised_bytes(count: Int, key_size: Int) -> Int {
-  16 * count + min(16 * count, 42 << 20) + 65 * key_size + 1_000_000
+// `spare_room` is the most that a key's list has past its end.
+fn promised_bytes(count: Int, key_size: Int, spare_room: Int) -> Int {
+  16 * count + min(16 * count, 42 << 20) + 65 * key_size + spare_room + 1_000_000
 }
 
 fn is_sorted_within(bytes: Int, count: Int, add: concurrent fn(Int, edit List<u8>)) -> Bool {
   sort_within(bytes, count, add) is some(sorted) and is_stable_order(sorted.order, count, add)
 }
 
+// The room that the caller's function leaves in a key's list, in keys. A list may double by itself.
+table Room | reserved_keys: Int | spare_keys: Int {
+  exact    | 1                  | 0
+  doubled  | 0                  | 1
+  generous | 4                  | 3
+}
+
+fn keeps_promise(case: Case, decoys: Decoys, room: Room) -> Bool {
+  bytes = promised_bytes(case.count, case.key_size, room.spare_keys * case.key_size)
+  is_sorted_within(bytes, case.count, (record, edit key) => {
+    key.reserve_exact(room.reserved_keys * case.key_size)
+    add_key(case, decoys, record, edit key)
+  })
+}
+
 fn main() -> u8 {
   var failures = 0
   for case in Case.all {
     decoys = Decoys(case.count, case.misled_rounds)
-    bytes = promised_bytes(case.count, case.key_size)
-    if not is_sorted_within(
-      bytes,
-      case.count,
-      (record, edit key) => add_key(case, decoys, record, edit key),
-    ) {
-      Log.line("{case.name} wasn't sorted within {bytes} bytes")
-      failures += 1
+    for room in Room.all {
+      if not keeps_promise(case, decoys, room) {
+        Log.line("{case.name} took too much memory with {room.name} room")
+        failures += 1
+      }
     }
   }
 
@@ -77,10 +89,14 @@ fn main() -> u8 {
 
   // Two ties are held in turn, and each key of the second is a little longer than its slot's last.
   filler = List.filled(1_000_000, u8('-'))
-  if not is_sorted_within(promised_bytes(128, filler.size), 128, (record, edit key) => {
-    key.push(u8(record / 64))
-    key.extend(filler[128 - record..])
-  }) {
+  if not is_sorted_within(
+    promised_bytes(128, filler.size, filler.size),
+    128,
+    (record, edit key) => {
+      key.push(u8(record / 64))
+      key.extend(filler[128 - record..])
+    },
+  ) {
     Log.line("the held keys took more than their own size")
     failures += 1
   }
