@@ -26,7 +26,7 @@ demo/main.stet sorts JSON records by a name and then a descending number, and sh
 
 So a record is fetched only once if its key differs from every other within eight bytes of the prefix that all of them share. Of n records, none is fetched more than 2 + ⌈log₈ n⌉ times.
 
-The 16 bytes for each record include the order that's returned. A sample and its prefixes have a budget that keeps the total within 32, and the budget stops growing at 42 MB. Besides that, the sort holds at most 65 whole keys, and under 1 MB of buffers. It runs on the caller's thread.
+The 16 bytes for each record include the order that's returned. A sample and its prefixes have a budget that keeps the total within 32, and the budget stops growing at 42 MB. Besides that, the sort holds at most 65 whole keys, any spare room in the one list that your function fills, and under 1 MB of buffers. It runs on the caller's thread.
 
 At most 524,287 bytes of a prefix are skipped, so keys that share more than that cost more fetches. A sort takes up to 2⁴⁰ records.
 
@@ -80,7 +80,7 @@ The helpers have claims of their own, and their lemmas are in src/proofs/. Two o
 ## What's only tested
 - **Each record's own fetches.** The proved limit is on the total. Tests count each record's fetches, on generated keys and on samples that are built to mislead. They check that a record with a unique abbreviation is fetched once, and that none is fetched more than 2 + ⌈log₈ n⌉ times.
 - **That samples find good prefixes.** test/tables.stet limits the fetches on the tables above.
-- **Memory.** test/memory.stet sorts keys of up to 1 MB, in first and later rounds, under a heap limit of just what's promised above. It leaves out any spare room that your function gives a key's list. test/large.stet checks the process's peak on a million records.
+- **Memory.** test/memory.stet sorts keys of up to 1 MB, in first and later rounds, under a heap limit of just what's promised above. It does so with and without spare room in the keys' lists. The limit is lenient, since a list that would double past it takes just what's left. test/large.stet checks the process's peak on a million records.
 - **When abbreviation is abandoned.** test/abandoned.stet misleads the samples of a million records, and checks their order, each one's fetches and the memory.
 
 Tests also compare the order with a plain stable sort, and the places with a plain walk through the prefixes.

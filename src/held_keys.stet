@@ -9,12 +9,18 @@ pub type Slot = u8 where it < max_held
 
 // `ranking` lists the slots in use, least key first. Of two equal keys, the lower slot comes first.
 // A slot keeps its buffer when it's released, so that most fetches don't allocate.
-pub type HeldKeys { keys: [List<u8>; max_held], pub readonly ranking: List<Slot> }
+pub type HeldKeys {
+  keys: [List<u8>; max_held],
+  fetched: List<u8>,
+  pub readonly ranking: List<Slot>,
+}
   claim every j in 0..@ranking.size {
     every i in 0..j { is_before(@keys, @ranking[i], @ranking[j]) }
   }
 
-pub fn HeldKeys.new() -> HeldKeys { HeldKeys { keys: [List<u8>(); max_held], ranking: [] } }
+pub fn HeldKeys.new() -> HeldKeys {
+  HeldKeys { keys: [List<u8>(); max_held], fetched: [], ranking: [] }
+}
 
 // Fetches a record's key into a slot that isn't in use, and ranks it.
 internal fn HeldKeys.hold<E>(
@@ -43,7 +49,8 @@ internal fn HeldKeys.hold<E>(
     }
   }
 
-  fetcher.get(record, edit @keys[slot], fetch)
+  fetcher.get(record, edit @fetched, fetch)
+  copy_exactly(@fetched, edit @keys[slot])
   @rank(slot)
 }
 
@@ -80,7 +87,8 @@ pub fn HeldKeys.hold_all<E>(
         if gave(keys) { @has_keys(keys, slot, records, step) }
       }
 
-    fetcher.get(records[slot * step], edit @keys[slot], fetch)
+    fetcher.get(records[slot * step], edit @fetched, fetch)
+    copy_exactly(@fetched, edit @keys[slot])
   }
 
   for slot in 0..count {
@@ -89,6 +97,14 @@ pub fn HeldKeys.hold_all<E>(
 
     @rank(Slot(slot))
   }
+}
+
+// Keys aren't fetched straight into their slots, since each slot would keep whatever spare room the
+// caller's function left in it.
+inline fn copy_exactly(key: [u8], edit buffer: List<u8>) {
+  buffer.clear()
+  buffer.reserve_exact(key.size)
+  buffer.extend(key)
 }
 
 fn HeldKeys.rank(edit self, slot: Slot) {
