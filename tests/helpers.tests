@@ -1,4 +1,5 @@
 import abbrevsort
+import runtime
 
 // The plain version: the prelude's stable sort, comparing full keys.
 pub fn plain_order(keys: [List<u8>]) -> List<Int> {
@@ -23,4 +24,15 @@ pub fn checked_sort(keys: [List<u8>]) -> List<Int> {
 
 pub fn keys_of(count: Int, key: fn(Int) -> Text) -> List<List<u8>> {
   List.filled_by(count, record => key(record).into_bytes())
+}
+
+// Returns the work that a call takes, as the test runner counts it. It's the same on any machine.
+pub fn steps_of(work: fn()) -> Int {
+  at_start = steps_so_far()
+  work()
+  steps_so_far() - at_start
+}
+
+fn steps_so_far() -> Int {
+  runtime.read(:test_steps) else panic("a test counts its steps")
 }

@@ -1,6 +1,6 @@
 import abbrevsort
 import random
-import ./helpers { checked_sort, keys_of }
+import ./helpers { checked_sort, keys_of, steps_of }
 
 const folder = "/var/spool/archive/2026/"
 
@@ -63,4 +63,22 @@ test "the sample grows to find the prefixes of many small clusters" {
   var rng = random.new(1)
   keys = keys_of(20_000, n => "{rng.below(400)}{folder}{n}")
   expect checked_sort(keys).sum() < 21_000
+}
+
+// Each pair of sampled keys goes on a little further than the last pair, and the others are empty.
+fn steps_with_nested_sample(count: Int) -> Int {
+  var zeros = List.filled(count, 0), calls = 0
+  steps_of(() => {
+    _ = abbrevsort.sort(count, (record, edit key) => {
+      calls += 1
+      if calls <= count / 128 { zeros[record] = calls / 2 + 1 }
+      if zeros[record] > 0 {
+        key.extend(concat([List.filled(zeros[record], u8(0)), "end"]))
+      }
+    })
+  })
+}
+
+test "a sample of nested prefixes doesn't make the work grow faster than the records" {
+  expect steps_with_nested_sample(40_000) < 5 * steps_with_nested_sample(10_000)
 }
