@@ -1,4 +1,5 @@
 import random
+import /tests/helpers { steps_of }
 
 const small = Layout(1000)
 
@@ -101,4 +102,23 @@ test "keys that part from their prefixes on either side of a block's end" (seed:
 
   prefixes = keys[..6]
   expect built(prefixes).entries_of(keys) == keys.map(key => plain_entry(key, prefixes))
+}
+
+// Returns the prefixes of a deep tree, which branches at each byte of one stem.
+fn deep_prefixes(stem: [u8], edit rng: random.Rng) -> List<List<u8>> {
+  List.filled_by(stem.size, size => concat([stem[..size], few_bytes(8, edit rng)]))
+}
+
+// The tree's 1,000 levels are far more than its short keys have bytes.
+test "a lookup's work depends on its key's size, and not on the tree's depth" (seed: u32) {
+  var rng = random.new(seed)
+  pattern = concat([few_bytes(8, edit rng), [u8(0xff) * u8(rng.below(2))]])
+  stem = pattern.repeat(1000).first_items(1000)
+  set = built(deep_prefixes(stem, edit rng))
+  longest = rng.below(20)
+  keys =
+    List.filled_by(lanes, _ => concat([stem[..rng.below(longest + 1)], few_bytes(8, edit rng)]))
+
+  steps = steps_of(() => { _ = set.entries_of(keys) })
+  expect steps < keys.sum(key => 40 * (key.size + set.prefixes.size.bit_width()))
 }
