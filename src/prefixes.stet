@@ -41,8 +41,8 @@ type Prefix { start: u32, size: u32, sides: [Side; 2] }
 
 // A node branches on one digit of the byte at `offset`. Its children are together from `first`, and
 // it has a bit for the digit of each but the first. So a leaf has no bits, and its `first` is the
-// number of its prefix.
-type Node { digits: u32, first: u32, offset: u32, shift: u32 where it <= 5 }
+// number of its prefix. `way_out` is a byte that leads to the child with the fewest prefixes.
+type Node { digits: u32, first: u32, offset: u32, shift: u8 where it <= 5, way_out: u8 }
 
 // No prefix starts with another. For the proofs, `words` has each one's bytes, and `spans` has the
 // first and the last prefix below each node.
@@ -173,7 +173,7 @@ fn Prefixes.add_nodes(edit self) {
 
     (first, last) = ranges.pop_front() else break
     if first == last {
-      @nodes.push(Node { digits: 0, first: u32(first), offset: 0, shift: 0 })
+      @nodes.push(Node { digits: 0, first: u32(first), offset: 0, shift: 0, way_out: 0 })
       continue
     }
 
@@ -220,9 +220,9 @@ inline fn Prefixes.fork(
     depth = min(depth, @prefixes[at].sides[after].depth)
   }
 
-  (offset, shift) = ((depth - 1) / 2, depth % 2 * 5)
+  (offset, shift) = ((depth - 1) / 2, u8(depth % 2 * 5))
   children = u32(next + ranges.size)
-  var digits = u32(0), start = first
+  var digits = u32(0), start = first, fewest = Int.max_value(), way_out = u8(0)
   while start <= last {
     spec limit = if start == first {
       0
@@ -256,7 +256,10 @@ inline fn Prefixes.fork(
     )
 
     end = outermost(@prefixes, start, after, depth)
-    digit = (@bytes[@prefixes[start].start + offset] >> shift) & 31
+    byte = @bytes[@prefixes[start].start + offset]
+    if end - start < fewest { (fewest, way_out) = (end - start, byte) }
+
+    digit = (byte >> shift) & 31
     prove if start > first { digit == digit_at(@words[start], depth) }
     proof if end < last { digits_rise(@words, @prefixes, start, end, depth) }
     proof if start > first { new_child_is_last(digits, digit) }
@@ -265,7 +268,7 @@ inline fn Prefixes.fork(
     start = end + 1
   }
 
-  Node { digits, first: children, offset, shift }
+  Node { digits, first: children, offset, shift, way_out }
 }
 
 // Returns the prefix if there's only one, so that there's no need to look keys up.
@@ -292,7 +295,7 @@ internal simd fn Prefixes.abbreviate(
   }
 
   starts = keys.starts[first..first + lows.size + 1]
-  nearest = @nearest(keys.bytes, starts[..lows.size])
+  nearest = @nearest(keys.bytes, starts)
   for lane in 0..lows.size {
     prefix = @prefixes[nearest[lane]]
     @bytes.prefetch(prefix.start)
@@ -316,29 +319,36 @@ internal simd fn Prefixes.abbreviate(
 
 // Finds a prefix for each key that shares as many digits with it as any does. This only reads the
 // digits where the tree branches. If a node lacks the key's digit, it takes the one before, or else
-// its first. Once a key has ended, any branch will do, so it doesn't matter what's read.
+// its first. Once a key has ended, any branch will do, so it takes the way out. That at least
+// halves the prefixes that are left, so a short key never pays for a deep tree.
+//
+// `starts` has where each key starts, and then where the last one ends.
 inline fn Prefixes.nearest(self, bytes: [u8], starts: [Int]) -> [u32; lanes] {
-  require 0 < starts.size <= lanes, bytes.size > 0
-  proved require @is_valid(), every start in starts { 0 <= start <= bytes.size }
-  claim every lane in 0..starts.size { @has_led(bytes[starts[lane]..], result[lane], false) }
+  require 1 < starts.size <= lanes + 1, bytes.size > 0
+  proved require @is_valid()
+  proved require every k in 0..starts.size - 1 { 0 <= starts[k] <= starts[k + 1] <= bytes.size }
+  claim every k in 0..starts.size - 1 {
+    @has_led(bytes[starts[k]..starts[k + 1]], result[k], false)
+  }
 
-  var offsets = [Size(0); lanes]
+  count = starts.size - 1
+  var offsets = [Size(0); lanes + 1]
   for lane, start in starts { offsets[lane] = start }
-  prove every lane in 0..starts.size { @has_led(bytes[starts[lane]..], 0, true) }
+  prove every k in 0..count { @has_led(bytes[starts[k]..starts[k + 1]], 0, true) }
 
   // The lanes that are still searching are a mask and not a list, since a store to an address that
   // depends on a node would hold up the next lanes' loads.
-  var reached = [u32(0); lanes], searching = u64.max_value() >> (64 - starts.size)
+  var reached = [u32(0); lanes], searching = u64.max_value() >> (64 - count)
   while searching != 0 {
-    invariant every k in 0..starts.size {
-      @has_led(bytes[starts[k]..], reached[k], has_bit(searching, k))
+    invariant every k in 0..count {
+      @has_led(bytes[starts[k]..starts[k + 1]], reached[k], has_bit(searching, k))
     }
 
     var waiting = searching
     while waiting != 0 {
-      invariant every k in starts.size..lanes { not has_bit(searching, k) }
-      invariant every k in 0..starts.size {
-        @has_led(bytes[starts[k]..], reached[k], has_bit(searching, k))
+      invariant every k in count..lanes { not has_bit(searching, k) }
+      invariant every k in 0..count {
+        @has_led(bytes[starts[k]..starts[k + 1]], reached[k], has_bit(searching, k))
       }
 
       invariant every k in 0..lanes { has_bit(searching, k) or not has_bit(waiting, k) }
@@ -346,9 +356,11 @@ inline fn Prefixes.nearest(self, bytes: [u8], starts: [Int]) -> [u32; lanes] {
       lane = masks.first_set_bit(waiting)
       waiting = masks.clear_first_set_bit(waiting)
       node = @nodes[reached[lane]]
-      byte = bytes[min(offsets[lane] + node.offset, bytes.size - 1)]
+      at = offsets[lane] + node.offset
+      stored = bytes[min(at, bytes.size - 1)]
+      byte = if at < offsets[lane + 1] { stored } else { node.way_out }
       next = node.first + u32((node.digits <<% (~(u32(byte) >> node.shift) & 31)).count_ones())
-      proof node_leads_on(self, bytes[starts[lane]..], reached[lane], byte, next)
+      proof node_leads_on(self, bytes[starts[lane]..starts[lane + 1]], reached[lane], byte, next)
       reached[lane] = next
       @nodes.prefetch(next)
       searching ^= u64(node.digits == 0) << lane
@@ -360,7 +372,8 @@ inline fn Prefixes.nearest(self, bytes: [u8], starts: [Int]) -> [u32; lanes] {
 
 // Returns a key's place, and how many of its bytes come before that.
 inline fn Prefixes.place(self, padded_key: [u8], key_size: Int, nearest: Int) -> (Int, Int) {
-  proved require @is_valid(), 0 <= key_size <= padded_key.size, @has_led(padded_key, nearest, false)
+  proved require @is_valid(), 0 <= key_size <= padded_key.size
+  proved require @has_led(padded_key[..key_size], nearest, false)
 
   spec key = padded_key[..key_size]
   claim result.0 == @place_of(key), result.1 == @skipped(key)
@@ -379,7 +392,7 @@ inline fn Prefixes.place(self, padded_key: [u8], key_size: Int, nearest: Int) ->
   // The key passes all the prefixes that agree with the nearest one past that depth.
   passed = outermost(@prefixes, nearest, side, depth)
   proof {
-    unfold @has_led(padded_key, nearest, false)
+    unfold @has_led(key, nearest, false)
     prove leads_to(@words, @prefixes, key, nearest, nearest)
     prove shared == shared_bytes(key, @words[nearest])
     if shared == prefix.size {
