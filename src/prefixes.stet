@@ -80,13 +80,12 @@ pub fn Builder.reserve(edit self, count: Int, bytes: Int) {
 // Leaving one out only costs fetches.
 pub fn Builder.add(edit self, prefix: [u8]) {
   require prefix.size <= max_prefix_size
+  require not prefix.less(@set.bytes[@set.prefixes[@set.prefixes.size - 1].start..])
 
   edit last = @set.prefixes[@set.prefixes.size - 1]
   last_bytes = @set.bytes[last.start..]
-  if prefix.less(last_bytes) { panic("prefixes are added in order") }
   shared = prefix.common_prefix(last_bytes).size
   end_place = Int(last.sides[after].place) + 2 * (prefix.size - shared)
-  start = u32.of(@set.bytes.size) else return
   if end_place >= @set.layout.places() { return }
 
   // A prefix that starts with the last one takes over from it.
@@ -104,7 +103,7 @@ pub fn Builder.add(edit self, prefix: [u8]) {
     Side { depth: 0, skip: 0, place: u32(end_place) },
   ]
 
-  @set.prefixes.push(Prefix { start, size: u32(prefix.size), sides })
+  @set.prefixes.push(Prefix { start: u32(@set.bytes.size), size: u32(prefix.size), sides })
   @set.bytes.extend(prefix)
   @set.words = proof_only(@set.words + [prefix])
 }
