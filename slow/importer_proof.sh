@@ -1,0 +1,27 @@
+#!/bin/sh
+# Releases a program whose own claims rely on those of `sort`. It has to prove ours again, under
+# stricter rules than we do, and without proofs/found/. Run this from the package's folder after you
+# change a claim or a proof. It takes a few minutes.
+set -eu
+
+package=$PWD
+program=$(mktemp -d)
+trap 'rm -rf "$program"' EXIT
+cd "$program"
+stet new . tool empty
+stet add "$package" local/abbrevsort
+
+cat > src/main.stet << 'END'
+import local/abbrevsort { Sorted }
+
+fn sort_keys(keys: [List<u8>]) -> Sorted {
+  claim is_permutation(result.order, range_list(0, keys.size))
+  claim if keys.size <= 8 { result.fetches <= 3 * keys.size }
+
+  abbrevsort.sort(keys.size, (record, edit key) => key.extend(keys[record]))
+}
+
+fn main() { Console.print("{sort_keys([[2], [1]]).order}") }
+END
+stet release
+test "$(out/main)" = "[1, 0]"
