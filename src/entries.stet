@@ -132,7 +132,7 @@ pub spec fn Layout.word(self, entry: Entry) -> u64 {
 
 pub spec fn Layout.holds(self, entry: Entry, place: Int, rest: [u8], record: Int) -> Bool {
   @place(entry) == place
-    and @word(entry) == rest.load_le64_padded().swap_bytes()
+    and @word(entry) == rest[..min(rest.size, 8)].load_le64_padded().swap_bytes()
     and @length(entry) == min(rest.size, 9)
     and @record(entry) == record
 }
@@ -152,8 +152,18 @@ pub spec fn entries_of(highs: [Int], lows: [Int]) -> [Entry] {
   opaque
 
   require highs.size == lows.size
+  decreases lows.size
   claim result.size == lows.size
-  claim every i in 0..lows.size { result[i] == Entry.of_halves(highs[i], lows[i]) }
+  claim every i in 0..lows.size { result[i] == entry_of(highs[i], lows[i]) }
 
-  range_list(0, lows.size).map(i => Entry.of_halves(highs[i], lows[i]))
+  last = lows.size - 1
+  if last < 0 { return [] }
+  entries_of(highs[..last], lows[..last]) + [entry_of(highs[last], lows[last])]
 }
+
+// A proof's numbers have no limit, and an importer has to prove that this has a value for them all.
+spec fn entry_of(high: Int, low: Int) -> Entry {
+  if is_int(high) and is_int(low) { Entry.of_halves(high, low) } else { Entry.zero() }
+}
+
+spec fn is_int(number: Int) -> Bool { Int.min_value() <= number <= Int.max_value() }

@@ -239,6 +239,7 @@ fn differing_bits(highs: [Int], lows: [Int]) -> Entry {
   for at in 0..lows.size {
     invariant every i in 0..at { entries[i].differs_only_in(differing, first) }
 
+    prove entries[at] == Entry.at(highs, lows, at)  // An importer's search needs this.
     differing = differing.with_differences(Entry.at(highs, lows, at), first)
   }
 

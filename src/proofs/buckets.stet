@@ -70,6 +70,11 @@ spec fn are_in_order_of(entries: [Entry], numbers: [u64], mask: u64) -> Bool {
   }
 }
 
+proof fn position_finds_entry(number: u64, entries: [Entry], mask: u64, at: Int) {
+  require 0 <= at < entries.size <= Size.max_items(), number & mask == at
+  claim entry_for(number, entries, mask) == entries[at]
+}
+
 proof fn numbers_sorted(
   entries: [Entry],
   was: [Entry],
@@ -78,7 +83,8 @@ proof fn numbers_sorted(
   differing: Entry,
   mask: u64,
 ) {
-  require entries.size == was.size == numbers.size == unsorted.size, mask & (mask +% 1) == 0
+  require entries.size == was.size == numbers.size == unsorted.size, was.size <= Size.max_items()
+  require mask & (mask +% 1) == 0
   require differ_only_in(was, differing), is_permutation(numbers, unsorted)
   require every i in 1..numbers.size { numbers[i - 1] <= numbers[i] }
   require every i in 0..was.size {
@@ -89,6 +95,12 @@ proof fn numbers_sorted(
   claim is_permutation(entries, was), are_in_order_of(entries, numbers, mask)
 
   prove entries == numbers.map(number => entry_for(number, was, mask))
+
+  // Without this step, an importer's search runs out before it proves the next.
+  prove every i in 0..was.size { was[i] == entry_for(unsorted[i], was, mask) } by {
+    position_finds_entry(unsorted[i], was, mask, i)
+  }
+
   prove was == unsorted.map(number => entry_for(number, was, mask))
 
   prove every j in 0..numbers.size {

@@ -1,7 +1,6 @@
 #!/bin/sh
 # Releases a program whose own claims rely on those of `sort`. It has to prove ours again, under
-# stricter rules than we do, and without proofs/found/. Run this from the package's folder after you
-# change a claim or a proof. It takes a few minutes.
+# stricter rules than we do, and without proofs/found/.
 set -eu
 
 package=$PWD
@@ -23,5 +22,6 @@ fn sort_keys(keys: [List<u8>]) -> Sorted {
 
 fn main() { Console.print("{sort_keys([[2], [1]]).order}") }
 END
+stet prove --thorough --fresh
 stet release
 test "$(out/main)" = "[1, 0]"
