@@ -14,6 +14,9 @@ sed -n '/^```stet$/,/^```$/p' "$package/README.md" | grep -v '^```' > src/main.s
 stet release
 test "$(out/main)" = "[2, 1, 3, 0] in 4 fetches"
 
+# A program with no claims of its own shouldn't have to wait for ours.
+if stet release 2>&1 | grep '^Proved'; then exit 1; fi
+
 # A release checks `sort` again for each function that it's given, so try every kind.
 cat > src/main.stet << 'END'
 import local/abbrevsort
