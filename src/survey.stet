@@ -106,6 +106,8 @@ pub fn Survey.prefixes(
   }
 
   builder.reserve(total.count, total.bytes)
+
+  // allow(slow-guard): checking a prefix's order costs no more than adding it.
   @each_prefix(min_lone_gain, (number, size) => builder.add(keys.key(number)[..size]))
   builder.finish()
 }
