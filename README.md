@@ -18,7 +18,7 @@ Your function gets a record's number and an empty list, and adds the whole key t
 demo/main.stet sorts JSON records by a name and then a descending number, and shows how to write such a key. Build it with `stet build demo/main.stet -o tmp/demo`.
 
 ## How it works
-1. **Sample.** It fetches one key in 128, and at least 16, and picks the prefixes that neighboring keys share. If the keys fall in many small clusters, as files do in folders, the sample grows to as many as one in four. If one prefix is enough, as for random keys, it keeps just that.
+1. **Sample.** It fetches one key in 128, and at least 16, and picks the prefixes that neighboring keys share. If the keys fall in many small clusters, as files do in folders, the sample grows to as many as one in four. If one prefix is enough, as for random keys, it keeps just that. A sample of long keys stops when it has used its memory, and then only covers the earlier records.
 2. **Abbreviate.** For each record it keeps the place where the key parts from those prefixes, the next eight bytes, and the record's number. Records are fetched in the order that they're stored, and the sampled ones aren't fetched a second time.
 3. **Sort the words,** by radix in place, and then by a vector sort.
 4. **Refine.** Each group that's still tied goes through the same round, unless its keys ended within the word and so are equal. A group of up to 64 is fetched once and compared whole.
@@ -75,6 +75,8 @@ The helpers have claims of their own, and their lemmas are in src/proofs/. Two o
 ### Where the proofs stop
 - They're about a sort that returns. That it doesn't panic, that it ends, and that it stops with your function's failure are only tested. Indexes, sums and `require` lines that the compiler couldn't prove safe are checked at run time, and so is the order in which prefixes are added.
 - A claim can't name your function, so they name `call_fetch` in src/fetcher.stet, whose one line calls it. They wouldn't see a call that went round that line, so tests count the calls too.
+- The count of fetches, the order and the records that are asked for are proved for a function that doesn't itself call `sort`. One that does is only tested.
+- Your own claims can rely on each record being listed once, and on the limit on fetches. They can't rely on the order, since they have no way to show that your function gave each record its key. That a real function meets that condition is tested.
 - They assume the claims of Stet's own libraries, such as that `sort_u64s` sorts.
 
 ## What's only tested
@@ -82,5 +84,7 @@ The helpers have claims of their own, and their lemmas are in src/proofs/. Two o
 - **That samples find good prefixes.** test/tables.stet limits the fetches on the tables above.
 - **Memory.** test/memory.stet sorts keys of up to 1 MB, in first and later rounds, under a heap limit of just what's promised above. It does so with and without spare room in the keys' lists. The limit is lenient, since a list that would double past it takes just what's left. test/large.stet checks the process's peak on a million records.
 - **When abbreviation is abandoned.** test/abandoned.stet misleads the samples of a million records, and checks their order, each one's fetches and the memory.
+- **Work.** Tests count a lookup's steps in deep trees of prefixes, and a sort's when its sample is built to give one.
+- **Importing it.** test/importer.sh and test/importer_proof.sh add the package to a new program, and release that.
 
 Tests also compare the order with a plain stable sort, and the places with a plain walk through the prefixes.

@@ -19,7 +19,7 @@ pub data Sorted { order: List<Int>, fetches: Int }
 // `fetch` is given a record's number and an empty list, and adds that record's whole key to the
 // list. It should give the same bytes each time. If it fails, the sort stops with that failure.
 pub fn sort<E>(count: RecordCount, fetch: fn(Int, edit List<u8>) fails E) -> Sorted fails E {
-  // These hold whatever `fetch` does. `call_fetch` is the one line that calls it.
+  // These hold whatever keys `fetch` gives. `call_fetch` is the one line that calls it.
   claim before call_fetch(record, _, _) { 0 <= record < count }
   claim never uses call_fetch except [Fetcher.get]
   claim if succeeds { is_permutation(result.order, range_list(0, count)) }
