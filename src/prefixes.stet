@@ -303,7 +303,6 @@ internal simd fn Prefixes.abbreviate(
   }
 
   for lane in 0..lows.size {
-    invariant lows[lane..] == (old lows)[lane..]
     invariant every k in 0..lane {
       @abbreviates(Entry.at(highs, lows, k), keys.keys[first + k], (old lows)[k])
     }
@@ -333,7 +332,6 @@ inline fn Prefixes.nearest(self, bytes: [u8], starts: [Int]) -> [u32; lanes] {
   count = starts.size - 1
   var offsets = [Size(0); lanes + 1]
   for lane, start in starts { offsets[lane] = start }
-  prove every k in 0..count { @has_led(bytes[starts[k]..starts[k + 1]], 0, true) }
 
   // The lanes that are still searching are a mask and not a list, since a store to an address that
   // depends on a node would hold up the next lanes' loads.
@@ -391,7 +389,6 @@ inline fn Prefixes.place(self, padded_key: [u8], key_size: Int, nearest: Int) ->
   // The key passes all the prefixes that agree with the nearest one past that depth.
   passed = outermost(@prefixes, nearest, side, depth)
   proof {
-    unfold @has_led(key, nearest, false)
     prove leads_to(@words, @prefixes, key, nearest, nearest)
     prove shared == shared_bytes(key, @words[nearest])
     if shared == prefix.size {
@@ -400,7 +397,6 @@ inline fn Prefixes.place(self, padded_key: [u8], key_size: Int, nearest: Int) ->
       place_from_neighbor(self, key, nearest, after)
     } else {
       next_byte_decides(key, @words[nearest])
-      unfold shared_digits(key, @words[nearest])
       passed_prefix_is_next(@words, @prefixes, key, nearest, passed, side, depth)
       place_from_neighbor(self, key, passed, side)
     }

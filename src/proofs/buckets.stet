@@ -70,11 +70,6 @@ spec fn are_in_order_of(entries: [Entry], numbers: [u64], mask: u64) -> Bool {
   }
 }
 
-proof fn position_finds_entry(number: u64, entries: [Entry], mask: u64, at: Int) {
-  require 0 <= at < entries.size <= Size.max_items(), number & mask == at
-  claim entry_for(number, entries, mask) == entries[at]
-}
-
 proof fn numbers_sorted(
   entries: [Entry],
   was: [Entry],
@@ -97,9 +92,7 @@ proof fn numbers_sorted(
   prove entries == numbers.map(number => entry_for(number, was, mask))
 
   // Without this step, an importer's search runs out before it proves the next.
-  prove every i in 0..was.size { was[i] == entry_for(unsorted[i], was, mask) } by {
-    position_finds_entry(unsorted[i], was, mask, i)
-  }
+  prove every i in 0..was.size { was[i] == entry_for(unsorted[i], was, mask) }
 
   prove was == unsorted.map(number => entry_for(number, was, mask))
 
