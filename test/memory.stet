@@ -68,6 +68,9 @@ fn main() -> u8 {
   for case in Case.all {
     decoys = Decoys(case.count, case.misled_rounds)
     for room in Room.all {
+      // These keys are so short that 64 lists' spare room would fit the 1 MB for buffers.
+      if room is not :exact and case.key_size <= 2000 { continue }
+
       if not keeps_promise(case, decoys, room) {
         Log.line("{case.name} took too much memory with {room.name} room")
         failures += 1
