@@ -1,20 +1,30 @@
 # Notes
 
 ## Open questions
-- SPEC.md doesn't say how keys compare. They compare as unsigned bytes, and a key comes before any longer key that starts with it.
-- SPEC.md doesn't say what to do if the caller's function gives one record different keys. That can't always be noticed without more fetches, so it isn't reported. Each record is still listed once, in no promised order.
-- SPEC.md says that the sample is for skipping "common prefixes". That's read as any number of them, each common to some of the keys, and not as one that all have. The word that's kept is still eight of the key's own bytes.
-- SPEC.md lets a misleading sample slow the sort, and doesn't say how much. A sample of keys over about 1,500 bytes runs out of memory before it reaches the later records, so records that are stored in clusters take more fetches: 1.75 each and not 1.00, for 8 KB keys in eight clusters. It could be spread over the whole group, which would change the order of fetches and the sample's proof.
+None.
 
 ## Rules that must always hold
+The first six apply to pages too.
+
 1. I get exactly the order that a stable sort of my full keys would give.
 2. A record whose abbreviation is unique is never fetched again, even if it was in the sample.
 3. A misleading sample may slow my sort, but never changes its result.
 4. The count of fetches is the number of times that my function was called.
 5. The memory for each record is fixed, however long my keys are.
 6. Keys that abbreviate badly don't make the fetches run away: abbreviation is abandoned for them.
+7. My page is exactly that stretch of the stable order, and each rank is exactly the number of smaller keys, however misleading the sample.
+8. A page never fetches a record more often than the plain sort would. Ranks and ties cost no fetches, even where abbreviation is abandoned.
 
 ## Other rules
-- With fewer than two records, no key is fetched.
+- Keys compare as unsigned bytes, and a key comes before any longer one that starts with it. Two are equal only if they have the same bytes and the same length.
+- A function that gives one record different keys isn't reported. A sort still lists each record once, in no promised order. A page lists no record twice, and no rank is above its position.
+- There may be many common prefixes, each common to some of the keys.
+- A sample of keys over about 1,500 bytes may cover only the earlier records, so records that are stored in clusters take more fetches: 1.75 each and not 1.00, for 8 KB keys in eight clusters.
+- A caller's own proofs needn't be able to rely on the order.
+- With fewer than two records, or for an empty page, no key is fetched.
 - The sample isn't random, so the same keys are always fetched in the same order.
 - The work of abbreviating a key grows with its own size and the logarithm of the number of prefixes, whatever the sample.
+- A page's two numbers may each be anything from 0 to the largest integer. A negative one is refused, as a negative count is.
+- With ties, a page goes on to every later record whose key equals its last one's. It never grows at its start, and an empty page stays empty.
+- A group that's still tied after a round, and lies wholly outside the page, isn't fetched again.
+- A page takes the plain sort's memory, plus at most 16 bytes for each of its records. What's returned keeps room only for the page.
