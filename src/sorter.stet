@@ -1,10 +1,11 @@
 // Sorts in rounds. A round abbreviates a group's keys and sorts the abbreviations. Each set of
-// records that's still tied then becomes a group of its own.
+// records that's still tied then becomes a group of its own, unless it's outside the page.
 part proofs/rounds
 
 import ./abbreviate { Plan, is_entry }
 import ./entries { Entry, Layout, entries_of }
 import ./fetcher { Fetcher, call_fetch, gave }
+import ./goal { Goal }
 import ./held_keys { HeldKeys, max_held }
 import ./merge
 import ./prefixes { Prefixes }
@@ -29,9 +30,10 @@ const first_spare_bytes = 18
 // The buffers that every group of a sort reuses.
 type Sorter { layout: Layout, held: HeldKeys, radix: RadixSorter }
 
-// Returns the records' numbers, in the order of their keys.
+// Returns the records' numbers, in the order of their keys as far as the goal needs.
 pub fn sorted_records<E>(
   count: Size,
+  goal: Goal,
   edit fetcher: Fetcher,
   fetch: fn(Int, edit List<u8>) fails E,
 ) -> List<Int> fails E {
@@ -51,11 +53,11 @@ pub fn sorted_records<E>(
   var sorter = Sorter { layout: Layout(count), held: HeldKeys(), radix: RadixSorter() }
   if count <= max_held {
     var scratch = List.filled(count, 0)
-    sorter.sort(edit records, edit scratch, 0, edit fetcher, fetch)
+    sorter.sort(edit records, edit scratch, goal, 0, edit fetcher, fetch)
   } else {
     plan = Plan(records, sorter.layout, first_spare_bytes * count, edit fetcher, fetch)
     var scratch = List.filled(count, 0)
-    sorter.run_round(plan, edit records, edit scratch, 0, edit fetcher, fetch)
+    sorter.run_round(plan, edit records, edit scratch, goal, 0, edit fetcher, fetch)
   }
 
   records
@@ -66,6 +68,7 @@ fn Sorter.sort<E>(
   edit self,
   edit group: [Int],
   edit scratch: [Int],
+  goal: Goal,
   poor_rounds: Int,
   edit fetcher: Fetcher,
   fetch: fn(Int, edit List<u8>) fails E,
@@ -99,7 +102,7 @@ fn Sorter.sort<E>(
 
   // allow(may-not-terminate): each level is one of three poor rounds or an eighth of the last, so
   // there are at most 16.
-  @run_round(plan, edit group, edit scratch, poor_rounds, edit fetcher, fetch)
+  @run_round(plan, edit group, edit scratch, goal, poor_rounds, edit fetcher, fetch)
 }
 
 fn Sorter.run_round<E>(
@@ -107,6 +110,7 @@ fn Sorter.run_round<E>(
   take plan: Plan,
   edit group: [Int],
   edit scratch: [Int],
+  goal: Goal,
   poor_rounds: Int,
   edit fetcher: Fetcher,
   fetch: fn(Int, edit List<u8>) fails E,
@@ -167,10 +171,17 @@ fn Sorter.run_round<E>(
     prove is_tie(layout, entries, start, end), group[start..end] == records[start..end]
     proof tie_is_rising(layout, entries, start, end)
     spec unpacked = group
-    if end - start > 1 and not @layout.is_whole_key(first) {
+    if end - start > 1 and not @layout.is_whole_key(first) and goal.needs(start, end) {
       poor = poor_rounds + Int((end - start) * poor_share > group.size)
       proof tie_is_within_limit(group.size, poor_rounds, end - start, poor)
-      @sort(edit group[start..end], edit scratch[start..end], poor, edit fetcher, fetch)
+      @sort(
+        edit group[start..end],
+        edit scratch[start..end],
+        goal.from(start),
+        poor,
+        edit fetcher,
+        fetch,
+      )
     }
 
     proof fetches_add_up(start, end, each, fetcher.since(fetched))

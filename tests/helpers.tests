@@ -1,4 +1,4 @@
-import abbrevsort
+import abbrevsort { Page }
 import runtime
 
 // The plain version: the prelude's stable sort, comparing full keys.
@@ -20,6 +20,21 @@ pub fn checked_sort(keys: [List<u8>]) -> List<Int> {
   expect sorted.order == plain_order(keys)
   expect sorted.fetches == fetches.sum()
   fetches
+}
+
+// Returns a page, once it's checked against the plain version and against `sort`'s fetches.
+pub fn checked_page(keys: [List<u8>], skip: Int, limit: Int) -> Page {
+  var fetches = List.filled(keys.size, 0)
+  page = abbrevsort.sort_page(keys.size, (record, edit key) => {
+    expect key.is_empty()
+    fetches[record] += 1
+    key.extend(keys[record])
+  }, skip, limit)
+
+  expect page.records == plain_order(keys)[min(skip, keys.size)..].first_items(limit)
+  expect page.fetches == fetches.sum()
+  for record, most in checked_sort(keys) { expect fetches[record] <= most }
+  page
 }
 
 pub fn keys_of(count: Int, key: fn(Int) -> Text) -> List<List<u8>> {

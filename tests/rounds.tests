@@ -1,6 +1,6 @@
 import abbrevsort
 import random
-import ./helpers { checked_sort, keys_of }
+import ./helpers { checked_page, checked_sort, keys_of }
 
 const filler = "-a-long-shared-part-"
 
@@ -104,6 +104,17 @@ fn distinct_records(keys: [List<u8>]) -> List<Int> {
 
 test "tangled keys keep every rule" (count: Count, part_count: Small, depth: Small, seed: u32) {
   expect_every_rule(generated_keys(700 - count, part_count, depth, seed))
+}
+
+test "any page of tangled keys is right" (
+  count: Count,
+  part_count: Small,
+  depth: Small,
+  seed: u32,
+) {
+  keys = generated_keys(700 - count, part_count, depth, seed)
+  var rng = random.new(seed)
+  _ = checked_page(keys, rng.below(keys.size + 1), rng.below(1 << rng.below(11)) + 1)
 }
 
 test "many tangled keys keep every rule, shuffled or in order" {

@@ -1,0 +1,83 @@
+import abbrevsort { Page }
+import random
+import sim
+import tasks
+import ./helpers { checked_page, keys_of }
+
+const fruit: List<Text> = ["pear", "fig", "apple", "fig", "pear", "fig", "kiwi"]
+const largest = Int.max_value()
+
+fn fruit_page(skip: Int, limit: Int) -> Page {
+  checked_page(keys_of(fruit.size, n => fruit[n]), skip, limit)
+}
+
+test "a page is a stretch of the order, and is shorter if the records run out" {
+  expect fruit_page(0, 7) == Page { records: [2, 1, 3, 5, 6, 0, 4], fetches: 7 }
+  expect fruit_page(2, 3) == Page { records: [3, 5, 6], fetches: 7 }
+  expect fruit_page(5, largest) == Page { records: [0, 4], fetches: 7 }
+}
+
+test "nothing is fetched for an empty page" {
+  (skip, limit) = each((7, 3), (2, 0), (largest, largest))
+  expect fruit_page(skip, limit) == Page { records: [], fetches: 0 }
+}
+
+test "nothing is fetched for a page of fewer than two records" {
+  expect checked_page([], 0, 1) == Page { records: [], fetches: 0 }
+  expect checked_page(keys_of(1, _ => "only"), 0, 1) == Page { records: [0], fetches: 0 }
+}
+
+test "a negative number is refused" {
+  sim.allow_panics(1)
+  (count, skip, limit) = each((-1, 0, 1), (3, -1, 1), (3, -1, 0), (3, 0, -1), (0, 0, -1))
+  _ = tasks.isolated(
+    () => abbrevsort.sort_page(count, (_, edit _key) => {}, skip, limit)
+  ) catch tasks.StopReport(report) {
+    expect report.reason is :panic
+    return
+  }
+
+  expect false
+}
+
+test "only the ties that reach the page are fetched again" {
+  // Records 2n and 2n + 1 tie in the first round, and end up in each other's positions.
+  keys = keys_of(200, n => "{(n / 2).zero_pad(3)}-tied-on-eight-{1 - n % 2}")
+  (skip, limit, again) = each((10, 2, [10, 12]), (11, 1, [10, 12]), (11, 2, [10, 14]))
+  var fetches = List.filled(keys.size, 0)
+  _ = abbrevsort.sort_page(keys.size, (record, edit key) => {
+    fetches[record] += 1
+    key.extend(keys[record])
+  }, skip, limit)
+
+  expect fetches == List.filled_by(keys.size, n => if again[0] <= n < again[1] { 2 } else { 1 })
+}
+
+data Unreadable { record: Int }
+
+test "a failed fetch stops the page" {
+  failing_call = each(1, 10, 200, 201)
+  var calls = 0, last_record = 0
+  _ = abbrevsort.sort_page(200, (record, edit key) => {
+    calls += 1
+    last_record = record
+    if calls == failing_call { fail Unreadable { record } }
+    key.extend("{(record / 2).zero_pad(3)}-tied-on-eight-{record}")
+  }, skip: 50, limit: 10) catch e {
+    expect e.record == last_record and calls == failing_call
+    return
+  }
+
+  expect false
+}
+
+test "keys that change between fetches still give no record twice" (seed: u32) {
+  var rng = random.new(seed)
+  (skip, limit) = (rng.below(300), rng.below(300))
+  page = abbrevsort.sort_page(300, (_, edit key) => {
+    key.grow_by(rng.below(100), u8(rng.below(2)))
+  }, skip, limit)
+
+  expect page.records.size == min(limit, 300 - skip)
+  expect Set.of(page.records).size == page.records.size
+}
