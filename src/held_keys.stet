@@ -22,14 +22,16 @@ pub fn HeldKeys.new() -> HeldKeys {
   HeldKeys { keys: [List<u8>(); max_held], fetched: [], ranking: [] }
 }
 
-// Fetches a record's key into a slot that isn't in use, and ranks it.
+// Fetches a record's key into a slot that isn't in use, and ranks it. If `compares`, it returns
+// whether that's the key that the slot last had, so that the caller needn't keep a copy.
 internal fn HeldKeys.hold<E>(
   edit self,
   slot: Slot,
   record: Record,
+  compares: Bool,
   edit fetcher: Fetcher,
   fetch: fn(Int, edit List<u8>) fails E,
-) fails E {
+) -> Bool fails E {
   proved require not @is_in_use(slot)
   claim if succeeds {
     fetcher.has_counted(old fetcher) and fetcher.since(old fetcher) == 1
@@ -50,8 +52,10 @@ internal fn HeldKeys.hold<E>(
   }
 
   fetcher.get(record, edit @fetched, fetch)
+  is_same = compares and @fetched == @keys[slot]
   copy_exactly(@fetched, edit @keys[slot])
   @rank(slot)
+  is_same
 }
 
 // Releases every slot, and fills the first `count` of them, from records that are `step` apart. All
@@ -119,6 +123,11 @@ fn HeldKeys.rank(edit self, slot: Slot) {
 }
 
 pub fn HeldKeys.key(self, slot: Slot) -> [u8] { @keys[slot] }
+
+// Whether there's a key at this place in the ranking, and it equals the one before it.
+pub fn HeldKeys.is_repeat(self, at: Int) -> Bool {
+  0 < at < @ranking.size and @keys[@ranking[at]] == @keys[@ranking[at - 1]]
+}
 
 fn is_before(keys: [List<u8>; max_held], a: Slot, b: Slot) -> Bool {
   if a < b { not keys[b].less(keys[a]) } else { keys[a].less(keys[b]) }

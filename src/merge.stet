@@ -8,10 +8,12 @@ import ./proofs/levels { log8, log8_rises }
 import ./proofs/lists
 import ./proofs/order { are_in_order, are_rising, key_of, precedes }
 
-// Sorts a group of records by their keys.
+// Sorts a group of records by their keys. If `counts_repeats`, it leaves a number in `scratch` for
+// each position, which is how many of the records before it have the same key.
 pub fn sort<E>(
   edit group: [Int],
   edit scratch: [Int],
+  counts_repeats: Bool,
   edit held: HeldKeys,
   edit fetcher: Fetcher,
   fetch: fn(Int, edit List<u8>) fails E,
@@ -32,10 +34,12 @@ pub fn sort<E>(
     }
   }
 
+  if group.size < 2 { return scratch.fill(0) }
+
   proof runs_of_one(group.size)
   var run_size = 1
   spec var done = 0
-  while run_size < group.size {
+  while run_size * max_held < group.size {
     invariant log8(run_size + 1) == 2 * done + 1, done <= passes(group.size)
     invariant fetcher.since(old fetcher) <= group.size * done
     invariant run_size > 0, is_permutation(group, old group)
@@ -49,7 +53,9 @@ pub fn sort<E>(
     spec done += 1
   }
 
-  proof one_run(group.size, run_size)
+  // Only the last pass sees all the records that have one key.
+  proof pass_is_needed(run_size, group.size)
+  merge_runs(edit group, run_size, edit scratch, counts_repeats, edit held, edit fetcher, fetch)
 }
 
 fn merge_pass<E>(
@@ -90,14 +96,14 @@ fn merge_pass<E>(
     end = min(start + run_size * max_held, group.size)
     spec was = group
     merge_runs(
-      group[start..end],
+      edit group[start..end],
       run_size,
       edit scratch[start..end],
+      counts_repeats: false,
       edit held,
       edit fetcher,
       fetch,
     )
-    group[start..end].copy_from(scratch[start..end])
     proof lists.part_reordered(group, was, start, end)
     prove every keys: List<List<u8>> {
       if gave(keys) and has_runs(keys, old group, run_size) {
@@ -121,11 +127,37 @@ fn merge_pass<E>(
   }
 }
 
-// Each run uses the slot of its own number, so the earlier run wins a tie.
+// Merges up to 64 runs into one, and counts repeats as `sort` does.
 fn merge_runs<E>(
+  edit runs: [Int],
+  run_size: Int,
+  edit scratch: [Int],
+  counts_repeats: Bool,
+  edit held: HeldKeys,
+  edit fetcher: Fetcher,
+  fetch: fn(Int, edit List<u8>) fails E,
+) fails E {
+  merge_marked(runs, run_size, edit scratch, counts_repeats, edit held, edit fetcher, fetch)
+  var repeats = 0
+  for at, edit merged in scratch {
+    runs[at] = record_of(merged)
+    repeats = if is_marked(merged) { repeats + 1 } else { 0 }
+    merged = repeats
+  }
+}
+
+// Both lists are in use during a merge, so a record's lowest bit marks it as a repeat.
+fn with_mark(record: Int, is_repeat: Bool) -> Int { 2 * record + Int(is_repeat) }
+fn record_of(merged: Int) -> Int { merged.floor_div(2) }
+fn is_marked(merged: Int) -> Bool { merged.floor_mod(2) == 1 }
+
+// If `marks_repeats`, it marks each record whose key equals the one before it. Each run uses the
+// slot of its own number, so the earlier run wins a tie.
+fn merge_marked<E>(
   runs: [Int],
   run_size: Int,
   edit merged: [Int],
+  marks_repeats: Bool,
   edit held: HeldKeys,
   edit fetcher: Fetcher,
   fetch: fn(Int, edit List<u8>) fails E,
@@ -153,7 +185,7 @@ fn merge_runs<E>(
         held.ranking[i] < runs.size and merged[i] == runs[held.ranking[i]]
       }
 
-      merged[at] = runs[run]
+      merged[at] = with_mark(runs[run], marks_repeats and held.is_repeat(at))
     }
 
     proof runs_of_one(runs.size)
@@ -166,6 +198,7 @@ fn merge_runs<E>(
 
   proof merge_starts(runs.size, run_size, run_count, heads, held)
   spec var sources: [Int] = []
+  var is_repeat = false
   for at in 0..merged.size {
     invariant fetcher.since(old fetcher) == at + held.ranking.size
     invariant sources.size == at, is_merging(runs.size, run_size, heads, held, sources)
@@ -178,11 +211,16 @@ fn merge_runs<E>(
     }
 
     spec (were_heads, was_held) = (heads, held)
+    is_held_twice = marks_repeats and held.is_repeat(1)
     run = held.release_least() else panic("a run has records left until all are merged")
-    merged[at] = runs[heads[run]]
+    merged[at] = with_mark(runs[heads[run]], is_repeat)
     heads[run] += 1
     run_end = min((Int(run) + 1) * run_size, runs.size)
-    if heads[run] < run_end { held.hold(run, runs[heads[run]], edit fetcher, fetch) }
+    is_next_in_run =
+      heads[run] < run_end and held.hold(run, runs[heads[run]], marks_repeats, edit fetcher, fetch)
+
+    // If any record that's left has this key, it heads another run or is next in this one.
+    is_repeat = is_held_twice or is_next_in_run
 
     proof merge_goes_on(runs.size, run_size, were_heads, was_held, sources, held)
     spec sources += [were_heads[run]]

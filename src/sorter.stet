@@ -94,7 +94,14 @@ fn Sorter.sort<E>(
 
   // A group whose keys can all be held is merged too, since one fetch of each then settles it.
   if group.size <= max_held or poor_rounds >= max_poor_rounds {
-    return merge.sort(edit group, edit scratch, edit @held, edit fetcher, fetch)
+    return merge.sort(
+      edit group,
+      edit scratch,
+      goal is :page(_, _),
+      edit @held,
+      edit fetcher,
+      fetch,
+    )
   }
 
   @held = HeldKeys()  // This frees the last merge's keys, which may be long.
