@@ -34,15 +34,16 @@ pub fn sort<E>(count: RecordCount, fetch: fn(Int, edit List<u8>) fails E) -> Sor
   }
 
   var counter = Fetcher()
-  order = sorter.sorted_records(count, :order, edit counter, fetch)
+  (order, _) = sorter.sorted_records(count, :order, edit counter, fetch)
   Sorted { order, fetches: counter.fetches }
 }
 
 // How many records to skip or to take. It may be more than there are.
 pub type Amount = Int where it >= 0
 
-// `records` is a stretch of the order. `fetches` counts the calls of `fetch`.
-pub data Page { records: List<Int>, fetches: Int }
+// `records` is a stretch of the order. `ranks` has a number for each of them, which is how many of
+// all the records have smaller keys. `fetches` counts the calls of `fetch`.
+pub data Page { records: List<Int>, ranks: List<Int>, fetches: Int }
 
 // Returns up to `limit` records of the order that `sort` gives, from position `skip` on. It takes
 // `count` and `fetch` as `sort` does, and fetches no record more often.
@@ -52,12 +53,16 @@ pub fn sort_page<E>(
   skip: Amount,
   limit: Amount,
 ) -> Page fails E {
-  if skip >= count or limit == 0 { return Page { records: [], fetches: 0 } }
+  if skip >= count or limit == 0 { return Page { records: [], ranks: [], fetches: 0 } }
 
   end = skip + min(limit, count - skip)
   var counter = Fetcher()
-  records = sorter.sorted_records(count, :page(skip, end), edit counter, fetch)
-  Page { records: copy records[skip..end], fetches: counter.fetches }
+  (records, repeats) = sorter.sorted_records(count, :page(skip, end), edit counter, fetch)
+  Page {
+    records: copy records[skip..end],
+    ranks: List.filled_by(end - skip, i => skip + i - repeats[skip + i]),
+    fetches: counter.fetches,
+  }
 }
 
 // Whether `order` lists each record once, least key first, and the earlier of two equal keys first.

@@ -30,22 +30,23 @@ const first_spare_bytes = 18
 // The buffers that every group of a sort reuses.
 type Sorter { layout: Layout, held: HeldKeys, radix: RadixSorter }
 
-// Returns the records' numbers, in the order of their keys as far as the goal needs.
+// Returns the records' numbers, in the order of their keys as far as the goal needs, and then the
+// scratch list, which has a page's repeats.
 pub fn sorted_records<E>(
   count: Size,
   goal: Goal,
   edit fetcher: Fetcher,
   fetch: fn(Int, edit List<u8>) fails E,
-) -> List<Int> fails E {
+) -> (List<Int>, List<Int>) fails E {
   claim before call_fetch(asked, _, _) { 0 <= asked < count }
   claim if succeeds { fetcher.since(old fetcher) <= count * (2 + log8(count)) }
   claim if succeeds {
-    fetcher.has_counted(old fetcher) and is_permutation(result, range_list(0, count))
+    fetcher.has_counted(old fetcher) and is_permutation(result.0, range_list(0, count))
   }
 
   claim if succeeds {
     every keys: List<List<u8>> {
-      if gave(keys) { are_in_order(keys, result) }
+      if gave(keys) { are_in_order(keys, result.0) }
     }
   }
 
@@ -54,13 +55,13 @@ pub fn sorted_records<E>(
   if count <= max_held {
     var scratch = List.filled(count, 0)
     sorter.sort(edit records, edit scratch, goal, 0, edit fetcher, fetch)
+    (records, scratch)
   } else {
     plan = Plan(records, sorter.layout, first_spare_bytes * count, edit fetcher, fetch)
     var scratch = List.filled(count, 0)
     sorter.run_round(plan, edit records, edit scratch, goal, 0, edit fetcher, fetch)
+    (records, scratch)
   }
-
-  records
 }
 
 // Sorts a group of records by their keys. They have to start in order of record number.
@@ -94,14 +95,7 @@ fn Sorter.sort<E>(
 
   // A group whose keys can all be held is merged too, since one fetch of each then settles it.
   if group.size <= max_held or poor_rounds >= max_poor_rounds {
-    return merge.sort(
-      edit group,
-      edit scratch,
-      goal is :page(_, _),
-      edit @held,
-      edit fetcher,
-      fetch,
-    )
+    return merge.sort(edit group, edit scratch, goal.is_page(), edit @held, edit fetcher, fetch)
   }
 
   @held = HeldKeys()  // This frees the last merge's keys, which may be long.
@@ -189,6 +183,8 @@ fn Sorter.run_round<E>(
         edit fetcher,
         fetch,
       )
+    } else if goal.is_page() {
+      count_up(edit scratch[start..end])
     }
 
     proof fetches_add_up(start, end, each, fetcher.since(fetched))
@@ -217,6 +213,10 @@ fn Sorter.run_round<E>(
   }
 
   prove so_far(group, records, start) == group
+}
+
+fn count_up(edit repeats: [Int]) {
+  for at in 0..repeats.size { repeats[at] = at }
 }
 
 // Turns the entries that share the abbreviation at `start` back into their records' numbers, and

@@ -31,7 +31,10 @@ pub fn checked_page(keys: [List<u8>], skip: Int, limit: Int) -> Page {
     key.extend(keys[record])
   }, skip, limit)
 
+  sorted_keys = keys.sorted()
   expect page.records == plain_order(keys)[min(skip, keys.size)..].first_items(limit)
+  expect page.ranks
+    == page.records.map(record => sorted_keys.partition_point(key => key < keys[record]))
   expect page.fetches == fetches.sum()
   for record, most in checked_sort(keys) { expect fetches[record] <= most }
   page

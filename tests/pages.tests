@@ -12,19 +12,31 @@ fn fruit_page(skip: Int, limit: Int) -> Page {
 }
 
 test "a page is a stretch of the order, and is shorter if the records run out" {
-  expect fruit_page(0, 7) == Page { records: [2, 1, 3, 5, 6, 0, 4], fetches: 7 }
-  expect fruit_page(2, 3) == Page { records: [3, 5, 6], fetches: 7 }
-  expect fruit_page(5, largest) == Page { records: [0, 4], fetches: 7 }
+  expect fruit_page(0, 7)
+    == Page { records: [2, 1, 3, 5, 6, 0, 4], ranks: [0, 1, 1, 1, 4, 5, 5], fetches: 7 }
+  expect fruit_page(2, 3) == Page { records: [3, 5, 6], ranks: [1, 1, 4], fetches: 7 }
+  expect fruit_page(5, largest) == Page { records: [0, 4], ranks: [5, 5], fetches: 7 }
+}
+
+test "keys only share a rank if they have the same bytes and the same length" {
+  page = checked_page(keys_of(6, n => ["a\0", "", "a", "a\0", "", "a\0\0"][n]), 0, 6)
+  expect page.records == [1, 4, 2, 0, 3, 5] and page.ranks == [0, 0, 2, 3, 3, 5]
+}
+
+test "lengths count in a round too, at each side of a word's end" {
+  keys = keys_of(each(100, 1000), n => "\0".repeat(n * 7 % 20))
+  _ = checked_page(keys, each(0, 42), each(1, largest))
 }
 
 test "nothing is fetched for an empty page" {
   (skip, limit) = each((7, 3), (2, 0), (largest, largest))
-  expect fruit_page(skip, limit) == Page { records: [], fetches: 0 }
+  expect fruit_page(skip, limit) == Page { records: [], ranks: [], fetches: 0 }
 }
 
 test "nothing is fetched for a page of fewer than two records" {
-  expect checked_page([], 0, 1) == Page { records: [], fetches: 0 }
-  expect checked_page(keys_of(1, _ => "only"), 0, 1) == Page { records: [0], fetches: 0 }
+  expect checked_page([], 0, 1) == Page { records: [], ranks: [], fetches: 0 }
+  expect checked_page(keys_of(1, _ => "only"), 0, 1)
+    == Page { records: [0], ranks: [0], fetches: 0 }
 }
 
 test "a negative number is refused" {
@@ -71,7 +83,9 @@ test "a failed fetch stops the page" {
   expect false
 }
 
-test "keys that change between fetches still give no record twice" (seed: u32) {
+test "keys that change between fetches give no record twice, and no rank above its position" (
+  seed: u32,
+) {
   var rng = random.new(seed)
   (skip, limit) = (rng.below(300), rng.below(300))
   page = abbrevsort.sort_page(300, (_, edit key) => {
@@ -79,5 +93,6 @@ test "keys that change between fetches still give no record twice" (seed: u32) {
   }, skip, limit)
 
   expect page.records.size == min(limit, 300 - skip)
-  expect Set.of(page.records).size == page.records.size
+  expect Set.of(page.records).size == page.records.size == page.ranks.size
+  for at, rank in page.ranks { expect 0 <= rank <= skip + at }
 }

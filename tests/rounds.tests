@@ -54,6 +54,13 @@ test "abbreviation is abandoned if each round only splits off its sample" {
   expect checked_sort(misleading(keys_of(2000, long_key))).max() == 5
 }
 
+test "ranks cost no fetches where abbreviation is abandoned" {
+  keys = misleading(keys_of(2000, n => long_key(n % 150)))
+  (skip, limit) = each((0, 2000), (1000, 10))
+  expect checked_sort(keys).max() == 5
+  _ = checked_page(keys, skip, limit)
+}
+
 test "each of many prefixes is skipped in the first round" {
   keys = keys_of(10_000, n => "{n % 5}{filler}{n % 3 / 2}{filler}{n * 7919 % 10_007}")
   expect checked_sort(keys).all(fetches => fetches == 1)
