@@ -47,22 +47,33 @@ pub data Page { records: List<Int>, ranks: List<Int>, fetches: Int }
 
 // Returns up to `limit` records of the order that `sort` gives, from position `skip` on. It takes
 // `count` and `fetch` as `sort` does, and fetches no record more often.
+//
+// If `with_ties`, the page goes on to every later record whose key equals its last one's.
 pub fn sort_page<E>(
   count: RecordCount,
   fetch: fn(Int, edit List<u8>) fails E,
   skip: Amount,
   limit: Amount,
+  with_ties: Bool = false,
 ) -> Page fails E {
   if skip >= count or limit == 0 { return Page { records: [], ranks: [], fetches: 0 } }
 
-  end = skip + min(limit, count - skip)
+  cut = skip + min(limit, count - skip)
   var counter = Fetcher()
-  (records, repeats) = sorter.sorted_records(count, :page(skip, end), edit counter, fetch)
+  (records, repeats) = sorter.sorted_records(count, :page(skip, cut), edit counter, fetch)
+  end = if with_ties { end_of_ties(repeats, cut) } else { cut }
   Page {
     records: copy records[skip..end],
     ranks: List.filled_by(end - skip, i => skip + i - repeats[skip + i]),
     fetches: counter.fetches,
   }
+}
+
+// Equal keys are in the same tie in every round, so those past the cut were sorted with the page.
+fn end_of_ties(repeats: [Int], cut: Int) -> Int {
+  var end = cut
+  while end < repeats.size and repeats[end] > 0 { end += 1 }
+  end
 }
 
 // Whether `order` lists each record once, least key first, and the earlier of two equal keys first.

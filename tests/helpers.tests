@@ -8,6 +8,17 @@ pub fn plain_order(keys: [List<u8>]) -> List<Int> {
   order
 }
 
+fn plain_page(keys: [List<u8>], skip: Int, limit: Int, with_ties: Bool) -> List<Int> {
+  order = plain_order(keys)
+  rest = order[min(skip, keys.size)..]
+  var page = copy rest.first_items(limit)
+  if with_ties and page.last() is some(last) {
+    page.extend(rest[page.size..].filter(record => keys[record] == keys[last]))
+  }
+
+  page
+}
+
 // Sorts the keys, checks the order and the count of fetches, and returns each record's fetches.
 pub fn checked_sort(keys: [List<u8>]) -> List<Int> {
   var fetches = List.filled(keys.size, 0)
@@ -23,16 +34,16 @@ pub fn checked_sort(keys: [List<u8>]) -> List<Int> {
 }
 
 // Returns a page, once it's checked against the plain version and against `sort`'s fetches.
-pub fn checked_page(keys: [List<u8>], skip: Int, limit: Int) -> Page {
+pub fn checked_page(keys: [List<u8>], skip: Int, limit: Int, with_ties: Bool = false) -> Page {
   var fetches = List.filled(keys.size, 0)
   page = abbrevsort.sort_page(keys.size, (record, edit key) => {
     expect key.is_empty()
     fetches[record] += 1
     key.extend(keys[record])
-  }, skip, limit)
+  }, skip, limit, with_ties)
 
   sorted_keys = keys.sorted()
-  expect page.records == plain_order(keys)[min(skip, keys.size)..].first_items(limit)
+  expect page.records == plain_page(keys, skip, limit, with_ties)
   expect page.ranks
     == page.records.map(record => sorted_keys.partition_point(key => key < keys[record]))
   expect page.fetches == fetches.sum()

@@ -7,15 +7,33 @@ import ./helpers { checked_page, keys_of }
 const fruit: List<Text> = ["pear", "fig", "apple", "fig", "pear", "fig", "kiwi"]
 const largest = Int.max_value()
 
-fn fruit_page(skip: Int, limit: Int) -> Page {
-  checked_page(keys_of(fruit.size, n => fruit[n]), skip, limit)
+fn fruit_page(skip: Int, limit: Int, with_ties: Bool = false) -> Page {
+  checked_page(keys_of(fruit.size, n => fruit[n]), skip, limit, with_ties)
 }
 
 test "a page is a stretch of the order, and is shorter if the records run out" {
   expect fruit_page(0, 7)
     == Page { records: [2, 1, 3, 5, 6, 0, 4], ranks: [0, 1, 1, 1, 4, 5, 5], fetches: 7 }
   expect fruit_page(2, 3) == Page { records: [3, 5, 6], ranks: [1, 1, 4], fetches: 7 }
-  expect fruit_page(5, largest) == Page { records: [0, 4], ranks: [5, 5], fetches: 7 }
+  expect fruit_page(5, largest, each(false, true))
+    == Page { records: [0, 4], ranks: [5, 5], fetches: 7 }
+}
+
+test "ties grow a page at its end, and never at its start" {
+  expect fruit_page(0, 2, with_ties: true)
+    == Page { records: [2, 1, 3, 5], ranks: [0, 1, 1, 1], fetches: 7 }
+  expect fruit_page(2, 1, with_ties: true) == Page { records: [3, 5], ranks: [1, 1], fetches: 7 }
+  expect fruit_page(0, 1, with_ties: true) == Page { records: [2], ranks: [0], fetches: 7 }
+}
+
+test "every page of a few keys is right" {
+  _ = fruit_page(each(0..=8), each(0..=8), each(false, true))
+}
+
+test "ties don't run on into a group that wasn't sorted" {
+  // Each group of ten ties in the first round, and its first five keys are equal.
+  keys = keys_of(100, n => "{n / 10}-tied-on-eight-{max(n % 10, 4)}")
+  _ = checked_page(keys, each(19..=30), each(1, 10), with_ties: true)
 }
 
 test "keys only share a rank if they have the same bytes and the same length" {
@@ -25,12 +43,12 @@ test "keys only share a rank if they have the same bytes and the same length" {
 
 test "lengths count in a round too, at each side of a word's end" {
   keys = keys_of(each(100, 1000), n => "\0".repeat(n * 7 % 20))
-  _ = checked_page(keys, each(0, 42), each(1, largest))
+  _ = checked_page(keys, each(0, 42), each(1, largest), each(false, true))
 }
 
 test "nothing is fetched for an empty page" {
   (skip, limit) = each((7, 3), (2, 0), (largest, largest))
-  expect fruit_page(skip, limit) == Page { records: [], ranks: [], fetches: 0 }
+  expect fruit_page(skip, limit, each(false, true)) == Page { records: [], ranks: [], fetches: 0 }
 }
 
 test "nothing is fetched for a page of fewer than two records" {
@@ -87,12 +105,13 @@ test "keys that change between fetches give no record twice, and no rank above i
   seed: u32,
 ) {
   var rng = random.new(seed)
-  (skip, limit) = (rng.below(300), rng.below(300))
+  (skip, limit, with_ties) = (rng.below(300), rng.below(300), rng.chance(0.5))
   page = abbrevsort.sort_page(300, (_, edit key) => {
     key.grow_by(rng.below(100), u8(rng.below(2)))
-  }, skip, limit)
+  }, skip, limit, with_ties)
 
-  expect page.records.size == min(limit, 300 - skip)
+  untied = min(limit, 300 - skip)
+  expect page.records.size == untied or (with_ties and page.records.size > untied > 0)
   expect Set.of(page.records).size == page.records.size == page.ranks.size
   for at, rank in page.ranks { expect 0 <= rank <= skip + at }
 }

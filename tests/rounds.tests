@@ -54,11 +54,11 @@ test "abbreviation is abandoned if each round only splits off its sample" {
   expect checked_sort(misleading(keys_of(2000, long_key))).max() == 5
 }
 
-test "ranks cost no fetches where abbreviation is abandoned" {
+test "ranks and ties cost no fetches where abbreviation is abandoned" {
   keys = misleading(keys_of(2000, n => long_key(n % 150)))
   (skip, limit) = each((0, 2000), (1000, 10))
   expect checked_sort(keys).max() == 5
-  _ = checked_page(keys, skip, limit)
+  _ = checked_page(keys, skip, limit, each(false, true))
 }
 
 test "each of many prefixes is skipped in the first round" {
@@ -121,7 +121,12 @@ test "any page of tangled keys is right" (
 ) {
   keys = generated_keys(700 - count, part_count, depth, seed)
   var rng = random.new(seed)
-  _ = checked_page(keys, rng.below(keys.size + 1), rng.below(1 << rng.below(11)) + 1)
+  _ = checked_page(
+    keys,
+    rng.below(keys.size + 1),
+    rng.below(1 << rng.below(11)) + 1,
+    rng.chance(0.5),
+  )
 }
 
 test "many tangled keys keep every rule, shuffled or in order" {
