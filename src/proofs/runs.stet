@@ -114,11 +114,6 @@ proof fn runs_of_one(size: Int) {
   claim every i in 0..size { run_at(i, 1) == i }
 }
 
-proof fn one_run(size: Int, run_size: Int) {
-  require 0 < run_size, size <= run_size
-  claim every i in 0..size { run_at(i, run_size) == 0 }
-}
-
 // `sources` are the positions that have been merged, which are all before their runs' heads. The
 // runs that have records left are the ones that are held.
 spec fn is_merging(size: Int, run_size: Int, heads: [Int], held: HeldKeys, sources: [Int]) -> Bool {
