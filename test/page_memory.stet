@@ -1,0 +1,58 @@
+// Holds pages to the memory that README.md promises, both at the peak and in what's returned.
+import abbrevsort
+import runtime
+import tasks
+import ./decoys { hash }
+
+// Short keys take a tiny sample, so their sort is held to 16 bytes a record. A list that doubled
+// would have nearly twice the room that `ties_fill_page` needs.
+table Case       | count: Int | key_size: Int | values: Int | skip: Int | limit: Int | size: Int {
+  few_of_many    | 1_000_000  | 8             | 1_000_000   | 500_000   | 10         | 10
+  half           | 1_000_000  | 8             | 1_000_000   | 250_000   | 500_000    | 500_000
+  whole          | 1_000_000  | 8             | 1_000_000   | 0         | 1 << 60    | 1_000_000
+  ties_fill_page | 1_100_000  | 8             | 1           | 0         | 1          | 1_100_000
+  // These share too much to skip, so they're abandoned. Finding the equal ones holds no more keys.
+  long_merged    | 200        | 2_000_000     | 50          | 0         | 200        | 200
+}
+
+// The allocator takes room for small lists in blocks, which count against the limit.
+const allocator_bytes = 1 << 16
+
+fn add_key(case: Case, record: Int, edit key: List<u8>) {
+  key.reserve_exact(case.key_size)
+  key.grow_by(case.key_size - 8, '-')
+  key.put_be64(hash(record % case.values))
+}
+
+fn memory_left() -> Int {
+  runtime.read(:memory_left) else panic("the task has a limit")
+}
+
+// Returns the page's size and the bytes that it keeps, or none if it needed more than `bytes`.
+fn page_within(bytes: Int, case: Case) -> (Int, Int)? {
+  tasks.isolated(limits: tasks.Limits { memory: bytes }, f: () => {
+    at_start = memory_left()
+    page = abbrevsort.sort_page(
+      case.count,
+      (record, edit key) => add_key(case, record, edit key),
+      case.skip,
+      case.limit,
+      with_ties: true,
+    )
+    kept = at_start - memory_left()
+    (min(page.records.size, page.ranks.size), kept)
+  }) catch tasks.StopReport(report) {
+    if report.reason is not :memory { panic("the page was stopped") }
+    return none
+  }
+}
+
+fn main() {
+  for case in Case.all {
+    promised = 16 * case.count + 65 * case.key_size + 1_000_000 + 16 * case.size
+    (size, kept) = page_within(promised, case) else panic("{case.name} took too much memory")
+    Console.print("{case.name}: {size} records keep {kept} bytes")
+    if size != case.size { panic("{case.name} has the wrong size") }
+    if kept > 16 * size + allocator_bytes { panic("{case.name} keeps room past its end") }
+  }
+}
