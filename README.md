@@ -17,12 +17,47 @@ Your function gets a record's number and an empty list, and adds the whole key t
 
 demo/main.stet sorts JSON records by a name and then a descending number, and shows how to write such a key. Build it with `stet build demo/main.stet -o tmp/demo`.
 
+## Pages, ranks and groups
+`sort_page` takes the same count and function, and then how many records to skip and how many to take. It returns that stretch of the order, a rank for each record, and how many keys it fetched. A record's rank is the number of records, on the page or not, whose keys are smaller. So equal keys share a rank, and a record is the first with its key just when its rank is its position.
+
+```stet
+import local/abbrevsort
+
+const fruit: List<Text> = ["pear", "fig", "apple", "fig", "pear", "fig", "kiwi"]
+
+fn add_key(record: Int, edit key: List<u8>) { key.extend(fruit[record]) }
+
+fn main() {
+  page = abbrevsort.sort_page(fruit.size, add_key, skip: 2, limit: 3)
+  Console.print("{page.records} ranked {page.ranks}")  // [3, 5, 6] ranked [1, 1, 4]
+
+  top = abbrevsort.sort_page(fruit.size, add_key, skip: 0, limit: 2, with_ties: true)
+  Console.print("{top.records} ranked {top.ranks}")  // [2, 1, 3, 5] ranked [0, 1, 1, 1]
+
+  // Grouping by rank fetches no key again.
+  all = abbrevsort.sort_page(fruit.size, add_key, skip: 0, limit: fruit.size)
+  var groups = List<List<Int>>()
+  for at, record in all.records {
+    if at == 0 or all.ranks[at] != all.ranks[at - 1] { groups.push([]) }
+    groups[groups.size - 1].push(record)
+  }
+
+  Console.print("{groups} in {all.fetches} fetches")  // [[2], [1, 3, 5], [6], [0, 4]] in 7 fetches
+}
+```
+
+Positions count from 0, and the page is shorter if the records run out. `skip` and `limit` may be as large as you like, and a negative one panics, as a negative count does. With `with_ties`, the page goes on to every later record whose key equals its last one's. It never grows at its start, and an empty page stays empty.
+
+No record is fetched more often than `sort` would fetch it, and nothing is fetched for an empty page. A page needs `sort`'s memory, and at most 16 bytes more for each of its own records, which is all that it keeps. If your function gives a record different keys, that isn't reported, but no record is listed twice and no rank is above its position.
+
 ## How it works
 1. **Sample.** It fetches one key in 128, and at least 16, and picks the prefixes that neighboring keys share. If the keys fall in many small clusters, as files do in folders, the sample grows to as many as one in four. If one prefix is enough, as for random keys, it keeps just that. A sample of long keys stops when it has used its memory, and then only covers the earlier records.
 2. **Abbreviate.** For each record it keeps the place where the key parts from those prefixes, the next eight bytes, and the record's number. Records are fetched in the order that they're stored, and the sampled ones aren't fetched a second time.
 3. **Sort the words,** by radix in place, and then by a vector sort.
 4. **Refine.** Each group that's still tied goes through the same round, unless its keys ended within the word and so are equal. A group of up to 64 is fetched once and compared whole.
 5. **Abandon.** A round is poor for a tie that's more than an eighth of its group. After three poor rounds, those records are merged on whole keys, 64 runs at a time.
+
+A page takes the same steps, but doesn't refine a tie that's wholly outside it. Its ranks come from the words, and from the whole keys that are already held to be compared.
 
 So a record is fetched only once if its key differs from every other within eight bytes of the prefix that all of them share. Of n records, none is fetched more than 2 + ⌈log₈ n⌉ times.
 

@@ -10,12 +10,22 @@ cd "$program"
 stet new . tool empty
 stet add "$package" local/abbrevsort
 
-sed -n '/^```stet$/,/^```$/p' "$package/README.md" | grep -v '^```' > src/main.stet
-stet release
+release_example() {
+  awk -v wanted="$1" '/^```$/ { on = 0 } on; /^```stet$/ { on = ++seen == wanted }' \
+    "$package/README.md" > src/main.stet
+  stet release
+}
+
+release_example 1
 test "$(out/main)" = "[2, 1, 3, 0] in 4 fetches"
 
 # A program with no claims of its own shouldn't have to wait for ours.
 if stet release 2>&1 | grep '^Proved'; then exit 1; fi
+
+release_example 2
+test "$(out/main)" = "[3, 5, 6] ranked [1, 1, 4]
+[2, 1, 3, 5] ranked [0, 1, 1, 1]
+[[2], [1, 3, 5], [6], [0, 4]] in 7 fetches"
 
 # A release checks `sort` again for each function that it's given, so try every kind.
 cat > src/main.stet << 'END'
