@@ -2,9 +2,14 @@
 
 pub module
 
+part src/proofs/pages
+
 import ./src/entries { max_record_bits }
 import ./src/fetcher { Fetcher, call_fetch, gave }
 import ./src/proofs/levels { log8 }
+import ./src/proofs/lists
+import ./src/proofs/order { could_be_repeats, key_of, precedes }
+import ./src/proofs/ranks { are_ranked_up_to }
 import ./src/sorter
 
 // A record's number is stored in 40 bits. Sorting this many would take 16 TiB of memory.
@@ -56,21 +61,64 @@ pub fn sort_page<E>(
   limit: Amount,
   with_ties: Bool = false,
 ) -> Page fails E {
+  // These hold whatever keys `fetch` gives.
+  claim before call_fetch(record, _, _) { 0 <= record < count }
+  claim never uses call_fetch except [Fetcher.get]
+  claim if succeeds { result.fetches == call_fetch.calls.size }
+  claim if succeeds { result.fetches <= count * (2 + log8(count)) }
+  claim if skip >= count or limit == 0 { call_fetch never called }
+  claim if succeeds { is_possible_page(count, skip, result) }
+
+  // If `fetch` gave each record its key from some list, the page and its ranks are that list's.
+  claim if succeeds {
+    every keys: List<List<u8>> {
+      if keys.size == count and gave(keys) {
+        are_ranks(keys, result.records, result.ranks) and every order: List<Int> {
+          if is_stable_order(keys, order) {
+            is_page_of(keys, order, skip, limit, with_ties, result.records)
+          }
+        }
+      }
+    }
+  }
+
   if skip >= count or limit == 0 { return Page { records: [], ranks: [], fetches: 0 } }
 
   cut = skip + min(limit, count - skip)
   var counter = Fetcher()
   (records, repeats) = sorter.sorted_records(count, :page(skip, cut), edit counter, fetch)
   end = if with_ties { end_of_ties(repeats, cut) } else { cut }
-  Page {
-    records: copy records[skip..end],
-    ranks: List.filled_by(end - skip, i => skip + i - repeats[skip + i]),
-    fetches: counter.fetches,
+  ranks = List.filled_by(end - skip, at => skip + at - repeats[skip + at])
+  proof permutation_distinct(records, range_list(0, count), record => record)
+  prove every keys: List<List<u8>> {
+    if keys.size == count and gave(keys) {
+      are_ranks(keys, records[skip..end], ranks) and every order: List<Int> {
+        if is_stable_order(keys, order) {
+          is_page_of(keys, order, skip, limit, with_ties, records[skip..end])
+        }
+      }
+    }
+  } by {
+    ties_are_ranked(keys, records, repeats, skip, cut, end)
+    ranks_are_right(keys, records, repeats, ranks, skip, end)
+    prove every order: List<Int> {
+      if is_stable_order(keys, order) {
+        is_page_of(keys, order, skip, limit, with_ties, records[skip..end])
+      }
+    } by {
+      page_is_right(keys, order, records, repeats, skip, limit, with_ties, end)
+    }
   }
+
+  Page { records: copy records[skip..end], ranks, fetches: counter.fetches }
 }
 
 // Equal keys are in the same tie in every round, so those past the cut were sorted with the page.
 fn end_of_ties(repeats: [Int], cut: Int) -> Int {
+  require 0 <= cut <= repeats.size
+  claim cut <= result <= repeats.size, every at in cut..result { repeats[at] > 0 }
+  claim result == repeats.size or repeats[result] <= 0
+
   var end = cut
   while end < repeats.size and repeats[end] > 0 { end += 1 }
   end
@@ -86,4 +134,38 @@ pub spec fn is_stable_order(keys: [List<u8>], order: [Int]) -> Bool {
         keys[a].less(keys[b]) or (keys[a] == keys[b] and a < b)
       }
     }
+}
+
+// Whether `records` is the order from position `skip` on. It goes past `limit` records just for
+// those that tie with the last of them, and only if `with_ties`.
+pub spec fn is_page_of(
+  keys: [List<u8>],
+  order: [Int],
+  skip: Int,
+  limit: Int,
+  with_ties: Bool,
+  records: [Int],
+) -> Bool {
+  (start, cut) = (min(skip, order.size), min(skip + limit, order.size))
+  end = start + records.size
+  0 <= start <= cut <= end <= order.size
+    and records == order[start..end]
+    and every at in cut..order.size {
+      (at < end) == (with_ties and start < cut and keys.get(order[at]) == keys.get(order[cut - 1]))
+    }
+}
+
+// Whether each record's rank is the number of keys that are smaller than its own.
+pub spec fn are_ranks(keys: [List<u8>], records: [Int], ranks: [Int]) -> Bool {
+  ranks.size == records.size and every at, record in records {
+    0 <= record < keys.size and ranks[at] == keys.count(key => key.less(keys[record]))
+  }
+}
+
+// Whether the page lists real records, none of them twice, and no rank is above its position.
+pub spec fn is_possible_page(count: Int, skip: Int, page: Page) -> Bool {
+  page.records.all_distinct(record => record)
+    and (every record in page.records { 0 <= record < count })
+    and page.ranks.size == page.records.size
+    and every at, rank in page.ranks { 0 <= rank <= skip + at }
 }

@@ -1,3 +1,7 @@
+// Says which positions a sort has to settle.
+import ./proofs/order { are_in_order_up_to, could_be_repeats }
+import ./proofs/ranks { are_ranked_up_to }
+
 // What the caller wants of a group: its whole order, or just the page between two positions. Those
 // count from the group's start, so either may be outside it.
 //
@@ -21,5 +25,44 @@ pub fn Goal.from(self, start: Int) -> Goal {
   match self {
     :order => :order
     :page(page_start, page_end) => :page(page_start - start, page_end - start)
+  }
+}
+
+// The claims are written in terms of these definitions, which are never compiled.
+
+// Whether the records are as sorted as the goal needs, and a page has its repeats.
+pub spec fn Goal.is_met(self, keys: [List<u8>], records: [Int], repeats: [Int]) -> Bool {
+  @is_met_up_to(keys, records, repeats, records.size)
+}
+
+// The same for the first `count` records, which all come before the rest.
+pub spec fn Goal.is_met_up_to(
+  self,
+  keys: [List<u8>],
+  records: [Int],
+  repeats: [Int],
+  count: Int,
+) -> Bool {
+  opaque
+
+  match self {
+    :order => are_in_order_up_to(keys, records, count)
+    :page(start, end) => are_ranked_up_to(keys, records, repeats, start, end, count)
+  }
+}
+
+// Whether a page's first `count` repeats are possible. That doesn't depend on the keys.
+pub spec fn Goal.has_repeats(self, repeats: [Int], count: Int) -> Bool {
+  opaque
+
+  self is :order or could_be_repeats(repeats, count)
+}
+
+// Whether this is the same goal as `whole`, for the part that begins at `start`.
+pub spec fn Goal.is_part_of(self, whole: Goal, start: Int) -> Bool {
+  match whole {
+    :order => self is :order
+    :page(page_start, page_end) =>
+      self is :page(a, b) and a + start == page_start and b + start == page_end
   }
 }

@@ -51,6 +51,11 @@ internal fn HeldKeys.hold<E>(
     }
   }
 
+  spec last_key = (old self).key(slot)
+  claim if succeeds and compares {
+    @has_key(last_key) == (result or (old self).has_key(last_key))
+  }
+
   fetcher.get(record, edit @fetched, fetch)
   is_same = compares and @fetched == @keys[slot]
   copy_exactly(@fetched, edit @keys[slot])
@@ -140,6 +145,8 @@ pub fn HeldKeys.release_least(edit self) -> Slot? {
     @is_in_use(slot) == ((old self).is_in_use(slot) and result != Slot(slot))
   }
 
+  claim if result is some(slot) { @has_key(@key(slot)) == (old self).is_repeat(1) }
+
   if @ranking.is_empty() { none } else { @ranking.remove(0) }
 }
 
@@ -147,6 +154,12 @@ pub fn HeldKeys.release_least(edit self) -> Slot? {
 
 pub spec fn HeldKeys.is_in_use(self, slot: Int) -> Bool {
   any other in @ranking { other == slot }
+}
+
+pub spec fn HeldKeys.has_key(self, key: [u8]) -> Bool {
+  opaque
+
+  any slot in @ranking { @keys[slot] == key }
 }
 
 pub spec fn HeldKeys.has_keys(

@@ -1,12 +1,14 @@
 // A stable merge sort on whole keys. It merges 64 runs at a time and holds the first key of each,
 // so a record is fetched once in each pass, and not once for each comparison.
-part proofs/runs
+part proofs/marks, proofs/runs
 
 import ./fetcher { Fetcher, call_fetch, gave }
 import ./held_keys { HeldKeys, max_held }
 import ./proofs/levels { log8, log8_rises }
 import ./proofs/lists
-import ./proofs/order { are_in_order, are_rising, key_of, precedes }
+import ./proofs/order {
+  are_in_order, are_repeats, are_rising, could_be_repeats, is_repeat_at, key_of, precedes,
+}
 
 // Sorts a group of records by their keys. If `counts_repeats`, it leaves a number in `scratch` for
 // each position, which is how many of the records before it have the same key.
@@ -30,9 +32,13 @@ pub fn sort<E>(
 
   claim if succeeds and are_rising(old group) {
     every keys: List<List<u8>> {
-      if gave(keys) { are_in_order(keys, group) }
+      if gave(keys) {
+        are_in_order(keys, group) and (are_repeats(keys, group, scratch) or not counts_repeats)
+      }
     }
   }
+
+  claim if succeeds { could_be_repeats(scratch, scratch.size) }
 
   if group.size < 2 { return scratch.fill(0) }
 
@@ -137,17 +143,57 @@ fn merge_runs<E>(
   edit fetcher: Fetcher,
   fetch: fn(Int, edit List<u8>) fails E,
 ) fails E {
+  require run_size > 0, scratch.size == runs.size
+  claim before call_fetch(asked, _, _) { (old runs).has(asked) }
+  claim if succeeds { fetcher.since(old fetcher) <= runs.size }
+  claim if succeeds {
+    fetcher.has_counted(old fetcher) and is_permutation(runs, old runs)
+  }
+
+  claim if succeeds { could_be_repeats(scratch, scratch.size) }
+  claim if succeeds {
+    every keys: List<List<u8>> {
+      if gave(keys) and has_runs(keys, old runs, run_size) {
+        are_in_order(keys, runs) and (are_repeats(keys, runs, scratch) or not counts_repeats)
+      }
+    }
+  }
+
   merge_marked(runs, run_size, edit scratch, counts_repeats, edit held, edit fetcher, fetch)
+  take_marks(edit scratch, edit runs)
+}
+
+// Moves the records out of `merged`, and leaves the number of marks in a row that end at each one.
+fn take_marks(edit merged: [Int], edit records: [Int]) {
+  require records.size == merged.size
+  proved require starts_unmarked(merged, merged.size)
+  claim records == unmarked(old merged), could_be_repeats(merged, merged.size)
+  claim every keys: List<List<u8>> {
+    if are_marked(keys, records, old merged) { are_repeats(keys, records, merged) }
+  }
+
   var repeats = 0
-  for at, edit merged in scratch {
-    runs[at] = record_of(merged)
-    repeats = if is_marked(merged) { repeats + 1 } else { 0 }
-    merged = repeats
+  for at in 0..merged.size {
+    invariant merged[at..] == (old merged)[at..], could_be_repeats(merged, at)
+    invariant repeats == if at == 0 { 0 } else { merged[at - 1] }
+    invariant every i in 0..at { records[i] == unmarked(old merged)[i] }
+    invariant every i in 0..at {
+      merged[i] == if i > 0 and has_mark((old merged)[i]) { merged[i - 1] + 1 } else { 0 }
+    }
+
+    records[at] = record_of(merged[at])
+    repeats = if is_marked(merged[at]) { repeats + 1 } else { 0 }
+    merged[at] = repeats
   }
 }
 
 // Both lists are in use during a merge, so a record's lowest bit marks it as a repeat.
-fn with_mark(record: Int, is_repeat: Bool) -> Int { 2 * record + Int(is_repeat) }
+fn with_mark(record: Int, is_repeat: Bool) -> Int {
+  claim without_mark(result) == record, has_mark(result) == is_repeat
+
+  2 * record + Int(is_repeat)
+}
+
 fn record_of(merged: Int) -> Int { merged.floor_div(2) }
 fn is_marked(merged: Int) -> Bool { merged.floor_mod(2) == 1 }
 
@@ -166,12 +212,17 @@ fn merge_marked<E>(
   claim before call_fetch(asked, _, _) { runs.has(asked) }
   claim if succeeds { fetcher.since(old fetcher) <= runs.size }
   claim if succeeds {
-    fetcher.has_counted(old fetcher) and is_permutation(merged, runs)
+    fetcher.has_counted(old fetcher) and is_permutation(unmarked(merged), runs)
   }
+
+  claim if succeeds { starts_unmarked(merged, merged.size) }
 
   claim if succeeds {
     every keys: List<List<u8>> {
-      if gave(keys) and has_runs(keys, runs, run_size) { are_in_order(keys, merged) }
+      if gave(keys) and has_runs(keys, runs, run_size) {
+        are_in_order(keys, unmarked(merged))
+          and (are_marked(keys, unmarked(merged), merged) or not marks_repeats)
+      }
     }
   }
 
@@ -182,14 +233,24 @@ fn merge_marked<E>(
   if run_size == 1 {
     for at, run in held.ranking {
       invariant every i in 0..at {
-        held.ranking[i] < runs.size and merged[i] == runs[held.ranking[i]]
+        held.ranking[i] < runs.size
+          and without_mark(merged[i]) == runs[held.ranking[i]]
+          and has_mark(merged[i]) == (marks_repeats and held.is_repeat(i))
       }
 
       merged[at] = with_mark(runs[run], marks_repeats and held.is_repeat(at))
     }
 
-    proof runs_of_one(runs.size)
-    proof lists.gathered(merged, runs, held.ranking.map(run => Int(run)))
+    prove every keys: List<List<u8>> {
+      if gave(keys) and has_runs(keys, runs, run_size) {
+        are_in_order(keys, unmarked(merged))
+          and (are_marked(keys, unmarked(merged), merged) or not marks_repeats)
+      }
+    } by {
+      ranking_is_merged(keys, runs, held, merged, marks_repeats)
+    }
+
+    proof lists.gathered(unmarked(merged), runs, held.ranking.map(run => Int(run)))
     return
   }
 
@@ -198,19 +259,23 @@ fn merge_marked<E>(
 
   proof merge_starts(runs.size, run_size, run_count, heads, held)
   spec var sources: [Int] = []
+  spec var order: [Int] = []
   var is_repeat = false
   for at in 0..merged.size {
     invariant fetcher.since(old fetcher) == at + held.ranking.size
     invariant sources.size == at, is_merging(runs.size, run_size, heads, held, sources)
-    invariant every i in 0..at { merged[i] == runs[sources[i]] }
+    invariant order.size == at, every i in 0..at { order[i] == runs[sources[i]] }
+    invariant every i in 0..at { without_mark(merged[i]) == order[i] }
+    invariant starts_unmarked(merged, at), at > 0 or not is_repeat
     invariant every keys: List<List<u8>> {
       if gave(keys) and has_runs(keys, runs, run_size) {
         holds_heads(keys, runs, heads, held)
-          and is_merged_so_far(keys, merged[..at], runs, run_size, heads)
+          and is_merged_so_far(keys, order, runs, run_size, heads)
+          and (is_marked_so_far(keys, order, merged, held, is_repeat) or not marks_repeats)
       }
     }
 
-    spec (were_heads, was_held) = (heads, held)
+    spec (were_heads, was_held, was, was_repeat) = (heads, held, merged, is_repeat)
     is_held_twice = marks_repeats and held.is_repeat(1)
     run = held.release_least() else panic("a run has records left until all are merged")
     merged[at] = with_mark(runs[heads[run]], is_repeat)
@@ -223,11 +288,28 @@ fn merge_marked<E>(
     is_repeat = is_held_twice or is_next_in_run
 
     proof merge_goes_on(runs.size, run_size, were_heads, was_held, sources, held)
+    spec record = runs[were_heads[run]]
+    prove every keys: List<List<u8>> {
+      if gave(keys) and has_runs(keys, runs, run_size) {
+        holds_heads(keys, runs, heads, held)
+          and is_merged_so_far(keys, order + [record], runs, run_size, heads)
+          and (is_marked_so_far(keys, order + [record], merged, held, is_repeat)
+            or not marks_repeats)
+      }
+    } by {
+      least_is_next(keys, runs, run_size, were_heads, was_held, sources, order)
+      if marks_repeats {
+        mark_added(keys, order, record, was, merged, was_held, held, was_repeat, is_repeat)
+      }
+    }
+
     spec sources += [were_heads[run]]
+    spec order += [record]
   }
 
   // Each position was taken once, so no record is lost and no fetch was wasted.
-  proof lists.gathered(merged, runs, sources)
+  prove unmarked(merged) == order
+  proof lists.gathered(order, runs, sources)
   proof none_is_held(runs.size, run_size, heads, held, sources)
 }
 

@@ -1,6 +1,6 @@
 // Sorts in rounds. A round abbreviates a group's keys and sorts the abbreviations. Each set of
 // records that's still tied then becomes a group of its own, unless it's outside the page.
-part proofs/rounds
+part proofs/goals, proofs/rounds
 
 import ./abbreviate { Plan, is_entry }
 import ./entries { Entry, Layout, entries_of }
@@ -12,7 +12,10 @@ import ./prefixes { Prefixes }
 import ./proofs/abbreviations { any_prefixes_keep_the_order }
 import ./proofs/levels { log8 }
 import ./proofs/lists
-import ./proofs/order { are_in_order, are_in_order_up_to, are_rising, key_of, precedes }
+import ./proofs/order {
+  are_in_order, are_in_order_up_to, are_repeats, are_rising, could_be_repeats, key_of, precedes,
+}
+import ./proofs/ranks { are_ranked_up_to, repeats_give_ranks, part_ranked }
 import ./radix { RadixSorter, are_sorted_up_to }
 
 // A round is poor for the records of a tie that's more than an eighth of its group. A pass of the
@@ -46,9 +49,11 @@ pub fn sorted_records<E>(
 
   claim if succeeds {
     every keys: List<List<u8>> {
-      if gave(keys) { are_in_order(keys, result.0) }
+      if gave(keys) { goal.is_met(keys, result.0, result.1) }
     }
   }
+
+  claim if succeeds { result.1.size == count and goal.has_repeats(result.1, count) }
 
   var records = List.filled_by(count, record => record)
   var sorter = Sorter { layout: Layout(count), held: HeldKeys(), radix: RadixSorter() }
@@ -87,15 +92,23 @@ fn Sorter.sort<E>(
 
   claim if succeeds {
     every keys: List<List<u8>> {
-      if gave(keys) { are_in_order(keys, group) }
+      if gave(keys) { goal.is_met(keys, group, scratch) }
     }
   }
 
+  claim if succeeds { goal.has_repeats(scratch, scratch.size) }
   claim @layout == old @layout
 
   // A group whose keys can all be held is merged too, since one fetch of each then settles it.
   if group.size <= max_held or poor_rounds >= max_poor_rounds {
-    return merge.sort(edit group, edit scratch, goal.is_page(), edit @held, edit fetcher, fetch)
+    merge.sort(edit group, edit scratch, goal.is_page(), edit @held, edit fetcher, fetch)
+    prove every keys: List<List<u8>> {
+      if gave(keys) { goal.is_met(keys, group, scratch) }
+    } by {
+      merge_meets_goal(goal, keys, group, scratch)
+    }
+
+    return
   }
 
   @held = HeldKeys()  // This frees the last merge's keys, which may be long.
@@ -131,10 +144,11 @@ fn Sorter.run_round<E>(
 
   claim if succeeds {
     every keys: List<List<u8>> {
-      if gave(keys) and plan.has_keys(keys) { are_in_order(keys, group) }
+      if gave(keys) and plan.has_keys(keys) { goal.is_met(keys, group, scratch) }
     }
   }
 
+  claim if succeeds { goal.has_repeats(scratch, scratch.size) }
   claim @layout == old @layout
 
   spec (layout, planned) = (@layout, plan)
@@ -156,17 +170,17 @@ fn Sorter.run_round<E>(
   var start = 0
   while start < group.size {
     invariant fetcher.since(old fetcher) <= group.size - planned.sample_size() + start * each
-    invariant 0 <= start <= group.size, @layout == layout
+    invariant 0 <= start <= group.size, @layout == layout, goal.has_repeats(scratch, start)
     invariant is_permutation(so_far(group, records, start), old group)
     invariant every at in start..group.size { Entry.at(scratch, group, at) == entries[at] }
     invariant every keys: List<List<u8>> {
       if gave(keys) and planned.has_keys(keys) {
         all_agree(layout, keys, entries)
-          and are_in_order_up_to(keys, so_far(group, records, start), start)
+          and goal.is_met_up_to(keys, so_far(group, records, start), scratch, start)
       }
     }
 
-    spec (was, fetched) = (group, fetcher)
+    spec (was, had, fetched) = (group, scratch, fetcher)
     first = Entry.at(scratch, group, start)
     end = unpack_tie(@layout, scratch, edit group, start)
     prove is_tie(layout, entries, start, end), group[start..end] == records[start..end]
@@ -183,27 +197,48 @@ fn Sorter.run_round<E>(
         edit fetcher,
         fetch,
       )
-    } else if goal.is_page() {
-      count_up(edit scratch[start..end])
+      prove every keys: List<List<u8>> {
+        if gave(keys) {
+          is_met_from(goal, keys, group[start..end], scratch[start..end], start)
+        }
+      } by {
+        sorted_tie_meets_goal(
+          goal,
+          goal.from(start),
+          keys,
+          group[start..end],
+          scratch[start..end],
+          start,
+        )
+      }
+    } else {
+      if goal.is_page() { count_up(edit scratch[start..end]) }
+      prove every keys: List<List<u8>> {
+        if gave(keys) and planned.has_keys(keys) {
+          is_met_from(goal, keys, group[start..end], scratch[start..end], start)
+        }
+      } by {
+        unsorted_tie_meets_goal(goal, layout, keys, entries, scratch[start..end], start, end)
+      }
     }
 
     proof fetches_add_up(start, end, each, fetcher.since(fetched))
+    proof repeats_go_on(goal, scratch, had, start, end)
     proof tie_reordered(group, unpacked, was, records, start, end)
     prove every keys: List<List<u8>> {
       if gave(keys) and planned.has_keys(keys) {
-        are_in_order_up_to(keys, so_far(group, records, end), end)
+        goal.is_met_up_to(keys, so_far(group, records, end), scratch, end)
       }
     } by {
-      if end - start == 1 or layout.is_whole_key(first) {
-        finished_tie_is_in_order(layout, keys, entries, start, end)
-      }
-
-      tie_sorted(
+      tie_meets_goal(
+        goal,
         layout,
         keys,
         entries,
         so_far(group, records, end),
         so_far(was, records, start),
+        scratch,
+        had,
         start,
         end,
       )
@@ -216,6 +251,8 @@ fn Sorter.run_round<E>(
 }
 
 fn count_up(edit repeats: [Int]) {
+  claim every at in 0..repeats.size { repeats[at] == at }
+
   for at in 0..repeats.size { repeats[at] = at }
 }
 

@@ -60,3 +60,15 @@ pub proof fn gathered(now: [Int], was: [Int], positions: [Int]) {
   prove now == positions.map(at => was.get(at) else 0), was == all.map(at => was.get(at) else 0)
   permutation_map(positions, all, at => was.get(at) else 0)
 }
+
+// If just the first few items pass a test, that's how many do in any order.
+pub proof fn count_is_cut(items: [Int], reordered: [Int], cut: Int, test: fn(Int) -> Bool) {
+  require is_permutation(items, reordered), 0 <= cut <= items.size
+  require every at in 0..items.size { test(items[at]) == (at < cut) }
+  claim reordered.count(test) == cut
+
+  prove items[..cut].count(test) == cut, items[cut..].count(test) == 0
+
+  count_join(items[..cut], items[cut..], test)
+  prove items.count(test) == cut
+}

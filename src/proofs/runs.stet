@@ -193,6 +193,40 @@ spec fn is_merged_so_far(
   }
 }
 
+// The least key that's held is the next in order, and so it's the only one that a repeat could be.
+proof fn least_is_next(
+  keys: [List<u8>],
+  runs: [Int],
+  run_size: Int,
+  heads: [Int],
+  held: HeldKeys,
+  sources: [Int],
+  order: [Int],
+) {
+  require is_merging(runs.size, run_size, heads, held, sources), held.ranking.size > 0
+  require has_runs(keys, runs, run_size), holds_heads(keys, runs, heads, held)
+  require is_merged_so_far(keys, order, runs, run_size, heads)
+
+  spec run = Int(held.ranking[0])
+  spec record = runs[heads[run]]
+  claim is_merged_so_far(
+    keys,
+    order + [record],
+    runs,
+    run_size,
+    heads.with_item_at(run, heads[run] + 1),
+  )
+  claim held.key(held.ranking[0]) == key_of(keys, record)
+  claim if order.last() is some(last) {
+    held.has_key(key_of(keys, last)) == (key_of(keys, last) == key_of(keys, record))
+  }
+
+  prove every other in held.ranking { precedes(keys, record, runs[heads[other]]) }
+  prove every at in 0..runs.size {
+    at < heads[run_at(at, run_size)] or precedes(keys, record, runs[at])
+  }
+}
+
 proof fn none_is_held(size: Int, run_size: Int, heads: [Int], held: HeldKeys, sources: [Int]) {
   require is_merging(size, run_size, heads, held, sources), sources.size == size
   claim held.ranking.is_empty()

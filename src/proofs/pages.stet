@@ -1,0 +1,166 @@
+// Why the positions that were ranked are a page of the stable order.
+part of abbrevsort
+
+// Whether these are all the records, and are ranked from `start` to `end`.
+spec fn is_ranked(keys: [List<u8>], records: [Int], repeats: [Int], start: Int, end: Int) -> Bool {
+  is_permutation(records, range_list(0, keys.size))
+    and 0 <= start < end <= records.size == keys.size
+    and could_be_repeats(repeats, records.size)
+    and are_ranked_up_to(keys, records, repeats, start, end, records.size)
+}
+
+// The repeats that follow a page are ranked too, and have its last key.
+proof fn ties_are_ranked(
+  keys: [List<u8>],
+  records: [Int],
+  repeats: [Int],
+  start: Int,
+  cut: Int,
+  end: Int,
+) {
+  require is_ranked(keys, records, repeats, start, cut), cut <= end <= records.size
+  require every at in cut..end { repeats[at] > 0 }
+  decreases end
+  claim is_ranked(keys, records, repeats, start, end)
+  claim every at in cut..end { key_of(keys, records[at]) == key_of(keys, records[cut - 1]) }
+
+  if cut < end {
+    ties_are_ranked(keys, records, repeats, start, cut, end - 1)
+    prove repeats[end - 2] == repeats[end - 1] - 1
+    prove key_of(keys, records[end - 1]) == key_of(keys, records[end - 2])
+  }
+}
+
+proof fn all_are_listed(records: [Int], count: Int) {
+  require is_permutation(records, range_list(0, count)), count >= 0
+  claim records.size == count, lists.are_distinct_positions(records, count)
+  claim every record in 0..count { records.has(record) }
+
+  permutation_distinct(records, range_list(0, count), record => record)
+  prove every record in 0..count { records.has(record) } by {
+    prove range_list(0, count)[record] == record
+  }
+}
+
+proof fn ranks_are_right(
+  keys: [List<u8>],
+  records: [Int],
+  repeats: [Int],
+  ranks: [Int],
+  start: Int,
+  end: Int,
+) {
+  require is_ranked(keys, records, repeats, start, end), ranks.size == end - start
+  require every at in 0..ranks.size { ranks[at] == start + at - repeats[start + at] }
+  claim are_ranks(keys, records[start..end], ranks)
+
+  all_are_listed(records, keys.size)
+  prove every at in 0..ranks.size {
+    ranks[at] == keys.count(key => key.less(keys[records[start + at]]))
+  } by {
+    rank_is_right(keys, records, repeats, start + at, start, end, keys[records[start + at]])
+  }
+}
+
+proof fn rank_is_right(
+  keys: [List<u8>],
+  records: [Int],
+  repeats: [Int],
+  at: Int,
+  start: Int,
+  end: Int,
+  own: [u8],
+) {
+  require is_ranked(keys, records, repeats, start, end),
+    start <= at < end,
+    own == key_of(keys, records[at])
+  claim keys.count(key => key.less(own)) == at - repeats[at]
+
+  spec all = range_list(0, keys.size)
+  lists.count_is_cut(records, all, at - repeats[at], record => key_of(keys, record).less(own))
+  counts_by_record(keys, own, keys.size)
+}
+
+proof fn counts_by_record(keys: [List<u8>], own: [u8], count: Int) {
+  require 0 <= count <= keys.size
+  decreases count
+  claim keys[..count].count(key => key.less(own))
+    == range_list(0, count).count(record => key_of(keys, record).less(own))
+
+  if count > 0 { counts_by_record(keys, own, count - 1) }
+}
+
+// Both lists have the same number of records ahead of this one.
+proof fn position_is_right(
+  keys: [List<u8>],
+  order: [Int],
+  records: [Int],
+  repeats: [Int],
+  at: Int,
+  start: Int,
+  end: Int,
+) {
+  require is_stable_order(keys, order),
+    is_ranked(keys, records, repeats, start, end),
+    start <= at < end
+  claim order.size == records.size and order[at] == records[at]
+
+  all_are_listed(records, keys.size)
+  all_are_listed(order, keys.size)
+  spec (all, record) = (range_list(0, keys.size), records[at])
+  lists.count_is_cut(records, all, at, other => not precedes(keys, record, other))
+  prove order.has(record)
+  if order.find(record) is some(position) {
+    lists.count_is_cut(order, all, position, other => not precedes(keys, record, other))
+  }
+}
+
+proof fn page_is_right(
+  keys: [List<u8>],
+  order: [Int],
+  records: [Int],
+  repeats: [Int],
+  skip: Int,
+  limit: Int,
+  with_ties: Bool,
+  end: Int,
+) {
+  spec cut = min(skip + limit, keys.size)
+
+  require is_stable_order(keys, order),
+    is_ranked(keys, records, repeats, skip, end),
+    skip < cut <= end
+  require every at in cut..end { key_of(keys, records[at]) == key_of(keys, records[cut - 1]) }
+  require if with_ties { end == records.size or repeats[end] <= 0 } else { end == cut }
+
+  claim is_page_of(keys, order, skip, limit, with_ties, records[skip..end])
+
+  all_are_listed(order, keys.size)
+  prove every at in skip..end { order[at] == records[at] } by {
+    position_is_right(keys, order, records, repeats, at, skip, end)
+  }
+
+  if with_ties and end < records.size { no_tie_is_left(keys, order, records, repeats, skip, end) }
+}
+
+// Both lists have the same number of keys that are no greater than the page's last.
+proof fn no_tie_is_left(
+  keys: [List<u8>],
+  order: [Int],
+  records: [Int],
+  repeats: [Int],
+  start: Int,
+  end: Int,
+) {
+  require is_stable_order(keys, order), is_ranked(keys, records, repeats, start, end)
+  require end < records.size == order.size, repeats[end] <= 0
+
+  spec last = key_of(keys, records.get(end - 1) else 0)
+  claim every at in end..order.size { last.less(key_of(keys, order[at])) }
+
+  spec all = range_list(0, keys.size)
+  prove every at in end..records.size { repeats[at] <= at - end }
+  lists.count_is_cut(records, all, end, record => not last.less(key_of(keys, record)))
+  spec found = order.find_where(record => last.less(key_of(keys, record))) else order.size
+  lists.count_is_cut(order, all, found, record => not last.less(key_of(keys, record)))
+}
