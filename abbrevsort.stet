@@ -89,27 +89,7 @@ pub fn sort_page<E>(
   (records, repeats) = sorter.sorted_records(count, :page(skip, cut), edit counter, fetch)
   end = if with_ties { end_of_ties(repeats, cut) } else { cut }
   ranks = List.filled_by(end - skip, at => skip + at - repeats[skip + at])
-  proof permutation_distinct(records, range_list(0, count), record => record)
-  prove every keys: List<List<u8>> {
-    if keys.size == count and gave(keys) {
-      are_ranks(keys, records[skip..end], ranks) and every order: List<Int> {
-        if is_stable_order(keys, order) {
-          is_page_of(keys, order, skip, limit, with_ties, records[skip..end])
-        }
-      }
-    }
-  } by {
-    ties_are_ranked(keys, records, repeats, skip, cut, end)
-    ranks_are_right(keys, records, repeats, ranks, skip, end)
-    prove every order: List<Int> {
-      if is_stable_order(keys, order) {
-        is_page_of(keys, order, skip, limit, with_ties, records[skip..end])
-      }
-    } by {
-      page_is_right(keys, order, records, repeats, skip, limit, with_ties, end)
-    }
-  }
-
+  proof page_is_cut_out(records, repeats, ranks, skip, limit, with_ties, end)
   Page { records: copy records[skip..end], ranks, fetches: counter.fetches }
 }
 

@@ -9,6 +9,46 @@ spec fn is_ranked(keys: [List<u8>], records: [Int], repeats: [Int], start: Int, 
     and are_ranked_up_to(keys, records, repeats, start, end, records.size)
 }
 
+// `end` is where the page ends, with any ties.
+proof fn page_is_cut_out(
+  records: [Int],
+  repeats: [Int],
+  ranks: [Int],
+  skip: Int,
+  limit: Int,
+  with_ties: Bool,
+  end: Int,
+) {
+  spec (count, cut) = (records.size, min(skip + limit, records.size))
+
+  require is_permutation(records, range_list(0, count)),
+    0 <= skip < cut <= end <= count == repeats.size
+  require could_be_repeats(repeats, count), every at in cut..end { repeats[at] > 0 }
+  require if with_ties { end == count or repeats[end] <= 0 } else { end == cut }
+  require ranks.size == end - skip,
+    every at in 0..ranks.size { ranks[at] == skip + at - repeats[skip + at] }
+
+  spec page = records[skip..end]
+  claim lists.are_distinct_positions(page, count)
+  claim every keys: List<List<u8>> {
+    if keys.size == count and are_ranked_up_to(keys, records, repeats, skip, cut, count) {
+      are_ranks(keys, page, ranks) and every order: List<Int> {
+        if is_stable_order(keys, order) { is_page_of(keys, order, skip, limit, with_ties, page) }
+      }
+    }
+  } by {
+    ties_are_ranked(keys, records, repeats, skip, cut, end)
+    ranks_are_right(keys, records, repeats, ranks, skip, end)
+    prove every order: List<Int> {
+      if is_stable_order(keys, order) { is_page_of(keys, order, skip, limit, with_ties, page) }
+    } by {
+      page_is_right(keys, order, records, repeats, skip, limit, with_ties, end)
+    }
+  }
+
+  all_are_listed(records, count)
+}
+
 // The repeats that follow a page are ranked too, and have its last key.
 proof fn ties_are_ranked(
   keys: [List<u8>],
