@@ -42,6 +42,10 @@ fn main() {
     Console.print("failed")
   }
 
+  _ = abbrevsort.sort_page(100, (_, edit _key) => fail Unreadable {}, skip: 5, limit: 5) catch _ {
+    Console.print("the page failed")
+  }
+
   // This one waits, and changes a variable.
   var calls = 0
   _ = abbrevsort.sort(3, (record, edit key) => {
@@ -65,5 +69,6 @@ fn main() {
 END
 stet release
 test "$(out/main)" = "failed
+the page failed
 3 calls
 [1, 0] in 2 fetches"

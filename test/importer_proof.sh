@@ -1,6 +1,6 @@
 #!/bin/sh
-# Releases a program whose own claims rely on those of `sort`. It has to prove ours again, under
-# stricter rules than we do, and without proofs/found/.
+# Releases a program whose own claims rely on those of `sort` and `sort_page`. It has to prove ours
+# again, under stricter rules than we do, and without proofs/found/.
 set -eu
 
 package=$PWD
@@ -11,7 +11,7 @@ stet new . tool empty
 stet add "$package" local/abbrevsort
 
 cat > src/main.stet << 'END'
-import local/abbrevsort { Sorted }
+import local/abbrevsort { Page, Sorted }
 
 fn sort_keys(keys: [List<u8>]) -> Sorted {
   claim is_permutation(result.order, range_list(0, keys.size))
@@ -20,8 +20,15 @@ fn sort_keys(keys: [List<u8>]) -> Sorted {
   abbrevsort.sort(keys.size, (record, edit key) => key.extend(keys[record]))
 }
 
-fn main() { Console.print("{sort_keys([[2], [1]]).order}") }
+fn top_ten(keys: [List<u8>]) -> Page {
+  claim abbrevsort.is_possible_page(keys.size, 0, result)
+  claim if keys.size <= 8 { result.fetches <= 3 * keys.size }
+
+  abbrevsort.sort_page(keys.size, (record, edit key) => key.extend(keys[record]), 0, 10)
+}
+
+fn main() { Console.print("{sort_keys([[2], [1]]).order} {top_ten([[2], [1], [1]]).ranks}") }
 END
 stet prove --thorough --fresh
 stet release
-test "$(out/main)" = "[1, 0]"
+test "$(out/main)" = "[1, 0] [0, 0, 2]"
