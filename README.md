@@ -103,23 +103,31 @@ These are claims on `sort` itself, in abbrevsort.stet. They're about the code th
 - **The fetches don't run away.** Sorting n records takes at most n × (2 + ⌈log₈ n⌉) in all.
 - **Your function is only asked for records that exist,** and is always given an empty list.
 
+These are claims on `sort_page`, on the same terms.
+- **The page.** If your function gives each record the same key every time, you get exactly that stretch of the stable order. With ties, it also has every later record whose key equals its last one's, and no other.
+- **The ranks.** On the same condition, each is exactly the number of smaller keys.
+- **No record is listed twice, and no rank is above its position,** even if your function gives a record different keys.
+- **The fetches** are counted exactly, are only for records that exist, and have the same limit on their total as a sort's. There are none for an empty page.
+
 The helpers have claims of their own, and their lemmas are in src/proofs/. Two of those say more than the order needs.
 - In every round, with one prefix or many, two different keys only tie if they agree for eight bytes past as much of a prefix as they have (src/proofs/abbreviations.stet).
 - Abbreviating a group takes as many fetches as it has records, counting those of its sample (src/abbreviate.stet).
 
 ### Where the proofs stop
-- They're about a sort that returns. That it doesn't panic, that it ends, and that it stops with your function's failure are only tested. Indexes, sums and `require` lines that the compiler couldn't prove safe are checked at run time, and so is the order in which prefixes are added.
+- They're about a sort or a page that returns. That it doesn't panic, that it ends, and that it stops with your function's failure are only tested. Indexes, sums and `require` lines that the compiler couldn't prove safe are checked at run time, and so is the order in which prefixes are added.
 - A claim can't name your function, so they name `call_fetch` in src/fetcher.stet, whose one line calls it. They wouldn't see a call that went round that line, so tests count the calls too.
-- The count of fetches, the order and the records that are asked for are proved for a function that doesn't itself call `sort`. One that does is only tested.
-- Your own claims can rely on each record being listed once, and on the limit on fetches. They can't rely on the order, since they have no way to show that your function gave each record its key. That a real function meets that condition is tested.
+- The count of fetches, the order and the records that are asked for are proved for a function that doesn't itself call `sort` or `sort_page`. One that calls `sort` is only tested.
+- Your own claims can rely on each record being listed once, on no rank being above its position, and on the limit on fetches. They can't rely on the order or the exact ranks, since they have no way to show that your function gave each record its key. That a real function meets that condition is tested.
 - They assume the claims of Stet's own libraries, such as that `sort_u64s` sorts.
 
 ## What's only tested
 - **Each record's own fetches.** The proved limit is on the total. Tests count each record's fetches, on generated keys and on samples that are built to mislead. They check that a record with a unique abbreviation is fetched once, and that none is fetched more than 2 + ⌈log₈ n⌉ times.
+- **That a page fetches no record more often than `sort`.** Tests compare each record's fetches in the two, on generated keys and pages, and test/pages.stet does so for 300,000 records that are abandoned. Tests also check that ties outside the page aren't fetched again, that a single record isn't fetched, and that a negative number is refused.
+- **A page's memory.** test/page_memory.stet takes small and large pages under a heap limit of what's promised, and measures what each keeps.
 - **That samples find good prefixes.** test/tables.stet limits the fetches on the tables above.
 - **Memory.** test/memory.stet sorts keys of up to 1 MB, in first and later rounds, under a heap limit of just what's promised above. It does so with and without spare room in the keys' lists. The limit is lenient, since a list that would double past it takes just what's left. test/large.stet checks the process's peak on a million records.
 - **When abbreviation is abandoned.** test/abandoned.stet misleads the samples of a million records, and checks their order, each one's fetches and the memory.
 - **Work.** Tests count a lookup's steps in deep trees of prefixes, and a sort's when its sample is built to give one.
 - **Importing it.** test/importer.sh and test/importer_proof.sh add the package to a new program, and release that.
 
-Tests also compare the order with a plain stable sort, and the places with a plain walk through the prefixes.
+Tests also compare the order, the pages and the ranks with a plain stable sort, and the places with a plain walk through the prefixes.
