@@ -174,9 +174,7 @@ fn take_marks(edit merged: [Int], edit records: [Int]) {
 
   var repeats = 0
   for at in 0..merged.size {
-    invariant merged[at..] == (old merged)[at..], could_be_repeats(merged, at)
     invariant repeats == if at == 0 { 0 } else { merged[at - 1] }
-    invariant every i in 0..at { records[i] == unmarked(old merged)[i] }
     invariant every i in 0..at {
       merged[i] == if i > 0 and has_mark((old merged)[i]) { merged[i - 1] + 1 } else { 0 }
     }

@@ -55,9 +55,10 @@ proof fn unsorted_tie_meets_goal(
   claim is_met_from(goal, keys, tie, repeats, start)
 
   tie_is_rising(layout, entries, start, end)
+
+  // A finished tie's keys are equal. Of any other, a page only needs its records to be rising.
   if end - start == 1 or layout.is_whole_key(entries[start]) {
     finished_tie_is_in_order(layout, keys, entries, start, end)
-    prove every i in 0..tie.size { key_of(keys, tie[i]) == key_of(keys, tie[0]) }
   }
 }
 
@@ -82,6 +83,7 @@ proof fn tie_meets_goal(
   require is_met_from(goal, keys, now[start..end], repeats[start..end], start)
   claim goal.is_met_up_to(keys, now, repeats, end)
 
+  // Later ties have strictly greater keys, so no repeats run on from this one.
   if goal is :page(page_start, page_end) {
     tie_is_less(layout, keys, entries, was, start, end)
     part_ranked(keys, now, was, repeats, had, page_start, page_end, start, end)

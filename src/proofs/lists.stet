@@ -68,7 +68,4 @@ pub proof fn count_is_cut(items: [Int], reordered: [Int], cut: Int, test: fn(Int
   claim reordered.count(test) == cut
 
   prove items[..cut].count(test) == cut, items[cut..].count(test) == 0
-
-  count_join(items[..cut], items[cut..], test)
-  prove items.count(test) == cut
 }

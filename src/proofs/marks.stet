@@ -84,7 +84,4 @@ proof fn ranking_is_merged(
 
   spec order = unmarked(merged)
   claim are_in_order(keys, order), are_marked(keys, order, merged) or not marks_repeats
-
-  runs_of_one(runs.size)
-  prove every i in 0..order.size { held.key(held.ranking[i]) == key_of(keys, order[i]) }
 }

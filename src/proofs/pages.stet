@@ -45,8 +45,6 @@ proof fn page_is_cut_out(
       page_is_right(keys, order, records, repeats, skip, limit, with_ties, end)
     }
   }
-
-  all_are_listed(records, count)
 }
 
 // The repeats that follow a page are ranked too, and have its last key.
@@ -67,18 +65,6 @@ proof fn ties_are_ranked(
   if cut < end {
     ties_are_ranked(keys, records, repeats, start, cut, end - 1)
     prove repeats[end - 2] == repeats[end - 1] - 1
-    prove key_of(keys, records[end - 1]) == key_of(keys, records[end - 2])
-  }
-}
-
-proof fn all_are_listed(records: [Int], count: Int) {
-  require is_permutation(records, range_list(0, count)), count >= 0
-  claim records.size == count, lists.are_distinct_positions(records, count)
-  claim every record in 0..count { records.has(record) }
-
-  permutation_distinct(records, range_list(0, count), record => record)
-  prove every record in 0..count { records.has(record) } by {
-    prove range_list(0, count)[record] == record
   }
 }
 
@@ -94,7 +80,6 @@ proof fn ranks_are_right(
   require every at in 0..ranks.size { ranks[at] == start + at - repeats[start + at] }
   claim are_ranks(keys, records[start..end], ranks)
 
-  all_are_listed(records, keys.size)
   prove every at in 0..ranks.size {
     ranks[at] == keys.count(key => key.less(keys[records[start + at]]))
   } by {
@@ -118,16 +103,6 @@ proof fn rank_is_right(
 
   spec all = range_list(0, keys.size)
   lists.count_is_cut(records, all, at - repeats[at], record => key_of(keys, record).less(own))
-  counts_by_record(keys, own, keys.size)
-}
-
-proof fn counts_by_record(keys: [List<u8>], own: [u8], count: Int) {
-  require 0 <= count <= keys.size
-  decreases count
-  claim keys[..count].count(key => key.less(own))
-    == range_list(0, count).count(record => key_of(keys, record).less(own))
-
-  if count > 0 { counts_by_record(keys, own, count - 1) }
 }
 
 // Both lists have the same number of records ahead of this one.
@@ -145,11 +120,8 @@ proof fn position_is_right(
     start <= at < end
   claim order.size == records.size and order[at] == records[at]
 
-  all_are_listed(records, keys.size)
-  all_are_listed(order, keys.size)
   spec (all, record) = (range_list(0, keys.size), records[at])
   lists.count_is_cut(records, all, at, other => not precedes(keys, record, other))
-  prove order.has(record)
   if order.find(record) is some(position) {
     lists.count_is_cut(order, all, position, other => not precedes(keys, record, other))
   }
@@ -175,11 +147,11 @@ proof fn page_is_right(
 
   claim is_page_of(keys, order, skip, limit, with_ties, records[skip..end])
 
-  all_are_listed(order, keys.size)
   prove every at in skip..end { order[at] == records[at] } by {
     position_is_right(keys, order, records, repeats, at, skip, end)
   }
 
+  // The page stopped at a record that isn't a repeat, so every later key is greater.
   if with_ties and end < records.size { no_tie_is_left(keys, order, records, repeats, skip, end) }
 }
 

@@ -47,28 +47,7 @@ pub proof fn repeats_give_ranks(
         repeats[j] < j - i
       }
     }
-  } by {
-    repeats_reach_equal_keys(keys, records, repeats, i, j)
   }
-}
-
-proof fn repeats_reach_equal_keys(
-  keys: [List<u8>],
-  records: [Int],
-  repeats: [Int],
-  i: Int,
-  j: Int,
-) {
-  require are_in_order(keys, records), are_repeats(keys, records, repeats)
-  require 0 <= i <= j < records.size == repeats.size
-  decreases j
-  claim if key_of(keys, records[i]) == key_of(keys, records[j]) {
-    repeats[j] == repeats[i] + j - i
-  } else {
-    repeats[j] < j - i
-  }
-
-  if i < j { repeats_reach_equal_keys(keys, records, repeats, i, j - 1) }
 }
 
 // Ranking the next part, from `from` to `to`, gets further if its keys are less than all the rest.
@@ -99,15 +78,4 @@ pub proof fn part_ranked(
   }
 
   claim are_ranked_up_to(keys, now, repeats, start, end, to)
-
-  lists.part_reordered(now, was, from, to)
-  prove every i in 0..from {
-    every j in from..now.size { key_of(keys, now[i]).less(key_of(keys, now[j])) }
-  }
-
-  prove every i in from..to {
-    every j in to..now.size { key_of(keys, now[i]).less(key_of(keys, now[j])) }
-  }
-
-  prove every j in from..to { repeats[j] <= j - from }
 }

@@ -221,6 +221,7 @@ proof fn least_is_next(
     held.has_key(key_of(keys, last)) == (key_of(keys, last) == key_of(keys, record))
   }
 
+  // It precedes each run's head, and so all that's left of each run.
   prove every other in held.ranking { precedes(keys, record, runs[heads[other]]) }
   prove every at in 0..runs.size {
     at < heads[run_at(at, run_size)] or precedes(keys, record, runs[at])
