@@ -116,7 +116,7 @@ The helpers have claims of their own, and their lemmas are in src/proofs/. Two o
 ### Where the proofs stop
 - They're about a sort or a page that returns. That it doesn't panic, that it ends, and that it stops with your function's failure are only tested. Indexes, sums and `require` lines that the compiler couldn't prove safe are checked at run time, and so is the order in which prefixes are added.
 - A claim can't name your function, so they name `call_fetch` in src/fetcher.stet, whose one line calls it. They wouldn't see a call that went round that line, so tests count the calls too.
-- The count of fetches, the order and the records that are asked for are proved for a function that doesn't itself call `sort` or `sort_page`. One that calls `sort` is only tested.
+- The count of fetches, the order and the records that are asked for are proved for a function that doesn't itself call `sort` or `sort_page`. One that does is only tested.
 - Your own claims can rely on each record being listed once, on no rank being above its position, and on the limit on fetches. They can't rely on the order or the exact ranks, since they have no way to show that your function gave each record its key. That a real function meets that condition is tested.
 - They assume the claims of Stet's own libraries, such as that `sort_u64s` sorts.
 

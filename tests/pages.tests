@@ -83,6 +83,18 @@ test "only the ties that reach the page are fetched again" {
   expect fetches == List.filled_by(keys.size, n => if again[0] <= n < again[1] { 2 } else { 1 })
 }
 
+test "a fetch may take a page of its own" {
+  // Each record's key is its least tag.
+  records = [["c", "b"], ["d", "a"], ["b", "e"]]
+  page = abbrevsort.sort_page(records.size, (record, edit key) => {
+    tags = records[record]
+    least = abbrevsort.sort_page(tags.size, (tag, edit name) => name.extend(tags[tag]), 0, 1)
+    key.extend(tags[least.records[0]])
+  }, skip: 1, limit: 1, with_ties: true)
+
+  expect page == Page { records: [0, 2], ranks: [1, 1], fetches: 3 }
+}
+
 data Unreadable { record: Int }
 
 test "a failed fetch stops the page" {
