@@ -4,8 +4,10 @@ pub module
 
 part src/proofs/pages
 
+import ./src/directions
 import ./src/entries { max_record_bits }
 import ./src/fetcher { Fetcher, call_fetch, gave }
+import ./src/goal { Goal }
 import ./src/proofs/levels { log8 }
 import ./src/proofs/lists
 import ./src/proofs/order { could_be_repeats, key_of, precedes }
@@ -15,15 +17,22 @@ import ./src/sorter
 // A record's number is stored in 40 bits. Sorting this many would take 16 TiB of memory.
 pub type RecordCount = Int where 0 <= it <= 1 << max_record_bits
 
-// `order` lists the records' numbers, least key first. `fetches` counts the calls of `fetch`.
+// `:ascending` puts the smallest key first, and `:descending` the largest.
+pub type Direction = directions.Direction
+
+// `order` lists the records' numbers, sorted by key. `fetches` counts the calls of `fetch`.
 pub data Sorted { order: List<Int>, fetches: Int }
 
 // Sorts the records numbered from 0 up to `count` by their keys, which compare as unsigned bytes.
-// Records with equal keys stay in order.
+// Records with equal keys stay in order, in either direction.
 //
 // `fetch` is given a record's number and an empty list, and adds that record's whole key to the
 // list. It should give the same bytes each time. If it fails, the sort stops with that failure.
-pub fn sort<E>(count: RecordCount, fetch: fn(Int, edit List<u8>) fails E) -> Sorted fails E {
+pub fn sort<E>(
+  count: RecordCount,
+  fetch: fn(Int, edit List<u8>) fails E,
+  direction: Direction = :ascending,
+) -> Sorted fails E {
   // These hold whatever keys `fetch` gives. `call_fetch` is the one line that calls it.
   claim before call_fetch(record, _, _) { 0 <= record < count }
   claim never uses call_fetch except [Fetcher.get]
@@ -34,12 +43,15 @@ pub fn sort<E>(count: RecordCount, fetch: fn(Int, edit List<u8>) fails E) -> Sor
   // If `fetch` gave each record its key from some list, the order is that list's.
   claim if succeeds {
     every keys: List<List<u8>> {
-      if keys.size == count and gave(keys) { is_stable_order(keys, result.order) }
+      if keys.size == count and gave(keys) { is_stable_order_in(direction, keys, result.order) }
     }
   }
 
+  // Turning the order round needs to know which keys are equal, as a page of it all does.
+  goal: Goal = if direction is :descending { :page(0, count) } else { :order }
   var counter = Fetcher()
-  (order, _) = sorter.sorted_records(count, :order, edit counter, fetch)
+  var (order, repeats) = sorter.sorted_records(count, goal, edit counter, fetch)
+  if direction is :descending { sorter.turn_round(edit order, edit repeats) }
   Sorted { order, fetches: counter.fetches }
 }
 
@@ -106,12 +118,17 @@ fn end_of_ties(repeats: [Int], cut: Int) -> Int {
 
 // Whether `order` lists each record once, least key first, and the earlier of two equal keys first.
 pub spec fn is_stable_order(keys: [List<u8>], order: [Int]) -> Bool {
+  is_stable_order_in(:ascending, keys, order)
+}
+
+// The same in either direction. The earlier of two equal keys is first in both.
+pub spec fn is_stable_order_in(direction: Direction, keys: [List<u8>], order: [Int]) -> Bool {
   is_permutation(order, range_list(0, keys.size))
     and (every record in order { 0 <= record < keys.size })
     and every j in 0..order.size {
       every i in 0..j {
         (a, b) = (order[i], order[j])
-        keys[a].less(keys[b]) or (keys[a] == keys[b] and a < b)
+        direction.is_before(keys[a], keys[b]) or (keys[a] == keys[b] and a < b)
       }
     }
 }

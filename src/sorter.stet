@@ -250,6 +250,24 @@ fn Sorter.run_round<E>(
   prove so_far(group, records, start) == group
 }
 
+// Puts the largest keys first, and leaves the repeats true of the new order. The records that a
+// run of repeats joins aren't reversed, so equal keys stay in order.
+pub fn turn_round(edit records: [Int], edit repeats: [Int]) {
+  require repeats.size == records.size
+
+  records.reverse()
+  repeats.reverse()
+
+  // Each run now begins with its last record, whose repeats count the rest of it.
+  var start = 0
+  while start < records.size {
+    end = start + repeats[start] + 1
+    records[start..end].reverse()
+    count_up(edit repeats[start..end])
+    start = end
+  }
+}
+
 fn count_up(edit repeats: [Int]) {
   claim every at in 0..repeats.size { repeats[at] == at }
 

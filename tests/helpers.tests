@@ -1,11 +1,15 @@
-import abbrevsort { Page }
+import abbrevsort { Direction, Page }
 import runtime
 
 // The plain version: the prelude's stable sort, comparing full keys.
-pub fn plain_order(keys: [List<u8>]) -> List<Int> {
+pub fn plain_order(keys: [List<u8>], direction: Direction = :ascending) -> List<Int> {
   var order = List.filled_by(keys.size, record => record)
-  order.sort_with((a, b) => keys[a] < keys[b])
+  order.sort_with((a, b) => is_before(keys[a], keys[b], direction))
   order
+}
+
+fn is_before(a: [u8], b: [u8], direction: Direction) -> Bool {
+  if direction is :descending { a > b } else { a < b }
 }
 
 fn plain_page(keys: [List<u8>], skip: Int, limit: Int, with_ties: Bool) -> List<Int> {
@@ -20,16 +24,17 @@ fn plain_page(keys: [List<u8>], skip: Int, limit: Int, with_ties: Bool) -> List<
 }
 
 // Sorts the keys, checks the order and the count of fetches, and returns each record's fetches.
-pub fn checked_sort(keys: [List<u8>]) -> List<Int> {
+pub fn checked_sort(keys: [List<u8>], direction: Direction = :ascending) -> List<Int> {
   var fetches = List.filled(keys.size, 0)
   sorted = abbrevsort.sort(keys.size, (record, edit key) => {
     expect key.is_empty()
     fetches[record] += 1
     key.extend(keys[record])
-  })
+  }, direction)
 
-  expect sorted.order == plain_order(keys)
+  expect sorted.order == plain_order(keys, direction)
   expect sorted.fetches == fetches.sum()
+  if direction is :descending { expect fetches == checked_sort(keys) }
   fetches
 }
 

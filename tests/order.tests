@@ -1,4 +1,4 @@
-import abbrevsort
+import abbrevsort { Direction }
 import random
 import ./helpers { checked_sort, keys_of }
 
@@ -14,12 +14,14 @@ test "no key is fetched when there's nothing to compare" {
   expect checked_sort(keys_of(1, _ => "only")) == [0]
 }
 
-test "any keys are sorted as a stable sort would" (keys: List<List<u8>>) { _ = checked_sort(keys) }
+test "any keys are sorted as a stable sort would" (keys: List<List<u8>>) {
+  for direction in Direction.all { _ = checked_sort(keys, direction) }
+}
 
 test "sizes around the number of held keys, and its square" {
   count = each(2, 63, 64, 65, 128, 129, 4096, 4097)
   var rng = random.new(count)
-  _ = checked_sort(keys_of(count, _ => "{rng.below(count)}"))
+  _ = checked_sort(keys_of(count, _ => "{rng.below(count)}"), each(Direction.all))
 }
 
 test "a fetch may wait" {
@@ -41,7 +43,7 @@ test "a failed fetch stops the sort" {
     last_record = record
     if calls == failing_call { fail Unreadable { record } }
     key.extend("{record % 2}-the-same-filler-{record}")
-  }) catch e {
+  }, each(Direction.all)) catch e {
     expect e.record == last_record and calls == failing_call
     return
   }
@@ -51,6 +53,11 @@ test "a failed fetch stops the sort" {
 
 test "keys that change between fetches still give each record once" (seed: u32) {
   var rng = random.new(seed)
-  sorted = abbrevsort.sort(300, (_, edit key) => key.grow_by(rng.below(100), u8(rng.below(2))))
-  expect sorted.order.sorted() == List.filled_by(300, record => record)
+  for direction in Direction.all {
+    sorted = abbrevsort.sort(300, (_, edit key) => {
+      key.grow_by(rng.below(100), u8(rng.below(2)))
+    }, direction)
+
+    expect sorted.order.sorted() == List.filled_by(300, record => record)
+  }
 }

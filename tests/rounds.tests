@@ -61,6 +61,11 @@ test "ranks and ties cost no fetches where abbreviation is abandoned" {
   _ = checked_page(keys, skip, limit, each(false, true))
 }
 
+test "descending keeps equal keys in order where abbreviation is abandoned" {
+  keys = misleading(keys_of(2000, n => long_key(n % 150)))
+  expect checked_sort(keys, :descending).max() == 5
+}
+
 test "each of many prefixes is skipped in the first round" {
   keys = keys_of(10_000, n => "{n % 5}{filler}{n % 3 / 2}{filler}{n * 7919 % 10_007}")
   expect checked_sort(keys).all(fetches => fetches == 1)
@@ -111,6 +116,10 @@ fn distinct_records(keys: [List<u8>]) -> List<Int> {
 
 test "tangled keys keep every rule" (count: Count, part_count: Small, depth: Small, seed: u32) {
   expect_every_rule(generated_keys(700 - count, part_count, depth, seed))
+}
+
+test "tangled keys descend" (count: Count, part_count: Small, depth: Small, seed: u32) {
+  _ = checked_sort(generated_keys(700 - count, part_count, depth, seed), :descending)
 }
 
 test "any page of tangled keys is right" (

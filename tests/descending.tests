@@ -1,0 +1,36 @@
+import abbrevsort { Sorted }
+import ./helpers { checked_sort, keys_of }
+
+const fruit: List<Text> = ["pear", "fig", "apple", "kiwi", "plum"]
+
+fn descending(keys: [List<u8>]) -> Sorted {
+  abbrevsort.sort(keys.size, (record, edit key) => key.extend(keys[record]), direction: :descending)
+}
+
+test "the largest key comes first, but only if that's asked for" {
+  expect descending(keys_of(fruit.size, n => fruit[n]))
+    == Sorted { order: [4, 0, 3, 1, 2], fetches: 5 }
+  expect abbrevsort.sort(fruit.size, (record, edit key) => key.extend(fruit[record]))
+    == Sorted { order: [2, 1, 3, 0, 4], fetches: 5 }
+}
+
+test "bytes are unsigned, a key comes after its extensions, and an empty key is last" {
+  keys: List<List<u8>> = [[0x61, 0], [], [0x61], [0xff], [0x61, 0, 0], [0x80], [0x7f]]
+  expect descending(keys).order == [3, 5, 6, 4, 0, 2, 1]
+}
+
+test "no key is fetched for a descending sort of fewer than two" {
+  expect descending([]) == Sorted { order: [], fetches: 0 }
+  expect descending(keys_of(1, _ => "only")) == Sorted { order: [0], fetches: 0 }
+}
+
+test "equal keys aren't turned round" {
+  expect descending(keys_of(3, n => ["fig", "pear", "fig"][n])).order == [1, 0, 2]
+
+  count = each(2, 64, 65, 1000)
+  expect descending(keys_of(count, _ => "the same key")).order == List.filled_by(count, n => n)
+}
+
+test "descending tells lengths apart in a round, at each side of a word's end" {
+  _ = checked_sort(keys_of(each(100, 1000), n => "\0".repeat(n * 7 % 20)), :descending)
+}
