@@ -59,11 +59,12 @@ pub fn sort<E>(
 pub type Amount = Int where it >= 0
 
 // `records` is a stretch of the order. `ranks` has a number for each of them, which is how many of
-// all the records have smaller keys. `fetches` counts the calls of `fetch`.
+// all the records have smaller keys, or larger ones if descending. `fetches` counts the calls of
+// `fetch`.
 pub data Page { records: List<Int>, ranks: List<Int>, fetches: Int }
 
 // Returns up to `limit` records of the order that `sort` gives, from position `skip` on. It takes
-// `count` and `fetch` as `sort` does, and fetches no record more often.
+// `count`, `fetch` and `direction` as `sort` does, and fetches no record more often.
 //
 // If `with_ties`, the page goes on to every later record whose key equals its last one's.
 pub fn sort_page<E>(
@@ -72,6 +73,7 @@ pub fn sort_page<E>(
   skip: Amount,
   limit: Amount,
   with_ties: Bool = false,
+  direction: Direction = :ascending,
 ) -> Page fails E {
   // These hold whatever keys `fetch` gives.
   claim before call_fetch(record, _, _) { 0 <= record < count }
@@ -85,8 +87,8 @@ pub fn sort_page<E>(
   claim if succeeds {
     every keys: List<List<u8>> {
       if keys.size == count and gave(keys) {
-        are_ranks(keys, result.records, result.ranks) and every order: List<Int> {
-          if is_stable_order(keys, order) {
+        are_ranks_in(direction, keys, result.records, result.ranks) and every order: List<Int> {
+          if is_stable_order_in(direction, keys, order) {
             is_page_of(keys, order, skip, limit, with_ties, result.records)
           }
         }
@@ -97,8 +99,15 @@ pub fn sort_page<E>(
   if skip >= count or limit == 0 { return Page { records: [], ranks: [], fetches: 0 } }
 
   cut = skip + min(limit, count - skip)
+  goal: Goal = if direction is :descending {
+    :page(count - cut, count - skip)
+  } else {
+    :page(skip, cut)
+  }
+
   var counter = Fetcher()
-  (records, repeats) = sorter.sorted_records(count, :page(skip, cut), edit counter, fetch)
+  var (records, repeats) = sorter.sorted_records(count, goal, edit counter, fetch)
+  if direction is :descending { sorter.turn_round(edit records, edit repeats) }
   end = if with_ties { end_of_ties(repeats, cut) } else { cut }
   ranks = List.filled_by(end - skip, at => skip + at - repeats[skip + at])
   proof page_is_cut_out(records, repeats, ranks, skip, limit, with_ties, end)
@@ -154,8 +163,19 @@ pub spec fn is_page_of(
 
 // Whether each record's rank is the number of keys that are smaller than its own.
 pub spec fn are_ranks(keys: [List<u8>], records: [Int], ranks: [Int]) -> Bool {
+  are_ranks_in(:ascending, keys, records, ranks)
+}
+
+// The same in either direction. A descending rank is the number of keys that are larger.
+pub spec fn are_ranks_in(
+  direction: Direction,
+  keys: [List<u8>],
+  records: [Int],
+  ranks: [Int],
+) -> Bool {
   ranks.size == records.size and every at, record in records {
-    0 <= record < keys.size and ranks[at] == keys.count(key => key.less(keys[record]))
+    0 <= record < keys.size
+      and ranks[at] == keys.count(key => direction.is_before(key, keys[record]))
   }
 }
 

@@ -1,5 +1,5 @@
-import abbrevsort { Sorted }
-import ./helpers { checked_sort, keys_of }
+import abbrevsort { Page, Sorted }
+import ./helpers { checked_page, checked_sort, keys_of }
 
 const fruit: List<Text> = ["pear", "fig", "apple", "kiwi", "plum"]
 
@@ -33,4 +33,15 @@ test "equal keys aren't turned round" {
 
 test "descending tells lengths apart in a round, at each side of a word's end" {
   _ = checked_sort(keys_of(each(100, 1000), n => "\0".repeat(n * 7 % 20)), :descending)
+}
+
+fn fruit_page(skip: Int, limit: Int, with_ties: Bool = false) -> Page {
+  checked_page(keys_of(fruit.size, n => fruit[n]), skip, limit, with_ties, :descending)
+}
+
+test "a descending page counts its positions and ranks from the largest key" {
+  expect fruit_page(1, 2) == Page { records: [0, 3], ranks: [1, 2], fetches: 5 }
+  expect fruit_page(3, Int.max_value()) == Page { records: [1, 2], ranks: [3, 4], fetches: 5 }
+  expect fruit_page(0, 1, with_ties: true) == Page { records: [4], ranks: [0], fetches: 5 }
+  expect fruit_page(5, 1) == Page { records: [], ranks: [], fetches: 0 }
 }

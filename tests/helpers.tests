@@ -12,8 +12,14 @@ fn is_before(a: [u8], b: [u8], direction: Direction) -> Bool {
   if direction is :descending { a > b } else { a < b }
 }
 
-fn plain_page(keys: [List<u8>], skip: Int, limit: Int, with_ties: Bool) -> List<Int> {
-  order = plain_order(keys)
+fn plain_page(
+  keys: [List<u8>],
+  skip: Int,
+  limit: Int,
+  with_ties: Bool,
+  direction: Direction,
+) -> List<Int> {
+  order = plain_order(keys, direction)
   rest = order[min(skip, keys.size)..]
   var page = copy rest.first_items(limit)
   if with_ties and page.last() is some(last) {
@@ -38,19 +44,27 @@ pub fn checked_sort(keys: [List<u8>], direction: Direction = :ascending) -> List
   fetches
 }
 
-// Returns a page, once it's checked against the plain version and against `sort`'s fetches.
-pub fn checked_page(keys: [List<u8>], skip: Int, limit: Int, with_ties: Bool = false) -> Page {
+// Returns a page, once it's checked against the plain version and against the fetches of an
+// ascending `sort`.
+pub fn checked_page(
+  keys: [List<u8>],
+  skip: Int,
+  limit: Int,
+  with_ties: Bool = false,
+  direction: Direction = :ascending,
+) -> Page {
   var fetches = List.filled(keys.size, 0)
   page = abbrevsort.sort_page(keys.size, (record, edit key) => {
     expect key.is_empty()
     fetches[record] += 1
     key.extend(keys[record])
-  }, skip, limit, with_ties)
+  }, skip, limit, with_ties, direction)
 
-  sorted_keys = keys.sorted()
-  expect page.records == plain_page(keys, skip, limit, with_ties)
-  expect page.ranks
-    == page.records.map(record => sorted_keys.partition_point(key => key < keys[record]))
+  sorted_keys = if direction is :descending { keys.sorted().reversed() } else { keys.sorted() }
+  expect page.records == plain_page(keys, skip, limit, with_ties, direction)
+  expect page.ranks == page.records.map(
+    record => sorted_keys.partition_point(key => is_before(key, keys[record], direction))
+  )
   expect page.fetches == fetches.sum()
   for record, most in checked_sort(keys) { expect fetches[record] <= most }
   page

@@ -1,4 +1,4 @@
-import abbrevsort { Page }
+import abbrevsort { Direction, Page }
 import random
 import sim
 import tasks
@@ -7,8 +7,13 @@ import ./helpers { checked_page, keys_of }
 const fruit: List<Text> = ["pear", "fig", "apple", "fig", "pear", "fig", "kiwi"]
 const largest = Int.max_value()
 
-fn fruit_page(skip: Int, limit: Int, with_ties: Bool = false) -> Page {
-  checked_page(keys_of(fruit.size, n => fruit[n]), skip, limit, with_ties)
+fn fruit_page(
+  skip: Int,
+  limit: Int,
+  with_ties: Bool = false,
+  direction: Direction = :ascending,
+) -> Page {
+  checked_page(keys_of(fruit.size, n => fruit[n]), skip, limit, with_ties, direction)
 }
 
 test "a page is a stretch of the order, and is shorter if the records run out" {
@@ -26,14 +31,28 @@ test "ties grow a page at its end, and never at its start" {
   expect fruit_page(0, 1, with_ties: true) == Page { records: [2], ranks: [0], fetches: 7 }
 }
 
+test "descending ties are in record order, and grow a page at its end" {
+  expect fruit_page(0, 7, direction: :descending)
+    == Page { records: [0, 4, 6, 1, 3, 5, 2], ranks: [0, 0, 2, 3, 3, 3, 6], fetches: 7 }
+  expect fruit_page(0, 1, direction: :descending) == Page { records: [0], ranks: [0], fetches: 7 }
+  expect fruit_page(4, 1, with_ties: true, direction: :descending)
+    == Page { records: [3, 5], ranks: [3, 3], fetches: 7 }
+}
+
 test "every page of a few keys is right" {
-  _ = fruit_page(each(0..=8), each(0..=8), each(false, true))
+  _ = fruit_page(each(0..=8), each(0..=8), each(false, true), each(Direction.all))
 }
 
 test "ties don't run on into a group that wasn't sorted" {
   // Each group of ten ties in the first round, and its first five keys are equal.
   keys = keys_of(100, n => "{n / 10}-tied-on-eight-{max(n % 10, 4)}")
-  _ = checked_page(keys, each(19..=30), each(1, 10), with_ties: true)
+  _ = checked_page(
+    keys,
+    each(19..=30),
+    each(1, 10),
+    with_ties: true,
+    direction: each(Direction.all),
+  )
 }
 
 test "keys only share a rank if they have the same bytes and the same length" {
@@ -43,25 +62,28 @@ test "keys only share a rank if they have the same bytes and the same length" {
 
 test "lengths count in a round too, at each side of a word's end" {
   keys = keys_of(each(100, 1000), n => "\0".repeat(n * 7 % 20))
-  _ = checked_page(keys, each(0, 42), each(1, largest), each(false, true))
+  _ = checked_page(keys, each(0, 42), each(1, largest), each(false, true), each(Direction.all))
 }
 
 test "nothing is fetched for an empty page" {
   (skip, limit) = each((7, 3), (2, 0), (largest, largest))
-  expect fruit_page(skip, limit, each(false, true)) == Page { records: [], ranks: [], fetches: 0 }
+  expect fruit_page(skip, limit, each(false, true), each(Direction.all))
+    == Page { records: [], ranks: [], fetches: 0 }
 }
 
 test "nothing is fetched for a page of fewer than two records" {
-  expect checked_page([], 0, 1) == Page { records: [], ranks: [], fetches: 0 }
-  expect checked_page(keys_of(1, _ => "only"), 0, 1)
+  direction = each(Direction.all)
+  expect checked_page([], 0, 1, false, direction) == Page { records: [], ranks: [], fetches: 0 }
+  expect checked_page(keys_of(1, _ => "only"), 0, 1, false, direction)
     == Page { records: [0], ranks: [0], fetches: 0 }
 }
 
 test "a negative number is refused" {
   sim.allow_panics(1)
   (count, skip, limit) = each((-1, 0, 1), (3, -1, 1), (3, -1, 0), (3, 0, -1), (0, 0, -1))
+  direction = each(Direction.all)
   _ = tasks.isolated(
-    () => abbrevsort.sort_page(count, (_, edit _key) => {}, skip, limit)
+    () => abbrevsort.sort_page(count, (_, edit _key) => {}, skip, limit, false, direction)
   ) catch tasks.StopReport(report) {
     expect report.reason is :panic
     return
@@ -74,12 +96,14 @@ test "only the ties that reach the page are fetched again" {
   // Records 2n and 2n + 1 tie in the first round, and end up in each other's positions.
   keys = keys_of(200, n => "{(n / 2).zero_pad(3)}-tied-on-eight-{1 - n % 2}")
   (skip, limit, again) = each((10, 2, [10, 12]), (11, 1, [10, 12]), (11, 2, [10, 14]))
+  direction = each(Direction.all)
   var fetches = List.filled(keys.size, 0)
   _ = abbrevsort.sort_page(keys.size, (record, edit key) => {
     fetches[record] += 1
     key.extend(keys[record])
-  }, skip, limit)
+  }, skip, limit, false, direction)
 
+  if direction is :descending { fetches.reverse() }
   expect fetches == List.filled_by(keys.size, n => if again[0] <= n < again[1] { 2 } else { 1 })
 }
 
@@ -100,12 +124,18 @@ data Unreadable { record: Int }
 test "a failed fetch stops the page" {
   failing_call = each(1, 10, 200, 201)
   var calls = 0, last_record = 0
-  _ = abbrevsort.sort_page(200, (record, edit key) => {
-    calls += 1
-    last_record = record
-    if calls == failing_call { fail Unreadable { record } }
-    key.extend("{(record / 2).zero_pad(3)}-tied-on-eight-{record}")
-  }, skip: 50, limit: 10) catch e {
+  _ = abbrevsort.sort_page(
+    200,
+    (record, edit key) => {
+      calls += 1
+      last_record = record
+      if calls == failing_call { fail Unreadable { record } }
+      key.extend("{(record / 2).zero_pad(3)}-tied-on-eight-{record}")
+    },
+    skip: 50,
+    limit: 10,
+    direction: each(Direction.all),
+  ) catch e {
     expect e.record == last_record and calls == failing_call
     return
   }
@@ -118,12 +148,14 @@ test "keys that change between fetches give no record twice, and no rank above i
 ) {
   var rng = random.new(seed)
   (skip, limit, with_ties) = (rng.below(300), rng.below(300), rng.chance(0.5))
-  page = abbrevsort.sort_page(300, (_, edit key) => {
-    key.grow_by(rng.below(100), u8(rng.below(2)))
-  }, skip, limit, with_ties)
+  for direction in Direction.all {
+    page = abbrevsort.sort_page(300, (_, edit key) => {
+      key.grow_by(rng.below(100), u8(rng.below(2)))
+    }, skip, limit, with_ties, direction)
 
-  untied = min(limit, 300 - skip)
-  expect page.records.size == untied or (with_ties and page.records.size > untied > 0)
-  expect Set.of(page.records).size == page.records.size == page.ranks.size
-  for at, rank in page.ranks { expect 0 <= rank <= skip + at }
+    untied = min(limit, 300 - skip)
+    expect page.records.size == untied or (with_ties and page.records.size > untied > 0)
+    expect Set.of(page.records).size == page.records.size == page.ranks.size
+    for at, rank in page.ranks { expect 0 <= rank <= skip + at }
+  }
 }

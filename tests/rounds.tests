@@ -1,4 +1,4 @@
-import abbrevsort
+import abbrevsort { Direction }
 import random
 import ./helpers { checked_page, checked_sort, keys_of }
 
@@ -58,7 +58,7 @@ test "ranks and ties cost no fetches where abbreviation is abandoned" {
   keys = misleading(keys_of(2000, n => long_key(n % 150)))
   (skip, limit) = each((0, 2000), (1000, 10))
   expect checked_sort(keys).max() == 5
-  _ = checked_page(keys, skip, limit, each(false, true))
+  _ = checked_page(keys, skip, limit, each(false, true), each(Direction.all))
 }
 
 test "descending keeps equal keys in order where abbreviation is abandoned" {
@@ -130,12 +130,9 @@ test "any page of tangled keys is right" (
 ) {
   keys = generated_keys(700 - count, part_count, depth, seed)
   var rng = random.new(seed)
-  _ = checked_page(
-    keys,
-    rng.below(keys.size + 1),
-    rng.below(1 << rng.below(11)) + 1,
-    rng.chance(0.5),
-  )
+  (skip, limit) = (rng.below(keys.size + 1), rng.below(1 << rng.below(11)) + 1)
+  with_ties = rng.chance(0.5)
+  for direction in Direction.all { _ = checked_page(keys, skip, limit, with_ties, direction) }
 }
 
 test "many tangled keys keep every rule, shuffled or in order" {
