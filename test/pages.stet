@@ -1,5 +1,6 @@
-// Takes pages of many records, and checks their records, their ranks and each record's fetches.
-import abbrevsort { Page }
+// Takes pages and descending sorts of many records, and checks their records, their ranks and each
+// record's fetches.
+import abbrevsort { Direction, Page }
 import ./decoys { Decoys, hash }
 
 fn check(is_right: Bool, what: Str) {
@@ -20,6 +21,16 @@ fn check_copies() {
   }
 }
 
+fn check_long_prefix() {
+  sorted = abbrevsort.sort(100_000, (record, edit key) => {
+    key.grow_by(100, 'x')
+    key.extend((record * 7919 % 100_000).zero_pad(5))
+  }, :descending)
+
+  check(sorted.order[..3] == [82_321, 64_642, 46_963] and sorted.order.last() == 0, "a long prefix")
+  check(sorted.fetches == 100_000, "the fetches of a long prefix")
+}
+
 fn add_pair_key(record: Int, edit key: List<u8>) {
   key.put_be64(u64(record / 2) *% 0x9e37_79b9_7f4a_7c15)
   key.grow_by(20, 'x')
@@ -32,6 +43,10 @@ fn check_pairs() {
   page = abbrevsort.sort_page(100_000, add_pair_key, skip: 0, limit: 4)
   check(page.records == [1, 0, 57_315, 57_314] and page.ranks == [0, 1, 2, 3], "pairs")
   check(page.fetches <= 100_004, "the page's fetches of pairs")
+
+  top = abbrevsort.sort_page(100_000, add_pair_key, skip: 0, limit: 4, direction: :descending)
+  check(top.records == [92_736, 92_737, 35_422, 35_423] and top.ranks == [0, 1, 2, 3], "top pairs")
+  check(top.fetches <= 100_004, "the descending page's fetches of pairs")
 }
 
 // Each long key has about 60 copies, far apart. Three rounds are misled, and then there are four
@@ -49,26 +64,53 @@ fn check_abandoned() {
     key
   })
 
-  var sort_fetches = List.filled(count, 0)
-  _ = abbrevsort.sort(count, (record, edit key) => {
-    sort_fetches[record] += 1
+  sort_fetches = checked_sort(keys, :ascending)
+  check(sort_fetches.max() == 3 + 4, "abbreviation wasn't abandoned")
+  check(checked_sort(keys, :descending) == sort_fetches, "a record's fetches when descending")
+  for direction in Direction.all { check_pages(keys, sort_fetches, direction) }
+}
+
+fn is_before(a: [u8], b: [u8], direction: Direction) -> Bool {
+  if direction is :descending { a > b } else { a < b }
+}
+
+// Returns each record's fetches.
+fn checked_sort(keys: [List<u8>], direction: Direction) -> List<Int> {
+  var fetches = List.filled(keys.size, 0)
+  sorted = abbrevsort.sort(keys.size, (record, edit key) => {
+    fetches[record] += 1
     key.extend(keys[record])
+  }, direction)
+
+  check(sorted.order == keys.sorted_indexes((a, b) => is_before(a, b, direction)), "the order")
+  fetches
+}
+
+// Takes a page of the whole order, and one amid equal keys.
+fn check_pages(keys: [List<u8>], sort_fetches: [Int], direction: Direction) {
+  count = keys.size
+  order = keys.sorted_indexes((a, b) => is_before(a, b, direction))
+  ranks = order.map(record => {
+    order.partition_point(other => is_before(keys[other], keys[record], direction))
   })
 
-  check(sort_fetches.max() == 3 + 4, "abbreviation wasn't abandoned")
-
-  order = keys.sorted_indexes((a, b) => a < b)
-  ranks = order.map(record => order.partition_point(other => keys[other] < keys[record]))
   middle = ranks[count / 2]
   ties_end = ranks.partition_point(rank => rank <= middle)
   check(ties_end > middle + 15, "the page isn't amid equal keys")
 
   for (skip, limit, end) in [(0, count, count), (middle + 5, 10, ties_end)] {
     var fetches = List.filled(count, 0)
-    page = abbrevsort.sort_page(count, (record, edit key) => {
-      fetches[record] += 1
-      key.extend(keys[record])
-    }, skip, limit, with_ties: true)
+    page = abbrevsort.sort_page(
+      count,
+      (record, edit key) => {
+        fetches[record] += 1
+        key.extend(keys[record])
+      },
+      skip,
+      limit,
+      with_ties: true,
+      direction,
+    )
 
     check(page.records == order[skip..end] and page.ranks == ranks[skip..end], "abandoned records")
     check(page.fetches == fetches.sum(), "the count of fetches")
@@ -78,6 +120,7 @@ fn check_abandoned() {
 
 fn main() {
   check_copies()
+  check_long_prefix()
   check_pairs()
   check_abandoned()
 }
