@@ -1,25 +1,44 @@
 // Checks for sorts whose keys are too many or too long to keep.
-import abbrevsort { Sorted }
+import abbrevsort { Direction, Sorted }
 import tasks
 
 // Sorts under a limit on the heap, which counts the room that's allocated and not just the pages
 // that are touched. So it's the same on any machine. Returns none if the sort needed more.
-pub fn sort_within(bytes: Int, count: Int, add_key: concurrent fn(Int, edit List<u8>)) -> Sorted? {
+pub fn sort_within(
+  bytes: Int,
+  count: Int,
+  add_key: concurrent fn(Int, edit List<u8>),
+  direction: Direction = :ascending,
+) -> Sorted? {
   limits = tasks.Limits { memory: bytes }
-  tasks.isolated(limits, f: () => abbrevsort.sort(count, add_key)) catch tasks.StopReport(report) {
+  tasks.isolated(
+    limits,
+    f: () => abbrevsort.sort(count, add_key, direction),
+  ) catch tasks.StopReport(report) {
     if report.reason is not :memory { panic("the sort was stopped") }
     return none
   }
 }
 
 // If each pair of neighbors is strictly in order, then no record is listed twice either.
-pub fn is_stable_order(order: [Int], count: Int, add_key: fn(Int, edit List<u8>)) -> Bool {
+pub fn is_stable_order(
+  order: [Int],
+  count: Int,
+  add_key: fn(Int, edit List<u8>),
+  direction: Direction = :ascending,
+) -> Bool {
   var previous = List<u8>(), key = List<u8>()
   for at, record in order {
     if not (0 <= record < count) { return false }
     key.clear()
     add_key(record, edit key)
-    if at > 0 and (previous[..], order[at - 1]) >= (key[..], record) { return false }
+    (lesser, greater) = if direction is :descending {
+      (key[..], previous[..])
+    } else {
+      (previous[..], key[..])
+    }
+
+    if at > 0 and (lesser, order[at - 1]) >= (greater, record) { return false }
     swap(edit previous, edit key)
   }
 

@@ -1,5 +1,6 @@
 // Holds sorts of long keys to the memory that README.md promises. Each case leans on one of the
 // things that keep memory fixed, and needs more than the promise if that's taken away.
+import abbrevsort { Direction }
 import /src/radix { max_buffered }
 import ./checks { is_stable_order, sort_within }
 import ./decoys { Decoys, hash }
@@ -44,8 +45,12 @@ fn promised_bytes(count: Int, key_size: Int, spare_room: Int) -> Int {
   16 * count + min(16 * count, 42 << 20) + 65 * key_size + spare_room + 1_000_000
 }
 
+// Whether the sort is right in both directions, and neither needs more than `bytes`.
 fn is_sorted_within(bytes: Int, count: Int, add: concurrent fn(Int, edit List<u8>)) -> Bool {
-  sort_within(bytes, count, add) is some(sorted) and is_stable_order(sorted.order, count, add)
+  Direction.all.all(direction => {
+    sorted = sort_within(bytes, count, add, direction) else return false
+    is_stable_order(sorted.order, count, add, direction)
+  })
 }
 
 // The room that the caller's function leaves in a key's list, in keys. A list may double by itself.
@@ -88,6 +93,19 @@ fn main() -> u8 {
   ) {
     Log.line("the buffers took over 1 MB")
     failures += 1
+  }
+
+  // Turning the order round has no room for a third list, whether the keys are all equal or none
+  // is.
+  for values in [1, 1_000_000] {
+    if not is_sorted_within(
+      17_000_000,
+      1_000_000,
+      (record, edit key) => key.put_be64(hash(record % values)),
+    ) {
+      Log.line("short keys took over 16 bytes a record")
+      failures += 1
+    }
   }
 
   // Two ties are held in turn, and each key of the second is a little longer than its slot's last.

@@ -1,5 +1,5 @@
 // Holds pages to the memory that README.md promises, both at the peak and in what's returned.
-import abbrevsort
+import abbrevsort { Direction }
 import runtime
 import tasks
 import ./decoys { hash }
@@ -29,7 +29,7 @@ fn memory_left() -> Int {
 }
 
 // Returns the page's size and the bytes that it keeps, or none if it needed more than `bytes`.
-fn page_within(bytes: Int, case: Case) -> (Int, Int)? {
+fn page_within(bytes: Int, case: Case, direction: Direction) -> (Int, Int)? {
   tasks.isolated(limits: tasks.Limits { memory: bytes }, f: () => {
     at_start = memory_left()
     page = abbrevsort.sort_page(
@@ -38,6 +38,7 @@ fn page_within(bytes: Int, case: Case) -> (Int, Int)? {
       case.skip,
       case.limit,
       with_ties: true,
+      direction,
     )
     kept = at_start - memory_left()
     (min(page.records.size, page.ranks.size), kept)
@@ -47,12 +48,17 @@ fn page_within(bytes: Int, case: Case) -> (Int, Int)? {
   }
 }
 
+fn check(case: Case, direction: Direction) {
+  name = "{case.name}, {direction.name}"
+  promised = 16 * case.count + 65 * case.key_size + 1_000_000 + 16 * case.size
+  (size, kept) = page_within(promised, case, direction) else panic("{name} took too much memory")
+  Console.print("{name}: {size} records keep {kept} bytes")
+  if size != case.size { panic("{name} has the wrong size") }
+  if kept > 16 * size + allocator_bytes { panic("{name} keeps room past its end") }
+}
+
 fn main() {
   for case in Case.all {
-    promised = 16 * case.count + 65 * case.key_size + 1_000_000 + 16 * case.size
-    (size, kept) = page_within(promised, case) else panic("{case.name} took too much memory")
-    Console.print("{case.name}: {size} records keep {kept} bytes")
-    if size != case.size { panic("{case.name} has the wrong size") }
-    if kept > 16 * size + allocator_bytes { panic("{case.name} keeps room past its end") }
+    for direction in Direction.all { check(case, direction) }
   }
 }
