@@ -13,7 +13,7 @@ fn main() {
 }
 ```
 
-Your function gets a record's number and an empty list, and adds the whole key to the list. It should give the same bytes each time. If it fails, the sort stops with that failure. Keys compare as unsigned bytes, and a key comes before any longer one that starts with it.
+Your function gets a record's number and an empty list, and adds the whole key to the list. It should give the same bytes each time. If it fails, the sort stops with that failure. Keys compare as unsigned bytes, and a key is smaller than any longer one that starts with it. The smallest key comes first, unless you [ask for the largest](#largest-keys-first).
 
 demo/main.stet sorts JSON records by a name and then a descending number, and shows how to write such a key. Build it with `stet build demo/main.stet -o tmp/demo`.
 
@@ -50,6 +50,32 @@ Positions count from 0, and the page is shorter if the records run out. `skip` a
 
 No record is fetched more often than `sort` would fetch it, and nothing is fetched for an empty page. A page needs `sort`'s memory, and at most 16 bytes more for each of its own records, which is all that it keeps. If your function gives a record different keys, that isn't reported, but no record is listed twice and no rank is above its position.
 
+## Largest keys first
+`sort` and `sort_page` both take a `direction`, which is `:ascending` unless you ask for `:descending`.
+
+```stet
+import local/abbrevsort
+
+const players: List<Text> = ["Ann", "Zoe", "Anna", "Bob", "Eve"]
+const scores: List<u32> = [70, 95, 80, 95, 60]
+
+fn add_name(record: Int, edit key: List<u8>) { key.extend(players[record]) }
+fn add_score(record: Int, edit key: List<u8>) { key.put_be32(scores[record]) }
+
+fn main() {
+  top = abbrevsort.sort_page(players.size, add_score, skip: 0, limit: 3, direction: :descending)
+  names = top.records.map(record => players[record])
+  Console.print("{names.join(", ")} ranked {top.ranks}")  // Zoe, Bob, Anna ranked [0, 0, 2]
+
+  z_to_a = abbrevsort.sort(players.size, add_name, direction: :descending)
+  Console.print("{z_to_a.order} in {z_to_a.fetches} fetches")  // [1, 4, 3, 2, 0] in 5 fetches
+}
+```
+
+Keys compare as before, so Anna comes before Ann, and an empty key comes last. The sort is still stable: records with equal keys stay in order, as Zoe and Bob do, where reversing an ascending order would swap them.
+
+A descending page counts its positions from the largest key, and skips, takes and adds ties along that order. A record's rank is the number of records whose keys are larger. Descending takes no more memory, and fetches no record more often than an ascending `sort` would.
+
 ## How it works
 1. **Sample.** It fetches one key in 128, and at least 16, and picks the prefixes that neighboring keys share. If the keys fall in many small clusters, as files do in folders, the sample grows to as many as one in four. If one prefix is enough, as for random keys, it keeps just that. A sample of long keys stops when it has used its memory, and then only covers the earlier records.
 2. **Abbreviate.** For each record it keeps the place where the key parts from those prefixes, the next eight bytes, and the record's number. Records are fetched in the order that they're stored, and the sampled ones aren't fetched a second time.
@@ -58,6 +84,8 @@ No record is fetched more often than `sort` would fetch it, and nothing is fetch
 5. **Abandon.** A round is poor for a tie that's more than an eighth of its group. After three poor rounds, those records are merged on whole keys, 64 runs at a time.
 
 A page takes the same steps, but doesn't refine a tie that's wholly outside it. Its ranks come from the words, and from the whole keys that are already held to be compared.
+
+Descending takes the same steps too, and finds the equal keys as a page does. It then reverses the order in place, and puts each run of equal keys back as it was.
 
 So a record is fetched only once if its key differs from every other within eight bytes of the prefix that all of them share. Of n records, none is fetched more than 2 + ⌈log₈ n⌉ times.
 

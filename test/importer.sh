@@ -27,6 +27,10 @@ test "$(out/main)" = "[3, 5, 6] ranked [1, 1, 4]
 [2, 1, 3, 5] ranked [0, 1, 1, 1]
 [[2], [1, 3, 5], [6], [0, 4]] in 7 fetches"
 
+release_example 3
+test "$(out/main)" = "Zoe, Bob, Anna ranked [0, 0, 2]
+[1, 4, 3, 2, 0] in 5 fetches"
+
 # A release checks `sort` again for each function that it's given, so try every kind.
 cat > src/main.stet << 'END'
 import local/abbrevsort
