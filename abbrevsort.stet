@@ -10,8 +10,8 @@ import ./src/fetcher { Fetcher, call_fetch, gave }
 import ./src/goal { Goal }
 import ./src/proofs/levels { log8 }
 import ./src/proofs/lists
-import ./src/proofs/order { could_be_repeats, key_of, precedes }
-import ./src/proofs/ranks { are_ranked_up_to }
+import ./src/proofs/order { could_be_repeats, key_of }
+import ./src/proofs/ranks { are_ranked_in }
 import ./src/sorter
 
 // A record's number is stored in 40 bits. Sorting this many would take 16 TiB of memory.
@@ -110,7 +110,7 @@ pub fn sort_page<E>(
   if direction is :descending { sorter.turn_round(edit records, edit repeats) }
   end = if with_ties { end_of_ties(repeats, cut) } else { cut }
   ranks = List.filled_by(end - skip, at => skip + at - repeats[skip + at])
-  proof page_is_cut_out(records, repeats, ranks, skip, limit, with_ties, end)
+  proof page_is_cut_out(direction, records, repeats, ranks, skip, limit, with_ties, end)
   Page { records: copy records[skip..end], ranks, fetches: counter.fetches }
 }
 

@@ -1,6 +1,6 @@
 // Says which positions a sort has to settle.
 import ./proofs/order { are_in_order_up_to, could_be_repeats }
-import ./proofs/ranks { are_ranked_up_to }
+import ./proofs/ranks { are_ranked_in }
 
 // What the caller wants of a group: its whole order, or just the page between two positions. Those
 // count from the group's start, so either may be outside it.
@@ -47,7 +47,7 @@ pub spec fn Goal.is_met_up_to(
 
   match self {
     :order => are_in_order_up_to(keys, records, count)
-    :page(start, end) => are_ranked_up_to(keys, records, repeats, start, end, count)
+    :page(start, end) => are_ranked_in(:ascending, keys, records, repeats, start, end, count)
   }
 }
 

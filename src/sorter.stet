@@ -15,7 +15,8 @@ import ./proofs/lists
 import ./proofs/order {
   are_in_order, are_in_order_up_to, are_repeats, are_rising, could_be_repeats, key_of, precedes,
 }
-import ./proofs/ranks { are_ranked_up_to, repeats_give_ranks, part_ranked }
+import ./proofs/ranks { are_ranked_in, repeats_give_ranks, part_ranked }
+import ./proofs/turns { are_turned_up_to, is_reversed_from, run_turned }
 import ./radix { RadixSorter, are_sorted_up_to }
 
 // A round is poor for the records of a tie that's more than an eighth of its group. A pass of the
@@ -254,6 +255,8 @@ fn Sorter.run_round<E>(
 // run of repeats joins aren't reversed, so equal keys stay in order.
 pub fn turn_round(edit records: [Int], edit repeats: [Int]) {
   require repeats.size == records.size
+  claim is_permutation(records, old records), could_be_repeats(repeats, repeats.size)
+  claim are_turned_up_to(records, repeats, old records, old repeats, records.size)
 
   records.reverse()
   repeats.reverse()
@@ -261,9 +264,19 @@ pub fn turn_round(edit records: [Int], edit repeats: [Int]) {
   // Each run now begins with its last record, whose repeats count the rest of it.
   var start = 0
   while start < records.size {
+    invariant 0 <= start <= records.size,
+      is_permutation(records, old records),
+      could_be_repeats(repeats, start)
+    invariant is_reversed_from(records, old records, start),
+      is_reversed_from(repeats, old repeats, start)
+    invariant are_turned_up_to(records, repeats, old records, old repeats, start)
+
+    spec (was, counted) = (records, repeats)
     end = start + repeats[start] + 1
     records[start..end].reverse()
     count_up(edit repeats[start..end])
+    proof lists.part_reordered(records, was, start, end)
+    proof run_turned(records, repeats, was, counted, old records, old repeats, start, end)
     start = end
   }
 }

@@ -16,7 +16,15 @@ spec fn is_met_from(goal: Goal, keys: [List<u8>], tie: [Int], repeats: [Int], st
   match goal {
     :order => are_in_order(keys, tie)
     :page(page_start, page_end) => could_be_repeats(repeats, tie.size)
-      and are_ranked_up_to(keys, tie, repeats, page_start - start, page_end - start, tie.size)
+      and are_ranked_in(
+        :ascending,
+        keys,
+        tie,
+        repeats,
+        page_start - start,
+        page_end - start,
+        tie.size,
+      )
   }
 }
 
@@ -86,7 +94,7 @@ proof fn tie_meets_goal(
   // Later ties have strictly greater keys, so no repeats run on from this one.
   if goal is :page(page_start, page_end) {
     tie_is_less(layout, keys, entries, was, start, end)
-    part_ranked(keys, now, was, repeats, had, page_start, page_end, start, end)
+    part_ranked(:ascending, keys, now, was, repeats, had, page_start, page_end, start, end)
   } else {
     tie_sorted(layout, keys, entries, now, was, start, end)
   }

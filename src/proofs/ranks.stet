@@ -1,11 +1,13 @@
 // What a page's repeats say about its keys. This is only for proofs.
+import ../directions { Direction }
 import ./lists
 import ./order { are_in_order, are_repeats, could_be_repeats, key_of }
 
-// The repeats cut the first `count` records into blocks. A block's keys are less than all that
+// The repeats cut the first `count` records into blocks. A block's keys come before all that
 // follow it, and its records are rising. If it reaches the page from `start` to `end`, its keys are
 // equal.
-pub spec fn are_ranked_up_to(
+pub spec fn are_ranked_in(
+  direction: Direction,
   keys: [List<u8>],
   records: [Int],
   repeats: [Int],
@@ -17,7 +19,7 @@ pub spec fn are_ranked_up_to(
     every j in i + 1..records.size {
       (a, b) = (key_of(keys, records[i]), key_of(keys, records[j]))
       if j >= count or repeats[j] < j - i {
-        a.less(b)
+        direction.is_before(a, b)
       } else {
         repeats[i] == repeats[j] - (j - i)
           and records[i] <= records[j]
@@ -37,7 +39,7 @@ pub proof fn repeats_give_ranks(
 ) {
   require are_in_order(keys, records), are_repeats(keys, records, repeats)
   require could_be_repeats(repeats, repeats.size)
-  claim are_ranked_up_to(keys, records, repeats, start, end, records.size)
+  claim are_ranked_in(:ascending, keys, records, repeats, start, end, records.size)
 
   prove every i in 0..records.size {
     every j in i + 1..records.size {
@@ -50,8 +52,9 @@ pub proof fn repeats_give_ranks(
   }
 }
 
-// Ranking the next part, from `from` to `to`, gets further if its keys are less than all the rest.
+// Ranking the next part, from `from` to `to`, gets further if its keys come before all the rest.
 pub proof fn part_ranked(
+  direction: Direction,
   keys: [List<u8>],
   now: [Int],
   was: [Int],
@@ -62,10 +65,12 @@ pub proof fn part_ranked(
   from: Int,
   to: Int,
 ) {
-  require lists.is_reordered(now, was, from, to), are_ranked_up_to(keys, was, had, start, end, from)
+  require lists.is_reordered(now, was, from, to),
+    are_ranked_in(direction, keys, was, had, start, end, from)
   require repeats.size == had.size, repeats[..from] == had[..from]
   require could_be_repeats(repeats[from..to], to - from)
-  require are_ranked_up_to(
+  require are_ranked_in(
+    direction,
     keys,
     now[from..to],
     repeats[from..to],
@@ -74,8 +79,10 @@ pub proof fn part_ranked(
     to - from,
   )
   require every i in from..to {
-    every j in to..was.size { key_of(keys, was[i]).less(key_of(keys, was[j])) }
+    every j in to..was.size {
+      direction.is_before(key_of(keys, was[i]), key_of(keys, was[j]))
+    }
   }
 
-  claim are_ranked_up_to(keys, now, repeats, start, end, to)
+  claim are_ranked_in(direction, keys, now, repeats, start, end, to)
 }
