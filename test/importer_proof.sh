@@ -27,8 +27,18 @@ fn top_ten(keys: [List<u8>]) -> Page {
   abbrevsort.sort_page(keys.size, (record, edit key) => key.extend(keys[record]), 0, 10)
 }
 
-fn main() { Console.print("{sort_keys([[2], [1]]).order} {top_ten([[2], [1], [1]]).ranks}") }
+fn largest_ten(keys: [List<u8>]) -> Page {
+  claim abbrevsort.is_possible_page(keys.size, 0, result)
+
+  abbrevsort.sort_page(keys.size, (at, edit key) => key.extend(keys[at]), 0, 10, false, :descending)
+}
+
+fn main() {
+  Console.print("{sort_keys([[2], [1]]).order} {top_ten([[2], [1], [1]]).ranks}")
+  Console.print("{largest_ten([[2], [1], [1]]).ranks}")
+}
 END
 stet prove --thorough --fresh
 stet release
-test "$(out/main)" = "[1, 0] [0, 0, 2]"
+test "$(out/main)" = "[1, 0] [0, 0, 2]
+[0, 1, 1]"
