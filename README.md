@@ -18,7 +18,7 @@ Your function gets a record's number and an empty list, and adds the whole key t
 demo/main.stet sorts JSON records by a name and then a descending number, and shows how to write such a key. Build it with `stet build demo/main.stet -o tmp/demo`.
 
 ## Pages, ranks and groups
-`sort_page` takes the same count and function, and then how many records to skip and how many to take. It returns that stretch of the order, a rank for each record, and how many keys it fetched. A record's rank is the number of records, on the page or not, whose keys are smaller. So equal keys share a rank, and a record is the first with its key just when its rank is its position.
+`sort_page` takes the same count and function, and then how many records to skip and how many to take. It returns that stretch of the order, a rank for each record, and how many keys it fetched. A record's rank is the number of records, on the page or not, whose keys are smaller, or larger if descending. So equal keys share a rank, and a record is the first with its key just when its rank is its position.
 
 ```stet
 import local/abbrevsort
@@ -124,16 +124,17 @@ In bench/main.stet a fetch only copies bytes, so its times are the sorter's own 
 To repeat it, build it with `stet build bench/main.stet -o tmp/bench`, and run `tmp/bench 1000000`.
 
 ## What's proved
-These are claims on `sort` itself, in abbrevsort.stet. They're about the code that runs, for any number of records, any keys and any sample, however misleading.
-- **The order.** If your function gives each record the same key every time, you get exactly the order of a stable sort on the full keys. proved.stet shows that it's the order that the prelude's sort gives.
+These are claims on `sort` itself, in abbrevsort.stet. They're about the code that runs, for any number of records, any keys, either direction and any sample, however misleading.
+- **The order.** If your function gives each record the same key every time, you get exactly the order of a stable sort on the full keys. proved.stet shows that ascending is the order that the prelude's sort gives.
+- **Descending.** On the same condition, no record comes before one that has a larger key, and records with equal keys stay in order.
 - **Each record is listed once,** even if your function gives a record different keys.
 - **The count of fetches** is the number of times that your function was called.
 - **The fetches don't run away.** Sorting n records takes at most n × (2 + ⌈log₈ n⌉) in all.
 - **Your function is only asked for records that exist,** and is always given an empty list.
 
 These are claims on `sort_page`, on the same terms.
-- **The page.** If your function gives each record the same key every time, you get exactly that stretch of the stable order. With ties, it also has every later record whose key equals its last one's, and no other.
-- **The ranks.** On the same condition, each is exactly the number of smaller keys.
+- **The page.** If your function gives each record the same key every time, you get exactly that stretch of the stable order, in the direction that you asked for. With ties, it also has every later record whose key equals its last one's, and no other.
+- **The ranks.** On the same condition, each is exactly the number of smaller keys, or of larger keys if descending.
 - **No record is listed twice, and no rank is above its position,** even if your function gives a record different keys.
 - **The fetches** are counted exactly, are only for records that exist, and have the same limit on their total as a sort's. There are none for an empty page.
 
@@ -151,11 +152,12 @@ The helpers have claims of their own, and their lemmas are in src/proofs/. Two o
 ## What's only tested
 - **Each record's own fetches.** The proved limit is on the total. Tests count each record's fetches, on generated keys and on samples that are built to mislead. They check that a record with a unique abbreviation is fetched once, and that none is fetched more than 2 + ⌈log₈ n⌉ times.
 - **That a page fetches no record more often than `sort`.** Tests compare each record's fetches in the two, on generated keys and pages, and test/pages.stet does so for 300,000 records that are abandoned. Tests also check that ties outside the page aren't fetched again, that a single record isn't fetched, and that a negative number is refused.
-- **A page's memory.** test/page_memory.stet takes small and large pages under a heap limit of what's promised, and measures what each keeps.
+- **That descending fetches no record more often than an ascending `sort`.** Only the limit on the total is proved. Tests compare each record's fetches, for descending sorts and pages, on generated keys and on those 300,000 records.
+- **A page's memory.** test/page_memory.stet takes small and large pages, in both directions, under a heap limit of what's promised, and measures what each keeps.
 - **That samples find good prefixes.** test/tables.stet limits the fetches on the tables above.
-- **Memory.** test/memory.stet sorts keys of up to 1 MB, in first and later rounds, under a heap limit of just what's promised above. It does so with and without spare room in the keys' lists. The limit is lenient, since a list that would double past it takes just what's left. test/large.stet checks the process's peak on a million records.
+- **Memory.** test/memory.stet sorts keys of up to 1 MB, in first and later rounds, under a heap limit of just what's promised above. It does so in both directions, and with and without spare room in the keys' lists. The limit is lenient, since a list that would double past it takes just what's left. test/large.stet checks the process's peak on a million records.
 - **When abbreviation is abandoned.** test/abandoned.stet misleads the samples of a million records, and checks their order, each one's fetches and the memory.
 - **Work.** Tests count a lookup's steps in deep trees of prefixes, and a sort's when its sample is built to give one.
 - **Importing it.** test/importer.sh and test/importer_proof.sh add the package to a new program, and release that.
 
-Tests also compare the order, the pages and the ranks with a plain stable sort, and the places with a plain walk through the prefixes.
+Tests also compare the order, the pages and the ranks with a plain stable sort in each direction, and the places with a plain walk through the prefixes.
