@@ -267,15 +267,18 @@ pub fn turn_round(edit records: [Int], edit repeats: [Int]) {
     invariant 0 <= start <= records.size,
       is_permutation(records, old records),
       could_be_repeats(repeats, start)
+
+    // The rest is still plainly reversed.
     invariant is_reversed_from(records, old records, start),
       is_reversed_from(repeats, old repeats, start)
+
+    // The runs so far are ranked from the largest key.
     invariant are_turned_up_to(records, repeats, old records, old repeats, start)
 
     spec (was, counted) = (records, repeats)
     end = start + repeats[start] + 1
     records[start..end].reverse()
     count_up(edit repeats[start..end])
-    proof lists.part_reordered(records, was, start, end)
     proof run_turned(records, repeats, was, counted, old records, old repeats, start, end)
     start = end
   }

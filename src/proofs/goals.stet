@@ -94,7 +94,7 @@ proof fn tie_meets_goal(
   // Later ties have strictly greater keys, so no repeats run on from this one.
   if goal is :page(page_start, page_end) {
     tie_is_less(layout, keys, entries, was, start, end)
-    part_ranked(:ascending, keys, now, was, repeats, had, page_start, page_end, start, end)
+    part_ranked(keys, now, was, repeats, had, page_start, page_end, start, end)
   } else {
     tie_sorted(layout, keys, entries, now, was, start, end)
   }

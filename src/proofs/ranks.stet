@@ -52,9 +52,8 @@ pub proof fn repeats_give_ranks(
   }
 }
 
-// Ranking the next part, from `from` to `to`, gets further if its keys come before all the rest.
+// Ranking the next part, from `from` to `to`, gets further if its keys are less than all the rest.
 pub proof fn part_ranked(
-  direction: Direction,
   keys: [List<u8>],
   now: [Int],
   was: [Int],
@@ -66,11 +65,11 @@ pub proof fn part_ranked(
   to: Int,
 ) {
   require lists.is_reordered(now, was, from, to),
-    are_ranked_in(direction, keys, was, had, start, end, from)
+    are_ranked_in(:ascending, keys, was, had, start, end, from)
   require repeats.size == had.size, repeats[..from] == had[..from]
   require could_be_repeats(repeats[from..to], to - from)
   require are_ranked_in(
-    direction,
+    :ascending,
     keys,
     now[from..to],
     repeats[from..to],
@@ -79,10 +78,8 @@ pub proof fn part_ranked(
     to - from,
   )
   require every i in from..to {
-    every j in to..was.size {
-      direction.is_before(key_of(keys, was[i]), key_of(keys, was[j]))
-    }
+    every j in to..was.size { key_of(keys, was[i]).less(key_of(keys, was[j])) }
   }
 
-  claim are_ranked_in(direction, keys, now, repeats, start, end, to)
+  claim are_ranked_in(:ascending, keys, now, repeats, start, end, to)
 }

@@ -1,8 +1,7 @@
 // Why turning the ranked records round leaves them ranked from the largest key. This is only for
 // proofs.
 import ./lists
-import ./order { could_be_repeats, key_of }
-import ./ranks { are_ranked_in, part_ranked }
+import ./ranks { are_ranked_in }
 
 // Whether the first `count` records are turned round, if the lists began as `were` and `had`. Any
 // page that was ranked is then ranked descending, as far from the end as it was from the start.
@@ -50,43 +49,4 @@ pub proof fn run_turned(
   require repeats[..start] == counted[..start], every at in start..end { repeats[at] == at - start }
   require are_turned_up_to(was, counted, were, had, start)
   claim are_turned_up_to(now, repeats, were, had, end)
-
-  spec size = were.size
-  prove every keys: List<List<u8>>, from: Int, to: Int {
-    if from <= to and are_ranked_in(:ascending, keys, were, had, from, to, size) {
-      are_ranked_in(:descending, keys, now, repeats, size - to, size - from, end)
-    }
-  } by {
-    run_is_a_block(keys, were, had, from, to, size - end, size - start)
-    prove every at in start..end { now[at] == were[size - end + at - start] }
-    part_ranked(:descending, keys, now, was, repeats, counted, size - to, size - from, start, end)
-  }
-}
-
-// The records that one's repeats count are rising, and their keys are greater than all before them.
-// If they reach the page, their keys are equal.
-proof fn run_is_a_block(
-  keys: [List<u8>],
-  records: [Int],
-  repeats: [Int],
-  from: Int,
-  to: Int,
-  start: Int,
-  end: Int,
-) {
-  require from <= to, are_ranked_in(:ascending, keys, records, repeats, from, to, records.size)
-  require 0 <= start <= end <= records.size, end > 0, repeats[end - 1] == end - 1 - start
-  claim every j in start..end {
-    every i in 0..start { key_of(keys, records[i]).less(key_of(keys, records[j])) }
-  }
-
-  claim every j in start..end {
-    every i in start..j { records[i] <= records[j] }
-  }
-
-  claim if start < to and from < end {
-    every at in start..end { key_of(keys, records[at]) == key_of(keys, records[start]) }
-  }
-
-  prove every at in start..end { repeats[at] == at - start }
 }
