@@ -124,30 +124,29 @@ In bench/main.stet a fetch only copies bytes, so its times are the sorter's own 
 To repeat it, build it with `stet build bench/main.stet -o tmp/bench`, and run `tmp/bench 1000000`.
 
 ## What's proved
-These are claims on `sort` itself, in abbrevsort.stet. They're about the code that runs, for any number of records, any keys, either direction and any sample, however misleading.
-- **The order.** If your function gives each record the same key every time, you get exactly the order of a stable sort on the full keys. proved.stet shows that ascending is the order that the prelude's sort gives.
-- **Descending.** On the same condition, no record comes before one that has a larger key, and records with equal keys stay in order.
-- **Each record is listed once,** even if your function gives a record different keys.
+The claims are on `sort` and `sort_page`, in abbrevsort.stet. They're about the code that runs, for any number of records, any keys, either direction and any sample, however misleading.
+
+If your function gives each record the same key every time:
+- **The order** is exactly that of a stable sort on the full keys. proved.stet shows that ascending is the order that Stet's own sort gives.
+- **When descending,** no record comes before one that has a larger key, and records with equal keys stay in order.
+- **A page** is exactly the stretch of that order that you asked for. With ties, it also has every later record whose key equals its last one's, and no other.
+- **Each rank** is exactly the number of smaller keys, or of larger keys if descending.
+
+Even if your function gives a record different keys:
+- **A sort lists each record once.** A page lists no record twice, and no rank is above its record's position in the whole order.
 - **The count of fetches** is the number of times that your function was called.
-- **The fetches don't run away.** Sorting n records takes at most n × (2 + ⌈log₈ n⌉) in all.
+- **The fetches don't run away.** A sort or a page of n records takes at most n × (2 + ⌈log₈ n⌉) in all, which is 9 million for a million records. That it usually takes little more than n is only tested.
+- **An empty page fetches nothing.**
 - **Your function is only asked for records that exist,** and is always given an empty list.
 
-These are claims on `sort_page`, on the same terms.
-- **The page.** If your function gives each record the same key every time, you get exactly that stretch of the stable order, in the direction that you asked for. With ties, it also has every later record whose key equals its last one's, and no other.
-- **The ranks.** On the same condition, each is exactly the number of smaller keys, or of larger keys if descending.
-- **No record is listed twice, and no rank is above its position,** even if your function gives a record different keys.
-- **The fetches** are counted exactly, are only for records that exist, and have the same limit on their total as a sort's. There are none for an empty page.
-
-The helpers have claims of their own, and their lemmas are in src/proofs/. Two of those say more than the order needs.
-- In every round, with one prefix or many, two different keys only tie if they agree for eight bytes past as much of a prefix as they have (src/proofs/abbreviations.stet).
-- Abbreviating a group takes as many fetches as it has records, counting those of its sample (src/abbreviate.stet).
+**That a record with a unique abbreviation is never fetched again** is only proved in part. Abbreviating a group takes as many fetches as it has records, counting its sample (src/abbreviate.stet). Two different keys only get the same abbreviation if they agree on the eight bytes after the prefix that's skipped (src/proofs/abbreviations.stet). Choosing that prefix well, and fetching only the tied records again, are only tested.
 
 ### Where the proofs stop
-- They're about a sort or a page that returns. That it doesn't panic, that it ends, and that it stops with your function's failure are only tested. Indexes, sums and `require` lines that the compiler couldn't prove safe are checked at run time, and so is the order in which prefixes are added.
-- A claim can't name your function, so they name `call_fetch` in src/fetcher.stet, whose one line calls it. They wouldn't see a call that went round that line, so tests count the calls too.
-- The count of fetches, the order and the records that are asked for are proved for a function that doesn't itself call `sort` or `sort_page`. One that does is only tested.
-- Your own claims can rely on each record being listed once, on no rank being above its position, and on the limit on fetches. They can't rely on the order or the exact ranks, since they have no way to show that your function gave each record its key. That a real function meets that condition is tested.
+- They're about a sort or a page that returns. That it doesn't panic, that it ends, and that it stops with your function's failure are only tested. Indexes, sums and conditions that the compiler couldn't prove safe are checked at run time.
+- If your function itself calls `sort` or `sort_page`, then the order, the page, the ranks, the count of fetches and the records that it's asked for are only tested.
+- The claims see your function through `call_fetch` in src/fetcher.stet, whose one line calls it. That this line passes on the record and its key unchanged, and that nothing else calls your function, are only tested.
 - They assume the claims of Stet's own libraries, such as that `sort_u64s` sorts.
+- Your own claims can rely on each record being listed once, on no rank being above its position, and on the limit on fetches. They can't rely on the order or the exact ranks, since they have no way to show that your function gives each record the same key every time.
 
 ## What's only tested
 - **Each record's own fetches.** The proved limit is on the total. Tests count each record's fetches, on generated keys and on samples that are built to mislead. They check that a record with a unique abbreviation is fetched once, and that none is fetched more than 2 + ⌈log₈ n⌉ times.
