@@ -19,3 +19,22 @@ These are gaps that README.md or NOTES.md names, and that could hurt a user.
 3. **The sample misses the later records for short keys too, if there are many.** NOTES.md says that this may happen for keys over about 1,500 bytes. With eight clusters stored one after another, 10 million keys of 616 bytes took 1.38 fetches each, 30 million of 216 bytes took 1.50, and 100 million of 40 bytes took 1.63. With the clusters mixed, each took 1.00.
 4. **Keys that share more than about 512 KB take five or six times the fetches.** 3,000 keys that share 524,287 bytes took one fetch each and 0.08 s. Sharing eight bytes more, they took five each and 4 s. 5,000 keys that share 2 MB took six each and 30 s, where fetching and comparing each once took 2 s.
 5. **A few very long keys are all held at once.** 65 keys of 20 MB took 1.3 GB. "How it works" allows for 65 whole keys, but README.md opens with at most 32 bytes a record, "however long the keys are".
+
+## 2027-01-07, at d36b084
+**No bug found.** This review looked where the one above didn't.
+
+### What I tried
+- 4,000 lists built from a known answer, by walking bushy and lopsided trees of prefixes, with up to 130 copies of a key. Each was sorted in both directions, and had six pages that start or end within one position of a tie's edge. The key function added to its list, replaced it, or left stray bytes past its end. The orders, pages, ranks and each record's fetches were as promised.
+- The first 200 of those as Wasm, as JavaScript, without AVX-512 and in a development build. Each was right, with the same total of fetches.
+- 2²⁸, 2²⁸ + 1 and 540 million records, since a record's number takes more bits past 2²⁸. The orders were right, and the peak was within 20 MB of 16 bytes a record. Two keys of 4.4 GB sorted right too.
+- 2,500 sorts of random shape, with up to 2 million records or keys of up to about 250 KB, each under a heap limit of what README.md promises. All fit and were right, and none took over 3 s.
+- 30,000 sorts whose function fails, at each call in turn, and 3,000 whose function panics. The peak was the same as for 500 and 50, so nothing leaks. A CPU limit of 200 ms stopped a sort of 20 million within 240 ms.
+- Real text (lines, words, suffixes, UTF-32 and Unicode's names), through an importer released for Python, on five threads at once. Orders, pages and ranks matched Python's sort, at 1.01 to 1.60 fetches each.
+- An importer under `must only panic explicitly`, one that reads a direction from JSON and writes a page as JSON, and `stet prove deps` in an importer. All work.
+
+### For the owner to decide
+None of these gives a wrong answer.
+
+1. **One long key can nearly double the fetches of all the short ones.** 100,000 URLs of about 48 bytes, from eight sites stored one after another, took 100,000 fetches. With 2 MB added to record 59's key, they took 187,500. Adding it to record 58 or 60 cost nothing. README.md and NOTES.md only warn of a sample of long keys.
+2. **Keys that each appear a few times take two fetches each.** 1.2 million random keys of 16 bytes took 1.86 each with two copies of every key, 2.00 with three or five, 1.29 with ten, and 1.00 with one or thirty. SPEC.md allows that, but README.md says "usually little more than one", and its only row for copies shows 1.00. Someone who groups rows by a UUID would meet it.
+3. **An importer can't export a function that takes `abbrevsort.Direction` to Python or Rust.** The build stops with `not-exportable`: "`direction` has Direction, which isn't pub, or is in a private module". It builds for C and JavaScript, and taking a Bool in its place works for Python.
