@@ -17,12 +17,12 @@ The first six apply to pages too, and in either direction.
 9. When I ask for descending, no record comes before one that has a larger key.
 10. My descending page is exactly that stretch of the descending sort's order, and each rank is exactly the number of larger keys.
 11. A descending sort or page fetches no record more often than the ascending plain sort of the same keys does.
+12. My sample is spread over all my records, whatever their number and the lengths of their keys, within the memory that README.md promises. It may be thinner when memory is short.
 
 ## Other rules
 - Keys compare as unsigned bytes, and a key is smaller than any longer one that starts with it, so an empty key is last when descending. Two are equal only if they have the same bytes and the same length.
 - A function that gives one record different keys isn't reported. A sort still lists each record once, in no promised order. A page lists no record twice, and no rank is above its position.
 - There may be many common prefixes, each common to some of the keys.
-- A sample of keys over about 1,500 bytes may cover only the earlier records, so records that are stored in clusters take more fetches: 1.75 each and not 1.00, for 8 KB keys in eight clusters.
 - A caller's own proofs needn't be able to rely on the order.
 - With fewer than two records, or for an empty page, no key is fetched.
 - The sample isn't random, so the same keys are always fetched in the same order.

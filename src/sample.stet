@@ -29,6 +29,9 @@ const bytes_per_key = 64
 // Past this, the cache misses of more prefixes cost more than the fetches that they save.
 const max_sample_memory = 28 << 20
 
+// A huge group has longer stretches, since no sample has room for more keys than this.
+const max_stretches = max_sample_memory / bytes_per_key
+
 // A sample's buffer grows by at least this many bytes.
 const min_room = 1 << 10
 
@@ -77,9 +80,9 @@ pub fn take_sample<E>(
   claim if succeeds { result.0.positions.all_distinct(at => at) }
   claim if succeeds { result.1.is_valid() and result.1.layout == layout }
 
-  stretches = max(group.size / stretch_size, min_sample_size)
+  stretches = stretch_count(group.size)
   max_memory = min(spare_bytes / 3 * 2, max_sample_memory)
-  var sample = Sample { keys: KeyList(), positions: [] }, key = List<u8>(), run = 0, next_run = 1
+  var sample = Sample { keys: KeyList(), positions: [] }, run = 0, next_run = 1
   loop {
     invariant sample.is_from(group),
       every keys: List<List<u8>> {
@@ -87,57 +90,10 @@ pub fn take_sample<E>(
       }
 
     invariant fetcher.since(old fetcher) == sample.positions.size
-    invariant is_within(sample.positions, group.size, Progress {
-      stretches,
-      stretch: 0,
-      taken: run,
-      run,
-      next_run,
-    })
+    invariant are_in_runs(sample.positions, group.size, stretches, run)
+    invariant run < next_run <= max_run(stretches, group.size)
 
-    for stretch in 0..stretches {
-      invariant sample.is_from(group),
-        every keys: List<List<u8>> {
-          if gave(keys) { sample.has_keys(keys, group) }
-        }
-
-      invariant fetcher.since(old fetcher) == sample.positions.size
-      invariant is_within(sample.positions, group.size, Progress {
-        stretches,
-        stretch,
-        taken: run,
-        run,
-        next_run,
-      })
-
-      start = run_start(stretch, stretches, group.size)
-      for position in start + run..start + next_run {
-        invariant sample.is_from(group),
-          every keys: List<List<u8>> {
-            if gave(keys) { sample.has_keys(keys, group) }
-          }
-
-        invariant fetcher.since(old fetcher) == sample.positions.size
-        invariant is_within(sample.positions, group.size, Progress {
-          stretches,
-          stretch,
-          taken: position - start,
-          run,
-          next_run,
-        })
-
-        if sample.keys.count() >= min_sample_size and sample.memory() > max_memory { break }
-        fetcher.get(group[position], edit key, fetch)
-        proof next_is_new(
-          sample.positions,
-          group.size,
-          Progress { stretches, stretch, taken: position - start, run, next_run },
-          position,
-        )
-        sample.add(position, key, max_memory)
-      }
-    }
-
+    sample.lengthen_runs(group, stretches, run, next_run, max_memory, edit fetcher, fetch)
     survey = Survey(sample.keys)
     run = next_run
     next_run = min(run * growth, max_run(stretches, group.size))
@@ -154,6 +110,127 @@ pub fn take_sample<E>(
     more_keys = (next_run - run) * stretches
     sample.reserve(more_keys, sample.keys.byte_count() / run * (next_run - run) * 9 / 8)
   }
+}
+
+// Takes each stretch's run from `run` records to `next_run`, until the memory runs out.
+//
+// Records are cheapest to fetch in the order that they're stored, so it goes that way while the
+// stretches keep to their share of the memory. Once they don't, it may not reach the end, so the
+// rest are taken in sweeps. A new sample always takes the first 16 of those.
+fn Sample.lengthen_runs<E>(
+  edit self,
+  group: [Int],
+  stretches: Int,
+  run: Int,
+  next_run: Int,
+  max_memory: Int,
+  edit fetcher: Fetcher,
+  fetch: fn(Int, edit List<u8>) fails E,
+) fails E {
+  proved require @is_from(group), are_in_runs(@positions, group.size, stretches, run)
+  proved require run < next_run <= max_run(stretches, group.size)
+  claim before call_fetch(asked, _, _) { group.has(asked) }
+  claim if succeeds { fetcher.has_counted(old fetcher) and @is_from(group) }
+  claim if succeeds {
+    every keys: List<List<u8>> {
+      if gave(keys) and (old self).has_keys(keys, group) { @has_keys(keys, group) }
+    }
+  }
+
+  claim if succeeds {
+    fetcher.since(old fetcher) == @positions.size - old @positions.size
+  }
+
+  claim if succeeds { are_in_runs(@positions, group.size, stretches, next_run) }
+
+  at_start = @memory()
+  var key = List<u8>(), order = List.filled_by(stretches, stretch => stretch)
+  var first_swept = stretches
+  for turn in 0..stretches {
+    invariant is_order(order, stretches), every at in 0..first_swept { order.get(at) == at }
+    invariant first_swept == stretches or 0 <= first_swept < turn
+    invariant @is_from(group),
+      every keys: List<List<u8>> {
+        if gave(keys) and (old self).has_keys(keys, group) { @has_keys(keys, group) }
+      }
+
+    invariant fetcher.since(old fetcher) == @positions.size - old @positions.size
+    invariant is_within(@positions, group.size, Progress {
+      stretches,
+      finished: order[..turn],
+      stretch: 0,
+      taken: run,
+      run,
+      next_run,
+    })
+
+    spec finished = order[..turn]
+    if turn < first_swept and (@memory() - at_start) * stretches > (max_memory - at_start) * turn {
+      first_swept = turn
+      order = swept_order(stretches, first_swept)
+    }
+
+    prove order[..turn] == finished
+    stretch = order[turn]
+    is_needed = run == 0 and turn < first_swept + min_sample_size
+    start = run_start(stretch, stretches, group.size)
+    for position in start + run..start + next_run {
+      invariant @is_from(group),
+        every keys: List<List<u8>> {
+          if gave(keys) and (old self).has_keys(keys, group) { @has_keys(keys, group) }
+        }
+
+      invariant fetcher.since(old fetcher) == @positions.size - old @positions.size
+      invariant is_within(@positions, group.size, Progress {
+        stretches,
+        finished,
+        stretch,
+        taken: position - start,
+        run,
+        next_run,
+      })
+
+      if @memory() > max_memory and not is_needed { return }
+      fetcher.get(group[position], edit key, fetch)
+      proof next_is_new(
+        @positions,
+        group.size,
+        Progress { stretches, finished, stretch, taken: position - start, run, next_run },
+        position,
+      )
+      @add(position, key, max_memory)
+    }
+  }
+}
+
+// Lists the stretches before `first` in order, and the rest in sweeps over the whole group. Each
+// sweep falls halfway between those before it, so the list is spread out wherever it's cut off.
+fn swept_order(stretches: Int, first: Int) -> List<Int> {
+  require 0 <= first < stretches
+  claim is_order(result, stretches), every at in 0..first { result[at] == at }
+
+  var order = List.filled_by(first, stretch => stretch), parts = 1
+  var is_listed = List.filled_by(stretches, stretch => stretch < first)
+  order.reserve_exact(stretches - first)
+  while order.size < stretches {
+    invariant is_order_so_far(order, is_listed, stretches, first)
+
+    for part in 0..parts {
+      invariant is_order_so_far(order, is_listed, stretches, first)
+
+      stretch = (part * stretches).ceil_div(parts)
+      if not is_listed[stretch] { order.push(stretch) }
+      is_listed[stretch] = true
+    }
+
+    parts = min(2 * parts, stretches)
+  }
+
+  order
+}
+
+fn stretch_count(group_size: Int) -> Int {
+  (group_size / stretch_size).clamp(min_sample_size, max_stretches)
 }
 
 fn stretch_start(stretch: Int, stretches: Int, group_size: Int) -> Int {

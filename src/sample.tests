@@ -3,7 +3,7 @@ import random
 type GroupSize = Int where min_sample_size <= it <= 1 << 40
 
 test "each longest run is inside its own stretch" (size: GroupSize) {
-  stretches = max(size / stretch_size, min_sample_size)
+  stretches = stretch_count(size)
   expect stretch_start(0, stretches, size) == 0
   expect stretch_start(stretches, stretches, size) == size
   for stretch in [0, 1, 7, stretches / 2, stretches - 1] {

@@ -22,9 +22,43 @@ proof fn runs_are_apart(a: Int, b: Int, stretches: Int, size: Int) {
   unfold first_sampled(b, stretches, size)
 }
 
-// How far a pass over the stretches has got. Those before `stretch` have had `next_run` records
-// sampled at most, it has had `taken`, and those after it have had `run`.
-spec data Progress { stretches: Int, stretch: Int, taken: Int, run: Int, next_run: Int }
+// Whether each stretch is listed once.
+spec fn is_order(order: [Int], stretches: Int) -> Bool {
+  order.size == stretches
+    and order.all_distinct(stretch => stretch)
+    and every stretch in order { 0 <= stretch < stretches }
+}
+
+// Whether `order` has just the stretches that are marked, once each, and those before `first` lead.
+spec fn is_order_so_far(order: [Int], is_listed: [Bool], stretches: Int, first: Int) -> Bool {
+  is_listed.size == stretches
+    and first <= order.size == is_listed.count(mark => mark)
+    and order.all_distinct(stretch => stretch)
+    and (every at in 0..first { order[at] == at })
+    and (every stretch in 0..stretches { is_listed[stretch] == order.has(stretch) })
+    and every stretch in order { 0 <= stretch < stretches }
+}
+
+// Whether the positions are distinct, and each is among the first `run` that its stretch samples.
+spec fn are_in_runs(positions: [Int], size: Int, stretches: Int, run: Int) -> Bool {
+  0 < stretches <= size
+    and 0 <= run
+    and positions.all_distinct(at => at)
+    and every at in positions {
+      any stretch in 0..stretches { 0 <= at - first_sampled(stretch, stretches, size) < run }
+    }
+}
+
+// How far a pass over the stretches has got. Those that are `finished` have had `next_run` records
+// sampled at most, `stretch` has had `taken`, and the others have had `run`.
+spec data Progress {
+  stretches: Int,
+  finished: List<Int>,
+  stretch: Int,
+  taken: Int,
+  run: Int,
+  next_run: Int,
+}
 
 spec fn is_within(positions: [Int], size: Int, done: Progress) -> Bool {
   0 < done.stretches <= size
@@ -32,7 +66,7 @@ spec fn is_within(positions: [Int], size: Int, done: Progress) -> Bool {
     and positions.all_distinct(at => at)
     and every at in positions {
       any stretch in 0..done.stretches {
-        taken = if stretch < done.stretch {
+        taken = if done.finished.has(stretch) {
           done.next_run
         } else if stretch == done.stretch {
           done.taken
@@ -49,6 +83,7 @@ proof fn next_is_new(positions: [Int], size: Int, done: Progress, next: Int) {
   require is_within(positions, size, done),
     0 <= done.stretch < done.stretches,
     done.taken < done.next_run
+  require not done.finished.has(done.stretch)
   require next == first_sampled(done.stretch, done.stretches, size) + done.taken
   claim is_within(positions + [next], size, Progress { ..done, taken: done.taken + 1 })
 
