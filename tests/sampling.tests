@@ -82,3 +82,15 @@ fn steps_with_nested_sample(count: Int) -> Int {
 test "a sample of nested prefixes doesn't make the work grow faster than the records" {
   expect steps_with_nested_sample(40_000) < 5 * steps_with_nested_sample(10_000)
 }
+
+// Each cluster is stored in one piece, and its keys only differ at their ends.
+fn clustered_keys(count: Int, clusters: Int) -> List<List<u8>> {
+  keys_of(count, n => "{scrambled(n * clusters / count)}{folder}{scrambled(n)}")
+}
+
+test "one huge key doesn't hide the other records' clusters" {
+  var keys = clustered_keys(20_000, 50)
+  usual_fetches = checked_sort(keys).sum()
+  keys[sampled_records(keys.size)[0]].grow_by(2_000_000, 'x')
+  expect checked_sort(keys).sum() == usual_fetches
+}
