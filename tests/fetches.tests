@@ -1,6 +1,5 @@
-import abbrevsort
 import random
-import ./helpers { checked_sort, keys_of }
+import ./helpers { checked_sort, fetched_records, keys_of }
 
 test "keys that differ in their first eight bytes are fetched once" {
   var rng = random.new(1)
@@ -24,16 +23,6 @@ test "only the tied records are fetched again" {
   for record, fetches in checked_sort(keys) {
     expect fetches == if record % 100 == 7 { 2 } else { 1 }
   }
-}
-
-fn fetched_records(keys: [List<u8>]) -> List<Int> {
-  var fetched = List<Int>()
-  _ = abbrevsort.sort(keys.size, (record, edit key) => {
-    fetched.push(record)
-    key.extend(keys[record])
-  })
-
-  fetched
 }
 
 test "the same keys are always fetched in the same order" {

@@ -70,6 +70,17 @@ pub fn checked_page(
   page
 }
 
+// Returns the record of each fetch that a sort makes, in turn.
+pub fn fetched_records(keys: [List<u8>]) -> List<Int> {
+  var fetched = List<Int>()
+  _ = abbrevsort.sort(keys.size, (record, edit key) => {
+    fetched.push(record)
+    key.extend(keys[record])
+  })
+
+  fetched
+}
+
 pub fn keys_of(count: Int, key: fn(Int) -> Text) -> List<List<u8>> {
   List.filled_by(count, record => key(record).into_bytes())
 }

@@ -1,6 +1,6 @@
 import abbrevsort
 import random
-import ./helpers { checked_sort, keys_of, steps_of }
+import ./helpers { checked_sort, fetched_records, keys_of, steps_of }
 
 const folder = "/var/spool/archive/2026/"
 
@@ -93,4 +93,20 @@ test "one huge key doesn't hide the other records' clusters" {
   usual_fetches = checked_sort(keys).sum()
   keys[sampled_records(keys.size)[0]].grow_by(2_000_000, 'x')
   expect checked_sort(keys).sum() == usual_fetches
+}
+
+// The huge keys are those of records that are fetched early, so they're mostly in the sample. Small
+// clusters need the sample to grow, and the smallest need the prefixes of lone keys too.
+test "a few huge keys cost the other records no fetches" (seed: u32) {
+  var rng = random.new(seed)
+  count = 65 + rng.below(1 << rng.between(8, 13))
+  var keys = clustered_keys(count, 1 + count / (2 << rng.below(9)))
+  if rng.chance(0.5) { rng.shuffle(edit keys) }
+  usual_fetches = checked_sort(keys).sum()
+
+  var early = copy fetched_records(keys)[..16 << rng.below(3)]
+  rng.shuffle(edit early)
+  for record in early[..rng.between(1, 15)] { keys[record].grow_by(200 << rng.below(10), 'x') }
+
+  expect checked_sort(keys).sum() <= usual_fetches
 }
