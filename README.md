@@ -77,7 +77,7 @@ Keys compare as before, so Anna comes before Ann, and an empty key comes last. T
 A descending page counts its positions from the largest key, and skips, takes and adds ties along that order. A record's rank is the number of records whose keys are larger. Descending takes no more memory, and fetches no record more often than an ascending `sort` would.
 
 ## How it works
-1. **Sample.** It fetches one key in 128, and at least 16, and picks the prefixes that neighboring keys share. If the keys fall in many small clusters, as files do in folders, the sample grows to as many as one in four. If one prefix is enough, as for random keys, it keeps just that. The sample is spread over all the records, however many there are and however long their keys. If its keys outrun their share of its memory, it takes the rest in sweeps, each finer than the last, so it's just thinner when memory is short. It may still miss small clusters, or be misled, which costs fetches but never changes the result.
+1. **Sample.** It fetches one key in 128, and at least 16, and picks the prefixes that neighboring keys share. If the keys fall in many small clusters, as files do in folders, the sample grows to as many as one in four. If one prefix is enough, as for random keys, it keeps just that. The sample is spread over all the records, however many there are and however long their keys. If its keys outrun their share of its memory, it takes the rest in sweeps, each finer than the last, so it's just thinner when memory is short. Up to 15 keys that are far longer than the rest are held besides its budget, so an odd huge value doesn't thin it. It may still miss small clusters, or be misled, which costs fetches but never changes the result.
 2. **Abbreviate.** For each record it keeps the place where the key parts from those prefixes, the next eight bytes, and the record's number. Records are fetched in the order that they're stored, and the sampled ones aren't fetched a second time.
 3. **Sort the words,** by radix in place, and then by a vector sort.
 4. **Refine.** Each group that's still tied goes through the same round, unless its keys ended within the word and so are equal. A group of up to 64 is fetched once and compared whole.
@@ -154,7 +154,7 @@ Even if your function gives a record different keys:
 - **That descending fetches no record more often than an ascending `sort`.** Only the limit on the total is proved. Tests compare each record's fetches, for descending sorts and pages, on generated keys and on those 300,000 records.
 - **A page's memory.** test/page_memory.stet takes small and large pages, in both directions, under a heap limit of what's promised, and measures what each keeps.
 - **That samples find good prefixes.** test/tables.stet limits the fetches on the tables above, and test/clustered.stet on tables of up to ten million records that are stored by cluster.
-- **That a sample is spread over all the records.** Tests measure its gaps, on generated counts, keys and budgets.
+- **That a sample is spread over all the records.** Tests measure its gaps, on generated counts, keys and budgets. They also check that a few huge keys cost the other records no fetches.
 - **Memory.** test/memory.stet sorts keys of up to 1 MB, in first and later rounds, under a heap limit of just what's promised above. It does so in both directions, and with and without spare room in the keys' lists. The limit is lenient, since a list that would double past it takes just what's left. test/large.stet checks the process's peak on a million records.
 - **When abbreviation is abandoned.** test/abandoned.stet misleads the samples of a million records, and checks their order, each one's fetches and the memory.
 - **Work.** Tests count a lookup's steps in deep trees of prefixes, and a sort's when its sample is built to give one.

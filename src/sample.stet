@@ -4,7 +4,7 @@ part proofs/stretches
 import ./entries { Layout, Record }
 import ./fetcher { Fetcher, call_fetch, gave }
 import ./key_list { KeyList }
-import ./prefixes { Prefixes }
+import ./prefixes { Prefixes, bytes_per_prefix }
 import ./proofs/order { key_of }
 import ./survey { Survey }
 
@@ -36,10 +36,29 @@ const max_stretches = max_sample_memory / bytes_per_key
 const min_room = 1 << 10
 
 // `positions` says where each key's record is in its group. `room` is how many bytes of keys fit
-// their buffer.
-pub type Sample { pub readonly keys: KeyList, pub readonly positions: List<Int>, room: Int = 0 }
+// their buffer. `longest` has the sizes of the longest keys, least first.
+pub type Sample {
+  pub readonly keys: KeyList,
+  pub readonly positions: List<Int>,
+  room: Int = 0,
+  longest: [Int; min_sample_size] = [0; min_sample_size],
+}
 
 fn Sample.memory(self) -> Int { @keys.byte_count() + @keys.count() * bytes_per_key }
+
+// Returns the sizes of the keys that are much longer than the 16th longest. An odd huge value
+// mustn't thin the sample, so these keys and their prefixes are held besides the budget. There are
+// at most 15, which keeps them within the 65 whole keys that a sort may hold.
+fn Sample.outsized(self) -> [Int] {
+  @longest[@longest.partition_point(size => size <= 2 * @longest[0] + bytes_per_key)..]
+}
+
+// An outsized key counts as the 16th longest, since it stands for ordinary ones as a sample grows.
+fn Sample.unbudgeted_bytes(self) -> Int { @outsized().sum(size => size - @longest[0]) }
+
+fn Sample.budgeted_bytes(self) -> Int { @keys.byte_count() - @unbudgeted_bytes() }
+
+fn Sample.budgeted_memory(self) -> Int { @memory() - @unbudgeted_bytes() }
 
 fn Sample.reserve(edit self, keys: Int, bytes: Int) {
   @keys.reserve(keys, bytes)
@@ -52,14 +71,20 @@ fn Sample.add(edit self, position: Int, key: [u8], max_memory: Int) {
 
   // The buffer doubles, as it would by itself, but not past the budget.
   if @keys.byte_count() + key.size > @room {
-    @reserve(0, max(min(@keys.byte_count(), max_memory - @memory()), max(key.size, min_room)))
+    more = min(@budgeted_bytes(), max_memory - @budgeted_memory())
+    @reserve(0, max(more, max(key.size, min_room)))
   }
 
   @keys.push(key)
   @positions.push(position)
+  if key.size > @longest[0] {
+    @longest[0] = key.size
+    @longest.sort()
+  }
 }
 
-// Returns a sample and its prefixes, which together take about `spare_bytes` at most.
+// Returns a sample and its prefixes, which together take about `spare_bytes` at most, apart from
+// a few whole keys.
 pub fn take_sample<E>(
   group: [Int],
   layout: Layout,
@@ -97,18 +122,19 @@ pub fn take_sample<E>(
     survey = Survey(sample.keys)
     run = next_run
     next_run = min(run * growth, max_run(stretches, group.size))
-    next_run = min(next_run, run * max_memory / sample.memory())
+    next_run = min(next_run, run * max_memory / sample.budgeted_memory())
 
     // Doubling the sample would find about as many more records' clusters as lone keys have found.
     size = sample.keys.count()
     is_worth_growing = survey.lone_share() * F64(group.size) > sampling_cost(size) * F64(size)
     if next_run <= run or not is_worth_growing {
-      prefixes = survey.prefixes(sample.keys, group.size, layout, max_memory / 2)
+      besides = sample.outsized().sum(bytes => bytes + bytes_per_prefix)
+      prefixes = survey.prefixes(sample.keys, group.size, layout, max_memory / 2 + besides)
       return (sample, prefixes)
     }
 
     more_keys = (next_run - run) * stretches
-    sample.reserve(more_keys, sample.keys.byte_count() / run * (next_run - run) * 9 / 8)
+    sample.reserve(more_keys, sample.budgeted_bytes() / run * (next_run - run) * 9 / 8)
   }
 }
 
@@ -190,7 +216,7 @@ fn Sample.lengthen_runs<E>(
         next_run,
       })
 
-      if @memory() > max_memory and not is_needed { return }
+      if @budgeted_memory() > max_memory and not is_needed { return }
       fetcher.get(group[position], edit key, fetch)
       proof next_is_new(
         @positions,

@@ -108,6 +108,20 @@ fn main() -> u8 {
     }
   }
 
+  // Only a few huge keys are held besides the budget, however many a growing sample meets.
+  huge_size = 200_000
+  for one_in in [2, 20, 200] {
+    if not is_sorted_within(promised_bytes(20_000, huge_size, 0), 20_000, (record, edit key) => {
+      key.reserve_exact(huge_size)
+      key.put_be64(hash(Int(hash(record) % 500)))
+      key.put_be64(hash(record))
+      if hash(record + 20_000) % u64(one_in) == 0 { key.grow_to(huge_size, '-') }
+    }) {
+      Log.line("a sample took too much memory with one huge key in {one_in}")
+      failures += 1
+    }
+  }
+
   // Two ties are held in turn, and each key of the second is a little longer than its slot's last.
   filler = List.filled(1_000_000, u8('-'))
   if not is_sorted_within(

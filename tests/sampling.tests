@@ -97,7 +97,7 @@ test "one huge key doesn't hide the other records' clusters" {
 
 // The huge keys are those of records that are fetched early, so they're mostly in the sample. Small
 // clusters need the sample to grow, and the smallest need the prefixes of lone keys too.
-test "a few huge keys cost the other records no fetches" (seed: u32) {
+fn expect_huge_keys_cost_nothing(seed: u32) {
   var rng = random.new(seed)
   count = 65 + rng.below(1 << rng.between(8, 13))
   var keys = clustered_keys(count, 1 + count / (2 << rng.below(9)))
@@ -109,4 +109,12 @@ test "a few huge keys cost the other records no fetches" (seed: u32) {
   for record in early[..rng.between(1, 15)] { keys[record].grow_by(200 << rng.below(10), 'x') }
 
   expect checked_sort(keys).sum() <= usual_fetches
+}
+
+test "a few huge keys cost the other records no fetches" (seed: u32) {
+  expect_huge_keys_cost_nothing(seed)
+}
+
+test "huge keys' own prefixes don't crowd the others out of a small budget" {
+  expect_huge_keys_cost_nothing(4_034_009_785)
 }
