@@ -141,6 +141,8 @@ Even if your function gives a record different keys:
 
 **That a record with a unique abbreviation is never fetched again** is only proved in part. Abbreviating a group takes as many fetches as it has records, counting its sample (src/abbreviate.stet). Two different keys only get the same abbreviation if they agree on the eight bytes after the prefix that's skipped (src/proofs/abbreviations.stet). Choosing that prefix well, and fetching only the tied records again, are only tested.
 
+**That the sample is spread over all the records** is proved in part too. In every round, each eighth of the group has a record in the sample, whatever the keys and however short the memory (src/sample.stet). That it's spread more finely than that is only tested.
+
 ### Where the proofs stop
 - They're about a sort or a page that returns. That it doesn't panic, that it ends, and that it stops with your function's failure are only tested. Indexes, sums and conditions that the compiler couldn't prove safe are checked at run time.
 - If your function itself calls `sort` or `sort_page`, then the order, the page, the ranks, the count of fetches and the records that it's asked for are only tested.
@@ -154,7 +156,7 @@ Even if your function gives a record different keys:
 - **That descending fetches no record more often than an ascending `sort`.** Only the limit on the total is proved. Tests compare each record's fetches, for descending sorts and pages, on generated keys and on those 300,000 records.
 - **A page's memory.** test/page_memory.stet takes small and large pages, in both directions, under a heap limit of what's promised, and measures what each keeps.
 - **That samples find good prefixes.** test/tables.stet limits the fetches on the tables above, and test/clustered.stet on tables of up to ten million records that are stored by cluster.
-- **That a sample is spread over all the records.** Tests measure its gaps, on generated counts, keys and budgets. They also check that a few huge keys cost the other records no fetches.
+- **How finely a sample is spread.** Tests measure its gaps, on generated counts, keys and budgets. They also check that a few huge keys cost the other records no fetches.
 - **Memory.** test/memory.stet sorts keys of up to 1 MB, in first and later rounds, under a heap limit of just what's promised above. It does so in both directions, and with and without spare room in the keys' lists. The limit is lenient, since a list that would double past it takes just what's left. test/large.stet checks the process's peak on a million records.
 - **When abbreviation is abandoned.** test/abandoned.stet misleads the samples of a million records, and checks their order, each one's fetches and the memory.
 - **Work.** Tests count a lookup's steps in deep trees of prefixes, and a sort's when its sample is built to give one.

@@ -1,5 +1,5 @@
 // Samples a group's keys, for the prefixes that they should be abbreviated past.
-part proofs/stretches
+part proofs/stretches, proofs/eighths
 
 import ./entries { Layout, Record }
 import ./fetcher { Fetcher, call_fetch, gave }
@@ -105,6 +105,14 @@ pub fn take_sample<E>(
   claim if succeeds { result.0.positions.all_distinct(at => at) }
   claim if succeeds { result.1.is_valid() and result.1.layout == layout }
 
+  // No length of keys and no lack of memory keeps the sample from any eighth of the group. A group
+  // of up to 64 isn't sampled.
+  claim if succeeds and group.size > 64 {
+    every eighth in 0..8 {
+      any at in result.0.positions { 8 * at / group.size == eighth }
+    }
+  }
+
   stretches = stretch_count(group.size)
   max_memory = min(spare_bytes / 3 * 2, max_sample_memory)
   var sample = Sample { keys: KeyList(), positions: [] }, run = 0, next_run = 1
@@ -117,6 +125,7 @@ pub fn take_sample<E>(
     invariant fetcher.since(old fetcher) == sample.positions.size
     invariant are_in_runs(sample.positions, group.size, stretches, run)
     invariant run < next_run <= max_run(stretches, group.size)
+    invariant run == 0 or has_eighths(sample.positions, group.size, stretches)
 
     sample.lengthen_runs(group, stretches, run, next_run, max_memory, edit fetcher, fetch)
     survey = Survey(sample.keys)
@@ -130,6 +139,7 @@ pub fn take_sample<E>(
     if next_run <= run or not is_worth_growing {
       besides = sample.outsized().sum(bytes => bytes + bytes_per_prefix)
       prefixes = survey.prefixes(sample.keys, group.size, layout, max_memory / 2 + besides)
+      proof if group.size > 64 { eighths_are_sampled(sample.positions, group.size, stretches) }
       return (sample, prefixes)
     }
 
@@ -154,7 +164,7 @@ fn Sample.lengthen_runs<E>(
   fetch: fn(Int, edit List<u8>) fails E,
 ) fails E {
   proved require @is_from(group), are_in_runs(@positions, group.size, stretches, run)
-  proved require run < next_run <= max_run(stretches, group.size)
+  proved require run < next_run <= max_run(stretches, group.size), stretches >= min_sample_size
   claim before call_fetch(asked, _, _) { group.has(asked) }
   claim if succeeds { fetcher.has_counted(old fetcher) and @is_from(group) }
   claim if succeeds {
@@ -168,13 +178,19 @@ fn Sample.lengthen_runs<E>(
   }
 
   claim if succeeds { are_in_runs(@positions, group.size, stretches, next_run) }
+  claim if succeeds { (old @positions).is_prefix_of(@positions) }
+  claim if succeeds and run == 0 { has_eighths(@positions, group.size, stretches) }
 
   at_start = @memory()
   var key = List<u8>(), order = List.filled_by(stretches, stretch => stretch)
   var first_swept = stretches
+  proof whole_order_lists_eighths(order, stretches, first_swept)
   for turn in 0..stretches {
     invariant is_order(order, stretches), every at in 0..first_swept { order.get(at) == at }
     invariant first_swept == stretches or 0 <= first_swept < turn
+    invariant lists_eighths(order, stretches, first_swept)
+    invariant (old @positions).is_prefix_of(@positions)
+    invariant run > 0 or have_begun(@positions, group.size, stretches, order[..turn])
     invariant @is_from(group),
       every keys: List<List<u8>> {
         if gave(keys) and (old self).has_keys(keys, group) { @has_keys(keys, group) }
@@ -216,7 +232,18 @@ fn Sample.lengthen_runs<E>(
         next_run,
       })
 
-      if @budgeted_memory() > max_memory and not is_needed { return }
+      invariant (old @positions).is_prefix_of(@positions)
+      invariant run > 0 or have_begun(@positions, group.size, stretches, finished)
+      invariant run > 0 or position == start or @positions.has(start)
+
+      if @budgeted_memory() > max_memory and not is_needed {
+        proof if run == 0 {
+          eighths_have_begun(@positions, group.size, stretches, order, first_swept, turn)
+        }
+
+        return
+      }
+
       fetcher.get(group[position], edit key, fetch)
       proof next_is_new(
         @positions,
@@ -227,6 +254,10 @@ fn Sample.lengthen_runs<E>(
       @add(position, key, max_memory)
     }
   }
+
+  proof if run == 0 {
+    eighths_have_begun(@positions, group.size, stretches, order, first_swept, stretches)
+  }
 }
 
 // Lists the stretches before `first` in order, and the rest in sweeps over the whole group. Each
@@ -234,15 +265,18 @@ fn Sample.lengthen_runs<E>(
 fn swept_order(stretches: Int, first: Int) -> List<Int> {
   require 0 <= first < stretches
   claim is_order(result, stretches), every at in 0..first { result[at] == at }
+  claim if stretches >= min_sample_size { lists_eighths(result, stretches, first) }
 
   var order = List.filled_by(first, stretch => stretch), parts = 1
   var is_listed = List.filled_by(stretches, stretch => stretch < first)
   order.reserve_exact(stretches - first)
   while order.size < stretches {
     invariant is_order_so_far(order, is_listed, stretches, first)
+    invariant if stretches >= min_sample_size { has_swept(order, stretches, first, parts, 0) }
 
     for part in 0..parts {
       invariant is_order_so_far(order, is_listed, stretches, first)
+      invariant if stretches >= min_sample_size { has_swept(order, stretches, first, parts, part) }
 
       stretch = (part * stretches).ceil_div(parts)
       if not is_listed[stretch] { order.push(stretch) }
@@ -250,6 +284,10 @@ fn swept_order(stretches: Int, first: Int) -> List<Int> {
     }
 
     parts = min(2 * parts, stretches)
+  }
+
+  proof if stretches >= min_sample_size and parts <= 8 {
+    whole_order_lists_eighths(order, stretches, first)
   }
 
   order
