@@ -1,6 +1,6 @@
 #!/bin/sh
 # Adds the package to a new library that takes the direction from its own callers. It builds that
-# library for other languages, and calls it from Python, Rust and C.
+# library for every language, and calls it from Python, Rust and C.
 set -eu
 
 package=$PWD
@@ -19,7 +19,16 @@ export fn order(names: [Text], direction: abbrevsort.Direction) -> List<Int> {
   abbrevsort.sort(names.size, (record, edit key) => key.extend(names[record]), direction).order
 }
 END
-for language in python rust c js; do
+
+# It also takes and returns each public type, including any that's added later.
+sed -nE 's/^pub (type|data|table) ([A-Za-z0-9]+).*/\2/p' "$package/abbrevsort.stet" > types
+grep -qx Direction types
+while read -r type; do
+  name=$(echo "$type" | tr '[:upper:]' '[:lower:]')
+  echo "export fn same_$name(value: abbrevsort.$type) -> abbrevsort.$type { value }" >> names.stet
+done < types
+
+for language in python rust c js wasm go swift kotlin; do
   stet build names.stet --lib $language -o dist/$language
 done
 
