@@ -51,7 +51,7 @@ Positions count from 0, and the page is shorter if the records run out. `skip` a
 No record is fetched more often than `sort` would fetch it, and nothing is fetched for an empty page. A page needs `sort`'s memory, and at most 16 bytes more for each of its own records, which is all that it keeps. If your function gives a record different keys, that isn't reported, but no record is listed twice and no rank is above its position.
 
 ## Largest keys first
-`sort` and `sort_page` both take a `direction`, which is `:ascending` unless you ask for `:descending`.
+`sort` and `sort_page` both take a `direction`, which is `:ascending` unless you ask for `:descending`. Its type is `abbrevsort.Direction`, which a library of yours can take from its own callers, in any language.
 
 ```stet
 import local/abbrevsort
@@ -160,6 +160,6 @@ Even if your function gives a record different keys:
 - **Memory.** test/memory.stet sorts keys of up to 1 MB, in first and later rounds, under a heap limit of just what's promised above. It does so in both directions, and with and without spare room in the keys' lists. The limit is lenient, since a list that would double past it takes just what's left. test/large.stet checks the process's peak on a million records.
 - **When abbreviation is abandoned.** test/abandoned.stet misleads the samples of a million records, and checks their order, each one's fetches and the memory.
 - **Work.** Tests count a lookup's steps in deep trees of prefixes, and a sort's when its sample is built to give one.
-- **Importing it.** test/importer.sh and test/importer_proof.sh add the package to a new program, and release that.
+- **Importing it.** test/importer.sh and test/importer_proof.sh add the package to a new program, and release that. test/languages.sh builds a library that exports the package's types for each language, and calls it from Python, Rust and C.
 
 Tests also compare the order, the pages and the ranks with a plain stable sort in each direction, and the places with a plain walk through the prefixes.

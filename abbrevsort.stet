@@ -4,7 +4,6 @@ pub module
 
 part src/proofs/pages
 
-import ./src/directions
 import ./src/entries { max_record_bits }
 import ./src/fetcher { Fetcher, call_fetch, gave }
 import ./src/goal { Goal }
@@ -18,7 +17,7 @@ import ./src/sorter
 pub type RecordCount = Int where 0 <= it <= 1 << max_record_bits
 
 // `:ascending` puts the smallest key first, and `:descending` the largest.
-pub type Direction = directions.Direction
+pub type Direction = ascending | descending
 
 // `order` lists the records' numbers, sorted by key. `fetches` counts the calls of `fetch`.
 pub data Sorted { order: List<Int>, fetches: Int }
@@ -47,7 +46,8 @@ pub fn sort<E>(
     }
   }
 
-  // Turning the order round needs to know which keys are equal, as a page of it all does.
+  // The rounds always ascend, so that both directions sample and fetch the same keys. Turning the
+  // order round afterward needs to know which keys are equal, as a page of it all does.
   goal: Goal = if direction is :descending { :page(0, count) } else { :order }
   var counter = Fetcher()
   var (order, repeats) = sorter.sorted_records(count, goal, edit counter, fetch)
@@ -123,6 +123,14 @@ fn end_of_ties(repeats: [Int], cut: Int) -> Int {
   var end = cut
   while end < repeats.size and repeats[end] > 0 { end += 1 }
   end
+}
+
+// Whether key `a` comes strictly before `b`. This is only for claims.
+pub spec fn Direction.is_before(self, a: [u8], b: [u8]) -> Bool {
+  match self {
+    :ascending => a.less(b)
+    :descending => b.less(a)
+  }
 }
 
 // Whether `order` lists each record once, least key first, and the earlier of two equal keys first.

@@ -1,5 +1,5 @@
 // What a page's repeats say about its keys. This is only for proofs.
-import ../directions { Direction }
+import ../../abbrevsort { Direction }
 import ./lists
 import ./order { are_in_order, are_repeats, could_be_repeats, key_of }
 
