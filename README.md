@@ -1,5 +1,5 @@
 # abbrevsort
-A stable sort for records whose keys are costly to get, as when each one has to be decoded. You give it the number of records and a function that writes one record's key. It returns the order, and how many keys it fetched. That's usually little more than one for each record, where an ordinary sort of a million fetches about 40. It needs 16 bytes for each record, or up to 32 if it takes a large sample, however long the keys are.
+A stable sort for records whose keys are costly to get, as when each one has to be decoded. You give it the number of records and a function that writes one record's key. It returns the order, and how many keys it fetched. That's usually little more than one for each record, where an ordinary sort of a million fetches about 40. Keys of over eight bytes that each appear a few times, as ids often do, [take about two](#repeated-keys). It needs 16 bytes for each record, or up to 32 if it takes a large sample, however long the keys are.
 
 Add it with `stet add DIR local/abbrevsort`, where DIR is this folder.
 
@@ -49,6 +49,18 @@ fn main() {
 Positions count from 0, and the page is shorter if the records run out. `skip` and `limit` may be as large as you like, and a negative one panics, as a negative count does. With `with_ties`, the page goes on to every later record whose key equals its last one's. It never grows at its start, and an empty page stays empty.
 
 No record is fetched more often than `sort` would fetch it, and nothing is fetched for an empty page. A page needs `sort`'s memory, and at most 16 bytes more for each of its own records, which is all that it keeps. If your function gives a record different keys, that isn't reported, but no record is listed twice and no rank is above its position.
+
+## Repeated keys
+Keys that each appear a few times take about two fetches each, if they go on for more than eight bytes past the prefix that's skipped. Their copies tie on those eight bytes, and only a second fetch shows that the rest is equal too. So expect that when you sort or group rows by a UUID: 100,000 keys of 16 bytes, each there twice, take 200,000 fetches.
+
+A key that has enough copies is found by the sample, and then its records are fetched once. These are the fetches for each of 100,000 such records:
+
+| Copies of each key | 1 | 2 | 5 | 10 | 20 | 50 | 100 | 300 |
+|-|-:|-:|-:|-:|-:|-:|-:|-:|
+| Stored together | 1.00 | 2.00 | 2.00 | 2.00 | 2.00 | 2.00 | 1.26 | 1.00 |
+| Shuffled | 1.00 | 1.97 | 1.83 | 1.54 | 1.03 | 1.01 | 1.00 | 1.00 |
+
+Keys of up to eight bytes are fetched once, however often they repeat.
 
 ## Largest keys first
 `sort` and `sort_page` both take a `direction`, which is `:ascending` unless you ask for `:descending`. Its type is `abbrevsort.Direction`, which a library of yours can take from its own callers, in any language.

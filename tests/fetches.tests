@@ -1,3 +1,4 @@
+import abbrevsort
 import random
 import ./helpers { checked_sort, fetched_records, keys_of }
 
@@ -30,4 +31,15 @@ test "the same keys are always fetched in the same order" {
   first = fetched_records(keys)
   expect first.size > keys.size
   expect fetched_records(keys) == first
+}
+
+test "keys that each appear twice take at most two fetches each" {
+  sorted = abbrevsort.sort(100_000, (record, edit key) => {
+    tail = u64(record / 2) *% 0x9e37_79b9_7f4a_7c15
+    key.put_be64(tail)
+    key.put_be64(tail)
+  })
+
+  expect sorted.order[..4] == [0, 1, 57314, 57315] and sorted.order.last() == 92737
+  expect sorted.fetches <= 200_000
 }
