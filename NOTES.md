@@ -10,7 +10,7 @@ The first six apply to pages too, and in either direction.
 2. A record whose abbreviation is unique is never fetched again, even if it was in the sample.
 3. A misleading sample may slow my sort, but never changes its result.
 4. The count of fetches is the number of times that my function was called.
-5. The memory for each record is fixed, however long my keys are.
+5. The memory for each record is fixed, however long my keys are. Up to 65 whole keys are held besides.
 6. Keys that abbreviate badly don't make the fetches run away: abbreviation is abandoned for them.
 7. My ascending page is exactly that stretch of the stable order, and each rank is exactly the number of smaller keys, however misleading the sample.
 8. A page never fetches a record more often than the plain sort would. Ranks and ties cost no fetches, even where abbreviation is abandoned.

@@ -1,5 +1,5 @@
 # abbrevsort
-A stable sort for records whose keys are costly to get, as when each one has to be decoded. You give it the number of records and a function that writes one record's key. It returns the order, and how many keys it fetched. That's usually little more than one for each record, where an ordinary sort of a million fetches about 40. Keys of over eight bytes that each appear a few times, as ids often do, [take about two](#repeated-keys). It needs 16 bytes for each record, or up to 32 if it takes a large sample, however long the keys are.
+A stable sort for records whose keys are costly to get, as when each one has to be decoded. You give it the number of records and a function that writes one record's key. It returns the order, and how many keys it fetched. That's usually little more than one for each record, where an ordinary sort of a million fetches about 40. Keys of over eight bytes that each appear a few times, as ids often do, [take about two](#repeated-keys). It needs 16 bytes for each record, or up to 32 if it takes a large sample. It holds up to 65 whole keys besides, which matters if they're very long: 64 keys of 20 MB take 1.3 GB.
 
 Add it with `stet add DIR local/abbrevsort`, where DIR is this folder.
 
