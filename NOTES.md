@@ -1,7 +1,7 @@
 # Notes
 
 ## Open questions
-- **Should equal keys stay in record order when descending?** They do. The ticket calls descending "the order turned round", and a reversed list would have them last record first, but none of its cases has equal keys. SPEC.md and rule 1 promise a stable sort, so only the keys' order is turned round: fig, pear, fig gives 1, 0, 2, where reversing the ascending order gives 1, 2, 0.
+None.
 
 ## Rules that must always hold
 The first six apply to pages too, and in either direction.
@@ -18,7 +18,8 @@ The first six apply to pages too, and in either direction.
 10. My descending page is exactly that stretch of the descending sort's order, and each rank is exactly the number of larger keys.
 11. A descending sort or page fetches no record more often than the ascending plain sort of the same keys does.
 12. My sample is spread over all my records, whatever their number and the lengths of their keys, within the memory that README.md promises. It may be thinner when memory is short.
-13. A library of mine can take the direction from its callers, in any language that it's built for.
+13. Records with equal keys stay in record order, in either direction.
+14. A library of mine can take the direction from its callers, in any language that it's built for.
 
 ## Other rules
 - Keys compare as unsigned bytes, and a key is smaller than any longer one that starts with it, so an empty key is last when descending. Two are equal only if they have the same bytes and the same length.

@@ -25,7 +25,10 @@ test "no key is fetched for a descending sort of fewer than two" {
 }
 
 test "equal keys aren't turned round" {
-  expect descending(keys_of(3, n => ["fig", "pear", "fig"][n])).order == [1, 0, 2]
+  keys = keys_of(3, n => ["fig", "pear", "fig"][n])
+  expect descending(keys).order == [1, 0, 2]
+  expect checked_page(keys, 0, 3, direction: :descending)
+    == Page { records: [1, 0, 2], ranks: [0, 1, 1], fetches: 3 }
 
   count = each(2, 64, 65, 1000)
   expect descending(keys_of(count, _ => "the same key")).order == List.filled_by(count, n => n)
