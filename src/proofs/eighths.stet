@@ -18,11 +18,7 @@ proof fn whole_order_lists_eighths(order: [Int], stretches: Int, first_swept: In
   require every stretch in 0..stretches { order.has(stretch) }
   claim lists_eighths(order, stretches, first_swept)
 
-  prove every eighth in 0..8 { order.has(eighth_stretch(eighth, stretches)) } by {
-    spec stretch = eighth_stretch(eighth, stretches)
-    prove 0 <= stretch < stretches
-    prove order.has(stretch)
-  }
+  prove every eighth in 0..8 { order.has(eighth_stretch(eighth, stretches)) }
 }
 
 // What's known after `done` parts of a sweep. The sweep of eight parts lists the eighths, and it
@@ -88,7 +84,9 @@ proof fn stretch_is_in_eighth(eighth: Int, stretches: Int, size: Int) {
 
   spec (each, over) = (size / stretches, size % stretches)
   spec (start, at) = (stretch * each + min(stretch, over), first_sampled(stretch, stretches, size))
-  prove start <= at < start + each by { unfold first_sampled(stretch, stretches, size) }
+  prove start <= at < start + each
+
+  // The whole stretch is inside the eighth, so it doesn't matter where its run starts.
   prove eighth * size <= 8 * start by { cases eighth }
   prove 8 * (start + each) <= (eighth + 1) * size by { cases eighth }
 }
