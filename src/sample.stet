@@ -78,8 +78,9 @@ fn Sample.add(edit self, position: Int, key: [u8], max_memory: Int) {
   @keys.push(key)
   @positions.push(position)
   if key.size > @longest[0] {
-    @longest[0] = key.size
-    @longest.sort()
+    at = @longest.partition_point(size => size < key.size) - 1
+    @longest.copy_items(1, 0, at)
+    @longest[at] = key.size
   }
 }
 
@@ -236,7 +237,7 @@ fn Sample.lengthen_runs<E>(
       invariant run > 0 or have_begun(@positions, group.size, stretches, finished)
       invariant run > 0 or position == start or @positions.has(start)
 
-      if @budgeted_memory() > max_memory and not is_needed {
+      if not is_needed and @budgeted_memory() > max_memory {
         proof if run == 0 {
           eighths_have_begun(@positions, group.size, stretches, order, first_swept, turn)
         }
