@@ -13,7 +13,7 @@ fn main() {
 }
 ```
 
-Your function gets a record's number and an empty list, and adds the whole key to the list. It should give the same bytes each time. If it fails, the sort stops with that failure. Keys compare as unsigned bytes, and a key is smaller than any longer one that starts with it. The smallest key comes first, unless you [ask for the largest](#largest-keys-first).
+Your function gets a record's number and an empty list, and adds the whole key to the list. It should give the same bytes each time. If it doesn't, that isn't reported, and the sort lists each record once, in no promised order. If it fails, the sort stops with that failure. Keys compare as unsigned bytes, and a key is smaller than any longer one that starts with it. The smallest key comes first, unless you [ask for the largest](#largest-keys-first).
 
 demo/main.stet sorts JSON records by a name and then a descending number, and shows how to write such a key. Build it with `stet build demo/main.stet -o tmp/demo`.
 
@@ -89,7 +89,7 @@ Keys compare as before, so Anna comes before Ann, and an empty key comes last. T
 A descending page counts its positions from the largest key, and skips, takes and adds ties along that order. A record's rank is the number of records whose keys are larger. Descending takes no more memory, and fetches no record more often than an ascending `sort` would.
 
 ## How it works
-1. **Sample.** It fetches one key in 128, and at least 16, and picks the prefixes that neighboring keys share. If the keys fall in many small clusters, as files do in folders, the sample grows to as many as one in four. If one prefix is enough, as for random keys, it keeps just that. The sample is spread over all the records, however many there are and however long their keys. If its keys outrun their share of its memory, it takes the rest in sweeps, each finer than the last, so it's just thinner when memory is short. Up to 15 keys that are far longer than the rest are held besides its budget, so an odd huge value doesn't thin it. It may still miss small clusters, or be misled, which costs fetches but never changes the result.
+1. **Sample.** It fetches one key in 128, and at least 16, and picks the prefixes that neighboring keys share. There may be many, each common to some of the keys. If the keys fall in many small clusters, as files do in folders, the sample grows to as many as one in four. If one prefix is enough, as for random keys, it keeps just that. The sample is spread over all the records, however many there are and however long their keys. If its keys outrun their share of its memory, it takes the rest in sweeps, each finer than the last, so it's just thinner when memory is short. Up to 15 keys that are far longer than the rest are held besides its budget, so an odd huge value doesn't thin it. It may still miss small clusters, or be misled, which costs fetches but never changes the result.
 2. **Abbreviate.** For each record it keeps the place where the key parts from those prefixes, the next eight bytes, and the record's number. Records are fetched in the order that they're stored, and the sampled ones aren't fetched a second time.
 3. **Sort the words,** by radix in place, and then by a vector sort.
 4. **Refine.** Each group that's still tied goes through the same round, unless its keys ended within the word and so are equal. A group of up to 64 is fetched once and compared whole.
