@@ -1,4 +1,4 @@
-import abbrevsort
+import abbrevsort { Sorted }
 import random
 import ./helpers { checked_sort, fetched_records, keys_of }
 
@@ -33,13 +33,23 @@ test "the same keys are always fetched in the same order" {
   expect fetched_records(keys) == first
 }
 
-test "keys that each appear twice take at most two fetches each" {
-  sorted = abbrevsort.sort(100_000, (record, edit key) => {
-    tail = u64(record / 2) *% 0x9e37_79b9_7f4a_7c15
-    key.put_be64(tail)
-    key.put_be64(tail)
+// Sorts 100,000 keys of 16 bytes, whose copies are stored together.
+fn sort_copies(copies: Int) -> Sorted {
+  abbrevsort.sort(100_000, (record, edit key) => {
+    half = u64(record / copies) *% 0x9e37_79b9_7f4a_7c15
+    key.put_be64(half)
+    key.put_be64(half)
   })
+}
 
+test "keys that each appear twice take at most two fetches each" {
+  sorted = sort_copies(2)
   expect sorted.order[..4] == [0, 1, 57314, 57315] and sorted.order.last() == 92737
   expect sorted.fetches <= 200_000
+}
+
+test "keys with enough copies for the sample to find are fetched once" {
+  sorted = sort_copies(300)
+  expect sorted.order[..4] == [0, 1, 2, 3] and sorted.order.last() == 43499
+  expect sorted.fetches == 100_000
 }

@@ -1,6 +1,6 @@
 import abbrevsort { Direction }
 import random
-import ./helpers { checked_sort, keys_of }
+import ./helpers { checked_sort, expect_refused, keys_of, unskippable_keys }
 
 test "equal keys stay in order, and a key comes before its extensions" {
   names = ["pear", "fig", "", "fig\0", "pear", "fig", "é"]
@@ -12,6 +12,14 @@ test "equal keys stay in order, and a key comes before its extensions" {
 test "no key is fetched when there's nothing to compare" {
   expect checked_sort([]) == []
   expect checked_sort(keys_of(1, _ => "only")) == [0]
+}
+
+test "a count that's negative or too large is refused, and no key is fetched" {
+  count = each(-1, (1 << 40) + 1)
+  expect_refused(() => {
+    // A fetch would end the sort with a failure, before it could panic.
+    _ = abbrevsort.sort(count, (record, edit _key) => fail Unreadable { record }) catch _ {}
+  })
 }
 
 test "any keys are sorted as a stable sort would" (keys: List<List<u8>>) {
@@ -35,20 +43,29 @@ test "a fetch may wait" {
 
 data Unreadable { record: Int }
 
-test "a failed fetch stops the sort" {
-  failing_call = each(1, 10, 100, 200)
+fn expect_sort_stops_at(failing_call: Int, keys: [List<u8>], direction: Direction) {
   var calls = 0, last_record = 0
-  _ = abbrevsort.sort(200, (record, edit key) => {
+  _ = abbrevsort.sort(keys.size, (record, edit key) => {
     calls += 1
     last_record = record
     if calls == failing_call { fail Unreadable { record } }
-    key.extend("{record % 2}-the-same-filler-{record}")
-  }, each(Direction.all)) catch e {
+    key.extend(keys[record])
+  }, direction) catch e {
     expect e.record == last_record and calls == failing_call
     return
   }
 
   expect false
+}
+
+test "a failed fetch stops the sort" {
+  keys = keys_of(200, n => "{n % 2}-the-same-filler-{n}")
+  expect_sort_stops_at(each(1, 10, 100, 200), keys, each(Direction.all))
+}
+
+test "a failed fetch stops the sort once abbreviation is abandoned" {
+  // Three rounds take 210 fetches, and the merge's two passes take 70 each.
+  expect_sort_stops_at(each(211, 300, 350), unskippable_keys(), each(Direction.all))
 }
 
 test "keys that change between fetches still give each record once" (seed: u32) {

@@ -1,8 +1,6 @@
 import abbrevsort { Direction, Page }
 import random
-import sim
-import tasks
-import ./helpers { checked_page, keys_of }
+import ./helpers { checked_page, expect_refused, keys_of, unskippable_keys }
 
 const fruit: List<Text> = ["pear", "fig", "apple", "fig", "pear", "fig", "kiwi"]
 const largest = Int.max_value()
@@ -37,6 +35,24 @@ test "descending ties are in record order, and grow a page at its end" {
   expect fruit_page(0, 1, direction: :descending) == Page { records: [0], ranks: [0], fetches: 7 }
   expect fruit_page(4, 1, with_ties: true, direction: :descending)
     == Page { records: [3, 5], ranks: [3, 3], fetches: 7 }
+}
+
+test "a descending page of many short keys starts amid one pair, and ties finish the next" {
+  page = abbrevsort.sort_page(
+    100_000,
+    (record, edit key) => { key.put_be64(u64(record / 2) *% 0x9e37_79b9_7f4a_7c15) },
+    skip: 1,
+    limit: 2,
+    with_ties: true,
+    direction: :descending,
+  )
+
+  expect page == Page { records: [92_737, 35_422, 35_423], ranks: [0, 2, 2], fetches: 100_000 }
+}
+
+test "a descending page goes from one key to the next where abbreviation is abandoned" {
+  expect checked_page(unskippable_keys(), 33, 4, direction: :descending)
+    == Page { records: [67, 69, 0, 2], ranks: [0, 0, 35, 35], fetches: 350 }
 }
 
 test "every page of a few keys is right" {
@@ -79,17 +95,11 @@ test "nothing is fetched for a page of fewer than two records" {
 }
 
 test "a negative number is refused" {
-  sim.allow_panics(1)
   (count, skip, limit) = each((-1, 0, 1), (3, -1, 1), (3, -1, 0), (3, 0, -1), (0, 0, -1))
   direction = each(Direction.all)
-  _ = tasks.isolated(
-    () => abbrevsort.sort_page(count, (_, edit _key) => {}, skip, limit, false, direction)
-  ) catch tasks.StopReport(report) {
-    expect report.reason is :panic
-    return
-  }
-
-  expect false
+  expect_refused(() => {
+    _ = abbrevsort.sort_page(count, (_, edit _key) => {}, skip, limit, false, direction)
+  })
 }
 
 test "only the ties that reach the page are fetched again" {

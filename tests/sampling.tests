@@ -48,6 +48,17 @@ test "a sample that hides the prefix of the others only costs fetches" {
   for record, fetches in checked_sort(keys) { expect (fetches == 1) == sampled.has(record) }
 }
 
+test "the longest prefix that can be skipped costs no more fetches" {
+  prefix = List.filled(524_287, u8('p'))
+  sorted = abbrevsort.sort(70, (record, edit key) => {
+    key.extend(prefix)
+    key.put_be64(u64(record) *% 0x9e37_79b9_7f4a_7c15)
+  })
+
+  expect sorted.order[..4] == [0, 34, 68, 13] and sorted.order.last() == 55
+  expect sorted.fetches == 70
+}
+
 test "a prefix that's too long to skip is abandoned, and the order is still right" {
   prefix = List.filled(1 << 19, u8('p'))
   sorted = abbrevsort.sort(70, (record, edit key) => {
