@@ -4,10 +4,12 @@ part proofs/stretches, proofs/eighths
 import ./entries { Layout, Record }
 import ./fetcher { Fetcher, call_fetch, gave }
 import ./key_list { KeyList }
+import ./longest { Longest }
 import ./prefixes { Prefixes, bytes_per_prefix }
 import ./proofs/order { key_of }
 import ./survey { Survey }
 
+// A sample has at least this many keys, however short its memory.
 const min_sample_size = 16
 
 // A group is cut into stretches of about this many records, and a run of each is sampled. A larger
@@ -36,29 +38,20 @@ const max_stretches = max_sample_memory / bytes_per_key
 const min_room = 1 << 10
 
 // `positions` says where each key's record is in its group. `room` is how many bytes of keys fit
-// their buffer. `longest` has the sizes of the longest keys, least first.
+// their buffer.
 pub type Sample {
   pub readonly keys: KeyList,
   pub readonly positions: List<Int>,
   room: Int = 0,
-  longest: [Int; min_sample_size] = [0; min_sample_size],
+  longest: Longest = Longest(),
 }
 
 fn Sample.memory(self) -> Int { @keys.byte_count() + @keys.count() * bytes_per_key }
 
-// Returns the sizes of the keys that are much longer than the 16th longest. An odd huge value
-// mustn't thin the sample, so these keys and their prefixes are held besides the budget. There are
-// at most 15, which keeps them within the 65 whole keys that a sort may hold.
-fn Sample.outsized(self) -> [Int] {
-  @longest[@longest.partition_point(size => size <= 2 * @longest[0] + bytes_per_key)..]
-}
+// The budget counts an outsized key as an ordinary one, which it stands for as a sample grows.
+fn Sample.budgeted_memory(self) -> Int { @memory() - @longest.excess_bytes() }
 
-// An outsized key counts as the 16th longest, since it stands for ordinary ones as a sample grows.
-fn Sample.unbudgeted_bytes(self) -> Int { @outsized().sum(size => size - @longest[0]) }
-
-fn Sample.budgeted_bytes(self) -> Int { @keys.byte_count() - @unbudgeted_bytes() }
-
-fn Sample.budgeted_memory(self) -> Int { @memory() - @unbudgeted_bytes() }
+fn Sample.budgeted_bytes(self) -> Int { @keys.byte_count() - @longest.excess_bytes() }
 
 fn Sample.reserve(edit self, keys: Int, bytes: Int) {
   @keys.reserve(keys, bytes)
@@ -66,22 +59,20 @@ fn Sample.reserve(edit self, keys: Int, bytes: Int) {
   @room = max(@room, @keys.byte_count() + bytes)
 }
 
-fn Sample.add(edit self, position: Int, key: [u8], max_memory: Int) {
-  claim @keys.keys == old @keys.keys + [key], @positions == old @positions + [position]
+// Makes room for one more key. The buffer doubles, as it would by itself, but not past the budget.
+fn Sample.make_room(edit self, key_size: Int, max_memory: Int) {
+  if @keys.byte_count() + key_size <= @room { return }
 
-  // The buffer doubles, as it would by itself, but not past the budget.
-  if @keys.byte_count() + key.size > @room {
-    more = min(@budgeted_bytes(), max_memory - @budgeted_memory())
-    @reserve(0, max(more, max(key.size, min_room)))
-  }
+  more = min(@budgeted_bytes(), max_memory - @budgeted_memory())
+  @reserve(0, max(more, max(key_size, min_room)))
+}
+
+fn Sample.add(edit self, position: Int, key: [u8]) {
+  claim @keys.keys == old @keys.keys + [key], @positions == old @positions + [position]
 
   @keys.push(key)
   @positions.push(position)
-  if key.size > @longest[0] {
-    at = @longest.partition_point(size => size < key.size) - 1
-    @longest.copy_items(1, 0, at)
-    @longest[at] = key.size
-  }
+  @longest.add(key.size)
 }
 
 // Returns a sample and its prefixes, which together take about `spare_bytes` at most, apart from
@@ -138,7 +129,7 @@ pub fn take_sample<E>(
     size = sample.keys.count()
     is_worth_growing = survey.lone_share() * F64(group.size) > sampling_cost(size) * F64(size)
     if next_run <= run or not is_worth_growing {
-      besides = sample.outsized().sum(bytes => bytes + bytes_per_prefix)
+      besides = sample.longest.outsized().sum(bytes => bytes + bytes_per_prefix)
       prefixes = survey.prefixes(sample.keys, group.size, layout, max_memory / 2 + besides)
       proof if group.size > 64 { eighths_are_sampled(sample.positions, group.size, stretches) }
       return (sample, prefixes)
@@ -252,7 +243,8 @@ fn Sample.lengthen_runs<E>(
         Progress { stretches, finished, stretch, taken: position - start, run, next_run },
         position,
       )
-      @add(position, key, max_memory)
+      @make_room(key.size, max_memory)
+      @add(position, key)
     }
   }
 
