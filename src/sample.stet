@@ -3,6 +3,7 @@ part proofs/stretches, proofs/eighths
 
 import ./entries { Layout, Record }
 import ./fetcher { Fetcher, call_fetch, gave }
+import ./held_keys { max_held }
 import ./key_list { KeyList }
 import ./longest { Longest }
 import ./prefixes { Prefixes, bytes_per_prefix }
@@ -37,13 +38,25 @@ const max_stretches = max_sample_memory / bytes_per_key
 // A sample's buffer grows by at least this many bytes.
 const min_room = 1 << 10
 
-// `positions` says where each key's record is in its group. `room` is how many bytes of keys fit
-// their buffer.
+// `positions` says where each key's record is in its group. `budget` is how much memory the sample
+// may take, and `room` is how many bytes of keys fit their buffer.
 pub type Sample {
   pub readonly keys: KeyList,
   pub readonly positions: List<Int>,
+  budget: Int,
   room: Int = 0,
   longest: Longest = Longest(),
+}
+
+// A prefix that neighbors share takes no more memory than either of its two keys. So the sample
+// gets two thirds of the spare bytes, which leaves half as much for its prefixes.
+fn Sample.new(spare_bytes: Int) -> Sample {
+  Sample { keys: KeyList(), positions: [], budget: min(spare_bytes / 3 * 2, max_sample_memory) }
+}
+
+// Returns that half, and room besides for a prefix of each outsized key.
+fn Sample.prefix_budget(self) -> Int {
+  @budget / 2 + @longest.outsized().sum(size => size + bytes_per_prefix)
 }
 
 fn Sample.memory(self) -> Int { @keys.byte_count() + @keys.count() * bytes_per_key }
@@ -59,11 +72,18 @@ fn Sample.reserve(edit self, keys: Int, bytes: Int) {
   @room = max(@room, @keys.byte_count() + bytes)
 }
 
+// Makes room for each run to go from `run` records to `next_run`. It allows an eighth more bytes
+// than the keys so far suggest, or slightly longer ones would have the whole buffer copied again.
+fn Sample.reserve_runs(edit self, stretches: Int, run: Int, next_run: Int) {
+  expected_bytes = @budgeted_bytes() / run * (next_run - run)
+  @reserve((next_run - run) * stretches, expected_bytes + expected_bytes / 8)
+}
+
 // Makes room for one more key. The buffer doubles, as it would by itself, but not past the budget.
-fn Sample.make_room(edit self, key_size: Int, max_memory: Int) {
+fn Sample.make_room(edit self, key_size: Int) {
   if @keys.byte_count() + key_size <= @room { return }
 
-  more = min(@budgeted_bytes(), max_memory - @budgeted_memory())
+  more = min(@budgeted_bytes(), @budget - @budgeted_memory())
   @reserve(0, max(more, max(key_size, min_room)))
 }
 
@@ -98,16 +118,15 @@ pub fn take_sample<E>(
   claim if succeeds { result.1.is_valid() and result.1.layout == layout }
 
   // No length of keys and no lack of memory keeps the sample from any eighth of the group. A group
-  // of up to 64 isn't sampled.
-  claim if succeeds and group.size > 64 {
+  // whose keys can all be held isn't sampled.
+  claim if succeeds and group.size > max_held {
     every eighth in 0..8 {
       any at in result.0.positions { 8 * at / group.size == eighth }
     }
   }
 
   stretches = stretch_count(group.size)
-  max_memory = min(spare_bytes / 3 * 2, max_sample_memory)
-  var sample = Sample { keys: KeyList(), positions: [] }, run = 0, next_run = 1
+  var sample = Sample(spare_bytes), run = 0, next_run = 1
   loop {
     invariant sample.is_from(group),
       every keys: List<List<u8>> {
@@ -119,25 +138,28 @@ pub fn take_sample<E>(
     invariant run < next_run <= max_run(stretches, group.size)
     invariant run == 0 or has_eighths(sample.positions, group.size, stretches)
 
-    sample.lengthen_runs(group, stretches, run, next_run, max_memory, edit fetcher, fetch)
+    sample.lengthen_runs(group, stretches, run, next_run, edit fetcher, fetch)
     survey = Survey(sample.keys)
     run = next_run
-    next_run = min(run * growth, max_run(stretches, group.size))
-    next_run = min(next_run, run * max_memory / sample.budgeted_memory())
+    affordable_run = run * sample.budget / sample.budgeted_memory()
+    next_run = min(min(run * growth, max_run(stretches, group.size)), affordable_run)
+    if next_run <= run or not sample.is_worth_growing(survey, group.size) {
+      prefixes = survey.prefixes(sample.keys, group.size, layout, sample.prefix_budget())
+      proof if group.size > max_held {
+        eighths_are_sampled(sample.positions, group.size, stretches)
+      }
 
-    // Doubling the sample would find about as many more records' clusters as lone keys have found.
-    size = sample.keys.count()
-    is_worth_growing = survey.lone_share() * F64(group.size) > sampling_cost(size) * F64(size)
-    if next_run <= run or not is_worth_growing {
-      besides = sample.longest.outsized().sum(bytes => bytes + bytes_per_prefix)
-      prefixes = survey.prefixes(sample.keys, group.size, layout, max_memory / 2 + besides)
-      proof if group.size > 64 { eighths_are_sampled(sample.positions, group.size, stretches) }
       return (sample, prefixes)
     }
 
-    more_keys = (next_run - run) * stretches
-    sample.reserve(more_keys, sample.budgeted_bytes() / run * (next_run - run) * 9 / 8)
+    sample.reserve_runs(stretches, run, next_run)
   }
+}
+
+// Doubling the sample would find about as many more records' clusters as lone keys have found.
+fn Sample.is_worth_growing(self, survey: Survey, group_size: Int) -> Bool {
+  size = @keys.count()
+  survey.lone_share() * F64(group_size) > sampling_cost(size) * F64(size)
 }
 
 // Takes each stretch's run from `run` records to `next_run`, until the memory runs out.
@@ -151,7 +173,6 @@ fn Sample.lengthen_runs<E>(
   stretches: Int,
   run: Int,
   next_run: Int,
-  max_memory: Int,
   edit fetcher: Fetcher,
   fetch: fn(Int, edit List<u8>) fails E,
 ) fails E {
@@ -199,7 +220,7 @@ fn Sample.lengthen_runs<E>(
     })
 
     spec finished = order[..turn]
-    if turn < first_swept and (@memory() - at_start) * stretches > (max_memory - at_start) * turn {
+    if turn < first_swept and (@memory() - at_start) * stretches > (@budget - at_start) * turn {
       first_swept = turn
       order = swept_order(stretches, first_swept)
     }
@@ -228,7 +249,7 @@ fn Sample.lengthen_runs<E>(
       invariant run > 0 or have_begun(@positions, group.size, stretches, finished)
       invariant run > 0 or position == start or @positions.has(start)
 
-      if not is_needed and @budgeted_memory() > max_memory {
+      if not is_needed and @budgeted_memory() > @budget {
         proof if run == 0 {
           eighths_have_begun(@positions, group.size, stretches, order, first_swept, turn)
         }
@@ -243,7 +264,7 @@ fn Sample.lengthen_runs<E>(
         Progress { stretches, finished, stretch, taken: position - start, run, next_run },
         position,
       )
-      @make_room(key.size, max_memory)
+      @make_room(key.size)
       @add(position, key)
     }
   }

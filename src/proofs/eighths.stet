@@ -73,7 +73,8 @@ proof fn eighths_are_sampled(positions: [Int], size: Int, stretches: Int) {
 }
 
 spec fn are_long_enough(stretches: Int, size: Int) -> Bool {
-  (stretches == min_sample_size and size > 64) or min_sample_size < stretches <= size / stretch_size
+  (stretches == min_sample_size and size > max_held)
+    or min_sample_size < stretches <= size / stretch_size
 }
 
 proof fn stretch_is_in_eighth(eighth: Int, stretches: Int, size: Int) {
