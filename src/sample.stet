@@ -162,11 +162,7 @@ fn Sample.is_worth_growing(self, survey: Survey, group_size: Int) -> Bool {
   survey.lone_share() * F64(group_size) > sampling_cost(size) * F64(size)
 }
 
-// Takes each stretch's run from `run` records to `next_run`, until the memory runs out.
-//
-// Records are cheapest to fetch in the order that they're stored, so it goes that way while the
-// stretches keep to their share of the memory. Once they don't, it may not reach the end, so the
-// rest are taken in sweeps. A new sample always takes the first 16 of those.
+// Takes each stretch's run from `run` records to `next_run`, until the sample is full.
 fn Sample.lengthen_runs<E>(
   edit self,
   group: [Int],
@@ -195,15 +191,11 @@ fn Sample.lengthen_runs<E>(
   claim if succeeds and run == 0 { has_eighths(@positions, group.size, stretches) }
 
   at_start = @memory()
-  var key = List<u8>(), order = List.filled_by(stretches, stretch => stretch)
-  var first_swept = stretches
-  proof whole_order_lists_eighths(order, stretches, first_swept)
+  var key = List<u8>(), route = Route(stretches)
   for turn in 0..stretches {
-    invariant is_order(order, stretches), every at in 0..first_swept { order.get(at) == at }
-    invariant first_swept == stretches or 0 <= first_swept < turn
-    invariant lists_eighths(order, stretches, first_swept)
+    invariant route.is_valid(stretches, turn)
     invariant (old @positions).is_prefix_of(@positions)
-    invariant run > 0 or have_begun(@positions, group.size, stretches, order[..turn])
+    invariant run > 0 or have_begun(@positions, group.size, stretches, route.order[..turn])
     invariant @is_from(group),
       every keys: List<List<u8>> {
         if gave(keys) and (old self).has_keys(keys, group) { @has_keys(keys, group) }
@@ -212,67 +204,131 @@ fn Sample.lengthen_runs<E>(
     invariant fetcher.since(old fetcher) == @positions.size - old @positions.size
     invariant is_within(@positions, group.size, Progress {
       stretches,
-      finished: order[..turn],
+      finished: route.order[..turn],
       stretch: 0,
       taken: run,
       run,
       next_run,
     })
 
-    spec finished = order[..turn]
-    if turn < first_swept and (@memory() - at_start) * stretches > (@budget - at_start) * turn {
-      first_swept = turn
-      order = swept_order(stretches, first_swept)
+    spec (had, finished) = (@positions, route.order[..turn])
+    if @may_run_short(at_start, turn, stretches) { route.sweep_from(turn) }
+    stretch = route.order[turn]
+    start = run_start(stretch, stretches, group.size)
+    may_stop = run > 0 or route.is_spread_by(turn)
+    end = @fetch_run(group, start + run, start + next_run, may_stop, edit key, edit fetcher, fetch)
+    proof run_is_new(
+      had,
+      group.size,
+      Progress { stretches, finished, stretch, taken: run, run, next_run },
+      start + run,
+      end,
+    )
+    proof if run == 0 {
+      have_still_begun(@positions, had, group.size, stretches, finished)
     }
 
-    prove order[..turn] == finished
-    stretch = order[turn]
-    is_needed = run == 0 and turn < first_swept + min_sample_size
-    start = run_start(stretch, stretches, group.size)
-    for position in start + run..start + next_run {
-      invariant @is_from(group),
-        every keys: List<List<u8>> {
-          if gave(keys) and (old self).has_keys(keys, group) { @has_keys(keys, group) }
-        }
-
-      invariant fetcher.since(old fetcher) == @positions.size - old @positions.size
-      invariant is_within(@positions, group.size, Progress {
-        stretches,
-        finished,
-        stretch,
-        taken: position - start,
-        run,
-        next_run,
-      })
-
-      invariant (old @positions).is_prefix_of(@positions)
-      invariant run > 0 or have_begun(@positions, group.size, stretches, finished)
-      invariant run > 0 or position == start or @positions.has(start)
-
-      if not is_needed and @budgeted_memory() > @budget {
-        proof if run == 0 {
-          eighths_have_begun(@positions, group.size, stretches, order, first_swept, turn)
-        }
-
-        return
+    prove route.order[..turn] == finished
+    if end < start + next_run {
+      proof if run == 0 {
+        eighths_have_begun(@positions, group.size, stretches, route, turn)
       }
 
-      fetcher.get(group[position], edit key, fetch)
-      proof next_is_new(
-        @positions,
-        group.size,
-        Progress { stretches, finished, stretch, taken: position - start, run, next_run },
-        position,
-      )
-      @make_room(key.size)
-      @add(position, key)
+      return
     }
+
+    prove run > 0 or @positions[had.size] == start
+    prove route.order[..turn + 1] == finished + [stretch]
   }
 
   proof if run == 0 {
-    eighths_have_begun(@positions, group.size, stretches, order, first_swept, stretches)
+    eighths_have_begun(@positions, group.size, stretches, route, stretches)
   }
 }
+
+// Whether the `done` stretches have taken more than their share of the memory that was left when
+// the sample had `at_start`.
+//
+// This counts outsized keys in full, though `is_full` doesn't. They may be the first of many long
+// keys, which would all come into the budget at once, when it's too late to sweep. Sweeping without
+// need only costs cache misses, while stopping without need would thin the sample.
+fn Sample.may_run_short(self, at_start: Int, done: Int, stretches: Int) -> Bool {
+  (@memory() - at_start) * stretches > (@budget - at_start) * done
+}
+
+fn Sample.is_full(self) -> Bool { @budgeted_memory() > @budget }
+
+// Adds the keys at the positions from `start` to `end`, and returns how far it got. If `may_stop`,
+// it stops once the sample is full.
+fn Sample.fetch_run<E>(
+  edit self,
+  group: [Int],
+  start: Int,
+  end: Int,
+  may_stop: Bool,
+  edit key: List<u8>,
+  edit fetcher: Fetcher,
+  fetch: fn(Int, edit List<u8>) fails E,
+) -> Int fails E {
+  proved require @is_from(group), start <= end
+  claim before call_fetch(asked, _, _) { group.has(asked) }
+  claim if succeeds { fetcher.has_counted(old fetcher) and @is_from(group) }
+  claim if succeeds {
+    every keys: List<List<u8>> {
+      if gave(keys) and (old self).has_keys(keys, group) { @has_keys(keys, group) }
+    }
+  }
+
+  claim if succeeds { start <= result <= end and (may_stop or result == end) }
+  claim if succeeds { fetcher.since(old fetcher) == result - start }
+  claim if succeeds { @positions == old @positions + range_list(start, result) }
+
+  for position in start..end {
+    invariant @is_from(group),
+      every keys: List<List<u8>> {
+        if gave(keys) and (old self).has_keys(keys, group) { @has_keys(keys, group) }
+      }
+
+    invariant fetcher.since(old fetcher) == position - start
+    invariant @positions == old @positions + range_list(start, position)
+
+    if may_stop and @is_full() { return position }
+    fetcher.get(group[position], edit key, fetch)
+    @make_room(key.size)
+    @add(position, key)
+  }
+
+  end
+}
+
+// The order in which the stretches take their turns. Records are cheapest to fetch in the order
+// that they're stored, so a route starts that way. If the memory may not last to the end, it takes
+// the rest in sweeps, from the turn `first_swept` on.
+type Route { order: List<Int>, first_swept: Int }
+
+fn Route.new(stretches: Int) -> Route {
+  proved require stretches >= min_sample_size
+  claim result.is_valid(stretches, 0)
+
+  order = List.filled_by(stretches, stretch => stretch)
+  proof whole_order_lists_eighths(order, stretches, stretches)
+  Route { order, first_swept: stretches }
+}
+
+// Starts to sweep at this turn, unless it already has.
+fn Route.sweep_from(edit self, turn: Int) {
+  proved require @is_valid(@order.size, turn), 0 <= turn < @order.size
+  claim @is_valid(old @order.size, turn), @order[..turn] == (old @order)[..turn]
+
+  if turn < @first_swept {
+    @order = swept_order(@order.size, turn)
+    @first_swept = turn
+  }
+}
+
+// Whether the sweeps before this turn are enough for the smallest sample. A new sample has to get
+// that far, or it might miss the later records altogether.
+fn Route.is_spread_by(self, turn: Int) -> Bool { turn >= @first_swept + min_sample_size }
 
 // Lists the stretches before `first` in order, and the rest in sweeps over the whole group. Each
 // sweep falls halfway between those before it, so the list is spread out wherever it's cut off.
@@ -337,4 +393,13 @@ pub spec fn Sample.is_from(self, group: [Int]) -> Bool {
 pub spec fn Sample.has_keys(self, keys: [List<u8>], group: [Int]) -> Bool {
   @is_from(group)
     and every i in 0..@positions.size { @keys.keys[i] == key_of(keys, group[@positions[i]]) }
+}
+
+// Whether a route is right at the start of a turn.
+spec fn Route.is_valid(self, stretches: Int, turn: Int) -> Bool {
+  stretches >= min_sample_size
+    and is_order(@order, stretches)
+    and lists_eighths(@order, stretches, @first_swept)
+    and (@first_swept == stretches or 0 <= @first_swept <= turn)
+    and every at in 0..@first_swept { @order.get(at) == at }
 }

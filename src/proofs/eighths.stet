@@ -39,23 +39,28 @@ spec fn have_begun(positions: [Int], size: Int, stretches: Int, finished: [Int])
   every stretch in finished { has_begun(positions, size, stretches, stretch) }
 }
 
+proof fn have_still_begun(
+  positions: [Int],
+  had: [Int],
+  size: Int,
+  stretches: Int,
+  finished: [Int],
+) {
+  require have_begun(had, size, stretches, finished), had.is_prefix_of(positions)
+  claim have_begun(positions, size, stretches, finished)
+}
+
 spec fn has_eighths(positions: [Int], size: Int, stretches: Int) -> Bool {
   every eighth in 0..8 {
     has_begun(positions, size, stretches, eighth_stretch(eighth, stretches))
   }
 }
 
-proof fn eighths_have_begun(
-  positions: [Int],
-  size: Int,
-  stretches: Int,
-  order: [Int],
-  first_swept: Int,
-  turn: Int,
-) {
-  require 0 <= turn <= order.size, turn >= min(first_swept + min_sample_size, order.size)
-  require lists_eighths(order, stretches, first_swept),
-    have_begun(positions, size, stretches, order[..turn])
+proof fn eighths_have_begun(positions: [Int], size: Int, stretches: Int, route: Route, turn: Int) {
+  require 0 <= turn <= route.order.size
+  require turn >= min(route.first_swept + min_sample_size, route.order.size)
+  require lists_eighths(route.order, stretches, route.first_swept),
+    have_begun(positions, size, stretches, route.order[..turn])
   claim has_eighths(positions, size, stretches)
 }
 

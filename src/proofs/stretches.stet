@@ -96,3 +96,22 @@ proof fn next_is_new(positions: [Int], size: Int, done: Progress, next: Int) {
     }
   }
 }
+
+// None of a stretch's next positions, from `start` to `end`, has been sampled yet.
+proof fn run_is_new(positions: [Int], size: Int, done: Progress, start: Int, end: Int) {
+  require is_within(positions, size, done), 0 <= done.stretch < done.stretches
+  require not done.finished.has(done.stretch)
+  require start == first_sampled(done.stretch, done.stretches, size) + done.taken
+  require 0 <= end - start <= done.next_run - done.taken
+  decreases end - start
+
+  spec taken = done.taken + end - start
+  claim is_within(positions + range_list(start, end), size, Progress { ..done, taken })
+
+  if start < end {
+    spec before = positions + range_list(start, end - 1)
+    run_is_new(positions, size, done, start, end - 1)
+    next_is_new(before, size, Progress { ..done, taken: taken - 1 }, end - 1)
+    prove positions + range_list(start, end) == before + [end - 1]
+  }
+}
