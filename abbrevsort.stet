@@ -10,7 +10,7 @@ import ./src/goal { Goal }
 import ./src/proofs/levels { log8 }
 import ./src/proofs/lists
 import ./src/proofs/order { could_be_repeats, key_of }
-import ./src/proofs/ranks { are_ranked_in }
+import ./src/proofs/ranks { are_ranked_up_to }
 import ./src/sorter
 
 // A record's number is stored in 40 bits. Sorting this many would take 16 TiB of memory.
@@ -48,7 +48,7 @@ pub fn sort<E>(
 
   // The rounds always ascend, so that both directions sample and fetch the same keys. Turning the
   // order round afterward needs to know which keys are equal, as a page of it all does.
-  goal: Goal = if direction is :descending { :page(0, count) } else { :order }
+  goal: Goal = if direction is :descending { :ranked(0, count) } else { :order }
   var counter = Fetcher()
   var (order, repeats) = sorter.sorted_records(count, goal, edit counter, fetch)
   if direction is :descending { sorter.turn_round(edit order, edit repeats) }
@@ -100,9 +100,9 @@ pub fn sort_page<E>(
 
   cut = skip + min(limit, count - skip)
   goal: Goal = if direction is :descending {
-    :page(count - cut, count - skip)
+    :ranked(count - cut, count - skip)
   } else {
-    :page(skip, cut)
+    :ranked(skip, cut)
   }
 
   var counter = Fetcher()

@@ -1,22 +1,22 @@
 // Says which positions a sort has to settle.
 import ./proofs/order { are_in_order_up_to, could_be_repeats }
-import ./proofs/ranks { are_ranked_in }
+import ./proofs/ranks { are_ranked_up_to }
 
-// What the caller wants of a group: its whole order, or just the page between two positions. Those
-// count from the group's start, so either may be outside it.
+// What's wanted of a group: just its whole order, or its records ranked between two positions.
+// Those count from the group's start, so either may be outside it.
 //
-// A page also needs each position's repeats: how many of the records before it have the same key,
-// or are in the same tie if that's outside the page. They're left in the scratch list, so they take
-// no more memory.
-pub type Goal = order | page(Int, Int)
+// Ranking needs each position's repeats: how many of the records before it have the same key, or
+// are in the same tie if that isn't wanted. They're left in the scratch list, so they take no more
+// memory.
+pub type Goal = order | ranked(Int, Int)
 
-pub fn Goal.is_page(self) -> Bool { self is not :order }
+pub fn Goal.needs_repeats(self) -> Bool { self is not :order }
 
 // Whether any of the positions from `start` to `end` is wanted.
 pub fn Goal.needs(self, start: Int, end: Int) -> Bool {
   match self {
     :order => true
-    :page(page_start, page_end) => start < page_end and page_start < end
+    :ranked(goal_start, goal_end) => start < goal_end and goal_start < end
   }
 }
 
@@ -24,13 +24,13 @@ pub fn Goal.needs(self, start: Int, end: Int) -> Bool {
 pub fn Goal.from(self, start: Int) -> Goal {
   match self {
     :order => :order
-    :page(page_start, page_end) => :page(page_start - start, page_end - start)
+    :ranked(goal_start, goal_end) => :ranked(goal_start - start, goal_end - start)
   }
 }
 
 // The claims are written in terms of these definitions, which are never compiled.
 
-// Whether the records are as sorted as the goal needs, and a page has its repeats.
+// Whether the records are as sorted as the goal needs, and have any repeats that it needs.
 pub spec fn Goal.is_met(self, keys: [List<u8>], records: [Int], repeats: [Int]) -> Bool {
   @is_met_up_to(keys, records, repeats, records.size)
 }
@@ -47,11 +47,12 @@ pub spec fn Goal.is_met_up_to(
 
   match self {
     :order => are_in_order_up_to(keys, records, count)
-    :page(start, end) => are_ranked_in(:ascending, keys, records, repeats, start, end, count)
+    :ranked(start, end) => are_ranked_up_to(:ascending, keys, records, repeats, start, end, count)
   }
 }
 
-// Whether a page's first `count` repeats are possible. That doesn't depend on the keys.
+// Whether the first `count` repeats are possible, if they're needed. That doesn't depend on the
+// keys.
 pub spec fn Goal.has_repeats(self, repeats: [Int], count: Int) -> Bool {
   opaque
 
@@ -62,7 +63,7 @@ pub spec fn Goal.has_repeats(self, repeats: [Int], count: Int) -> Bool {
 pub spec fn Goal.is_part_of(self, whole: Goal, start: Int) -> Bool {
   match whole {
     :order => self is :order
-    :page(page_start, page_end) =>
-      self is :page(a, b) and a + start == page_start and b + start == page_end
+    :ranked(goal_start, goal_end) =>
+      self is :ranked(a, b) and a + start == goal_start and b + start == goal_end
   }
 }

@@ -22,13 +22,13 @@ pub fn HeldKeys.new() -> HeldKeys {
   HeldKeys { keys: [List<u8>(); max_held], fetched: [], ranking: [] }
 }
 
-// Fetches a record's key into a slot that isn't in use, and ranks it. If `compares`, it returns
-// whether that's the key that the slot last had, so that the caller needn't keep a copy.
+// Fetches a record's key into a slot that isn't in use, and ranks it. If `needs_repeats`, it
+// returns whether that's the key that the slot last had, so that the caller needn't keep a copy.
 internal fn HeldKeys.hold<E>(
   edit self,
   slot: Slot,
   record: Record,
-  compares: Bool,
+  needs_repeats: Bool,
   edit fetcher: Fetcher,
   fetch: fn(Int, edit List<u8>) fails E,
 ) -> Bool fails E {
@@ -52,12 +52,12 @@ internal fn HeldKeys.hold<E>(
   }
 
   spec last_key = (old self).key(slot)
-  claim if succeeds and compares {
+  claim if succeeds and needs_repeats {
     @has_key(last_key) == (result or (old self).has_key(last_key))
   }
 
   fetcher.get(record, edit @fetched, fetch)
-  is_same = compares and @fetched == @keys[slot]
+  is_same = needs_repeats and @fetched == @keys[slot]
   copy_exactly(@fetched, edit @keys[slot])
   @rank(slot)
   is_same

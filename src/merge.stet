@@ -10,12 +10,12 @@ import ./proofs/order {
   are_in_order, are_repeats, are_rising, could_be_repeats, is_repeat_at, key_of, precedes,
 }
 
-// Sorts a group of records by their keys. If `counts_repeats`, it leaves a number in `scratch` for
+// Sorts a group of records by their keys. If `needs_repeats`, it leaves a number in `scratch` for
 // each position, which is how many of the records before it have the same key.
 pub fn sort<E>(
   edit group: [Int],
   edit scratch: [Int],
-  counts_repeats: Bool,
+  needs_repeats: Bool,
   edit held: HeldKeys,
   edit fetcher: Fetcher,
   fetch: fn(Int, edit List<u8>) fails E,
@@ -33,7 +33,7 @@ pub fn sort<E>(
   claim if succeeds and are_rising(old group) {
     every keys: List<List<u8>> {
       if gave(keys) {
-        are_in_order(keys, group) and (are_repeats(keys, group, scratch) or not counts_repeats)
+        are_in_order(keys, group) and (are_repeats(keys, group, scratch) or not needs_repeats)
       }
     }
   }
@@ -61,7 +61,7 @@ pub fn sort<E>(
 
   // Only the last pass sees all the records that have one key.
   proof pass_is_needed(run_size, group.size)
-  merge_runs(edit group, run_size, edit scratch, counts_repeats, edit held, edit fetcher, fetch)
+  merge_runs(edit group, run_size, edit scratch, needs_repeats, edit held, edit fetcher, fetch)
 }
 
 fn merge_pass<E>(
@@ -105,7 +105,7 @@ fn merge_pass<E>(
       edit group[start..end],
       run_size,
       edit scratch[start..end],
-      counts_repeats: false,
+      needs_repeats: false,
       edit held,
       edit fetcher,
       fetch,
@@ -138,7 +138,7 @@ fn merge_runs<E>(
   edit runs: [Int],
   run_size: Int,
   edit scratch: [Int],
-  counts_repeats: Bool,
+  needs_repeats: Bool,
   edit held: HeldKeys,
   edit fetcher: Fetcher,
   fetch: fn(Int, edit List<u8>) fails E,
@@ -154,12 +154,12 @@ fn merge_runs<E>(
   claim if succeeds {
     every keys: List<List<u8>> {
       if gave(keys) and has_runs(keys, old runs, run_size) {
-        are_in_order(keys, runs) and (are_repeats(keys, runs, scratch) or not counts_repeats)
+        are_in_order(keys, runs) and (are_repeats(keys, runs, scratch) or not needs_repeats)
       }
     }
   }
 
-  merge_marked(runs, run_size, edit scratch, counts_repeats, edit held, edit fetcher, fetch)
+  merge_marked(runs, run_size, edit scratch, needs_repeats, edit held, edit fetcher, fetch)
   take_marks(edit scratch, edit runs)
 }
 
@@ -195,13 +195,13 @@ fn with_mark(record: Int, is_repeat: Bool) -> Int {
 fn record_of(merged: Int) -> Int { merged.floor_div(2) }
 fn is_marked(merged: Int) -> Bool { merged.floor_mod(2) == 1 }
 
-// If `marks_repeats`, it marks each record whose key equals the one before it. Each run uses the
+// If `needs_repeats`, it marks each record whose key equals the one before it. Each run uses the
 // slot of its own number, so the earlier run wins a tie.
 fn merge_marked<E>(
   runs: [Int],
   run_size: Int,
   edit merged: [Int],
-  marks_repeats: Bool,
+  needs_repeats: Bool,
   edit held: HeldKeys,
   edit fetcher: Fetcher,
   fetch: fn(Int, edit List<u8>) fails E,
@@ -219,7 +219,7 @@ fn merge_marked<E>(
     every keys: List<List<u8>> {
       if gave(keys) and has_runs(keys, runs, run_size) {
         are_in_order(keys, unmarked(merged))
-          and (are_marked(keys, unmarked(merged), merged) or not marks_repeats)
+          and (are_marked(keys, unmarked(merged), merged) or not needs_repeats)
       }
     }
   }
@@ -233,19 +233,19 @@ fn merge_marked<E>(
       invariant every i in 0..at {
         held.ranking[i] < runs.size
           and without_mark(merged[i]) == runs[held.ranking[i]]
-          and has_mark(merged[i]) == (marks_repeats and held.is_repeat(i))
+          and has_mark(merged[i]) == (needs_repeats and held.is_repeat(i))
       }
 
-      merged[at] = with_mark(runs[run], marks_repeats and held.is_repeat(at))
+      merged[at] = with_mark(runs[run], needs_repeats and held.is_repeat(at))
     }
 
     prove every keys: List<List<u8>> {
       if gave(keys) and has_runs(keys, runs, run_size) {
         are_in_order(keys, unmarked(merged))
-          and (are_marked(keys, unmarked(merged), merged) or not marks_repeats)
+          and (are_marked(keys, unmarked(merged), merged) or not needs_repeats)
       }
     } by {
-      ranking_is_merged(keys, runs, held, merged, marks_repeats)
+      ranking_is_merged(keys, runs, held, merged, needs_repeats)
     }
 
     proof lists.gathered(unmarked(merged), runs, held.ranking.map(run => Int(run)))
@@ -269,18 +269,18 @@ fn merge_marked<E>(
       if gave(keys) and has_runs(keys, runs, run_size) {
         holds_heads(keys, runs, heads, held)
           and is_merged_so_far(keys, order, runs, run_size, heads)
-          and (is_marked_so_far(keys, order, merged, held, is_repeat) or not marks_repeats)
+          and (is_marked_so_far(keys, order, merged, held, is_repeat) or not needs_repeats)
       }
     }
 
     spec (were_heads, was_held, was, was_repeat) = (heads, held, merged, is_repeat)
-    is_held_twice = marks_repeats and held.is_repeat(1)
+    is_held_twice = needs_repeats and held.is_repeat(1)
     run = held.release_least() else panic("a run has records left until all are merged")
     merged[at] = with_mark(runs[heads[run]], is_repeat)
     heads[run] += 1
     run_end = min((Int(run) + 1) * run_size, runs.size)
     is_next_in_run =
-      heads[run] < run_end and held.hold(run, runs[heads[run]], marks_repeats, edit fetcher, fetch)
+      heads[run] < run_end and held.hold(run, runs[heads[run]], needs_repeats, edit fetcher, fetch)
 
     // If any record that's left has this key, it heads another run or is next in this one.
     is_repeat = is_held_twice or is_next_in_run
@@ -292,11 +292,11 @@ fn merge_marked<E>(
         holds_heads(keys, runs, heads, held)
           and is_merged_so_far(keys, order + [record], runs, run_size, heads)
           and (is_marked_so_far(keys, order + [record], merged, held, is_repeat)
-            or not marks_repeats)
+            or not needs_repeats)
       }
     } by {
       least_is_next(keys, runs, run_size, were_heads, was_held, sources, order)
-      if marks_repeats {
+      if needs_repeats {
         mark_added(keys, order, record, was, merged, was_held, held, was_repeat, is_repeat)
       }
     }

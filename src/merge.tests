@@ -1,18 +1,18 @@
 import random
 
 // Returns each record's fetches. The keys repeat, so that a merge has ties to keep in order.
-fn checked_merge(count: Int, counts_repeats: Bool = false, copies: Int = 3) -> List<Int> {
+fn checked_merge(count: Int, needs_repeats: Bool = false, copies: Int = 3) -> List<Int> {
   var rng = random.new(count)
   keys = List.filled_by(count, _ => "{rng.below(count / copies + 1)}")
   var group = List.filled_by(count, record => record)
   var scratch = copy group, held = HeldKeys(), fetcher = Fetcher(), fetches = List.filled(count, 0)
-  sort(edit group, edit scratch, counts_repeats, edit held, edit fetcher, (record, edit key) => {
+  sort(edit group, edit scratch, needs_repeats, edit held, edit fetcher, (record, edit key) => {
     fetches[record] += 1
     key.extend(keys[record])
   })
 
   expect group == keys.sorted_indexes((a, b) => a < b)
-  if counts_repeats {
+  if needs_repeats {
     var seen = Map<Text, Int>()
     for at, record in group {
       expect scratch[at] == (seen.get(keys[record]) else 0)
@@ -34,5 +34,5 @@ test "a last run with nothing to merge with isn't fetched" {
 
 test "repeats are counted within runs and across them, and take no fetches" {
   (count, copies) = (each(1, 2, 64, 65, 129, 4096, 4097), each(1, 40, 5000))
-  expect checked_merge(count, counts_repeats: true, copies) == checked_merge(count, false, copies)
+  expect checked_merge(count, needs_repeats: true, copies) == checked_merge(count, false, copies)
 }

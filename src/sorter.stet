@@ -1,5 +1,5 @@
 // Sorts in rounds. A round abbreviates a group's keys and sorts the abbreviations. Each set of
-// records that's still tied then becomes a group of its own, unless it's outside the page.
+// records that's still tied then becomes a group of its own, unless the goal doesn't need it.
 part proofs/goals, proofs/rounds
 
 import ./abbreviate { Plan, is_entry }
@@ -15,7 +15,7 @@ import ./proofs/lists
 import ./proofs/order {
   are_in_order, are_in_order_up_to, are_repeats, are_rising, could_be_repeats, key_of, precedes,
 }
-import ./proofs/ranks { are_ranked_in, repeats_give_ranks, part_ranked }
+import ./proofs/ranks { are_ranked_up_to, repeats_give_ranks, part_ranked }
 import ./proofs/turns { are_turned_up_to, is_reversed_from, run_turned }
 import ./radix { RadixSorter, are_sorted_up_to }
 
@@ -35,7 +35,7 @@ const first_spare_bytes = 18
 type Sorter { layout: Layout, held: HeldKeys, radix: RadixSorter }
 
 // Returns the records' numbers, in the order of their keys as far as the goal needs, and then the
-// scratch list, which has a page's repeats.
+// scratch list, which has any repeats that it needs.
 pub fn sorted_records<E>(
   count: Size,
   goal: Goal,
@@ -102,7 +102,7 @@ fn Sorter.sort<E>(
 
   // A group whose keys can all be held is merged too, since one fetch of each then settles it.
   if group.size <= max_held or poor_rounds >= max_poor_rounds {
-    merge.sort(edit group, edit scratch, goal.is_page(), edit @held, edit fetcher, fetch)
+    merge.sort(edit group, edit scratch, goal.needs_repeats(), edit @held, edit fetcher, fetch)
     prove every keys: List<List<u8>> {
       if gave(keys) { goal.is_met(keys, group, scratch) }
     } by {
@@ -213,7 +213,7 @@ fn Sorter.run_round<E>(
         )
       }
     } else {
-      if goal.is_page() { count_up(edit scratch[start..end]) }
+      if goal.needs_repeats() { count_up(edit scratch[start..end]) }
       prove every keys: List<List<u8>> {
         if gave(keys) and planned.has_keys(keys) {
           is_met_from(goal, keys, group[start..end], scratch[start..end], start)

@@ -6,7 +6,7 @@ proof fn merge_meets_goal(goal: Goal, keys: [List<u8>], records: [Int], repeats:
   require goal is :order or are_repeats(keys, records, repeats)
   claim goal.is_met(keys, records, repeats)
 
-  if goal is :page(start, end) { repeats_give_ranks(keys, records, repeats, start, end) }
+  if goal is :ranked(start, end) { repeats_give_ranks(keys, records, repeats, start, end) }
 }
 
 // Whether a tie that begins at `start` is as sorted as its group's goal needs.
@@ -15,14 +15,14 @@ spec fn is_met_from(goal: Goal, keys: [List<u8>], tie: [Int], repeats: [Int], st
 
   match goal {
     :order => are_in_order(keys, tie)
-    :page(page_start, page_end) => could_be_repeats(repeats, tie.size)
-      and are_ranked_in(
+    :ranked(goal_start, goal_end) => could_be_repeats(repeats, tie.size)
+      and are_ranked_up_to(
         :ascending,
         keys,
         tie,
         repeats,
-        page_start - start,
-        page_end - start,
+        goal_start - start,
+        goal_end - start,
         tie.size,
       )
   }
@@ -42,7 +42,7 @@ proof fn sorted_tie_meets_goal(
   claim is_met_from(goal, keys, tie, repeats, start)
 }
 
-// A tie needs no sorting if its keys are equal, or if it's outside the page.
+// A tie needs no sorting if its keys are equal, or if it's outside the goal.
 proof fn unsorted_tie_meets_goal(
   goal: Goal,
   layout: Layout,
@@ -56,7 +56,7 @@ proof fn unsorted_tie_meets_goal(
   require all_agree(layout, keys, entries), repeats.size == end - start
   require end - start == 1
     or layout.is_whole_key(entries[start])
-    or (goal is :page(page_start, page_end) and (end <= page_start or page_end <= start))
+    or (goal is :ranked(goal_start, goal_end) and (end <= goal_start or goal_end <= start))
   require goal is :order or every at in 0..repeats.size { repeats[at] == at }
 
   spec tie = records_of(layout, entries)[start..end]
@@ -64,7 +64,7 @@ proof fn unsorted_tie_meets_goal(
 
   tie_is_rising(layout, entries, start, end)
 
-  // A finished tie's keys are equal. Of any other, a page only needs its records to be rising.
+  // A finished tie's keys are equal. Of any other, the goal only needs its records to be rising.
   if end - start == 1 or layout.is_whole_key(entries[start]) {
     finished_tie_is_in_order(layout, keys, entries, start, end)
   }
@@ -92,9 +92,9 @@ proof fn tie_meets_goal(
   claim goal.is_met_up_to(keys, now, repeats, end)
 
   // Later ties have strictly greater keys, so no repeats run on from this one.
-  if goal is :page(page_start, page_end) {
+  if goal is :ranked(goal_start, goal_end) {
     tie_is_less(layout, keys, entries, was, start, end)
-    part_ranked(keys, now, was, repeats, had, page_start, page_end, start, end)
+    part_ranked(keys, now, was, repeats, had, goal_start, goal_end, start, end)
   } else {
     tie_sorted(layout, keys, entries, now, was, start, end)
   }

@@ -72,16 +72,16 @@ proof fn ranking_is_merged(
   runs: [Int],
   held: HeldKeys,
   merged: [Int],
-  marks_repeats: Bool,
+  needs_repeats: Bool,
 ) {
   require has_runs(keys, runs, 1), held.has_keys(keys, runs.size, runs, 1)
   require merged.size == runs.size == held.ranking.size
   require every i in 0..merged.size {
     held.ranking[i] < runs.size
       and without_mark(merged[i]) == runs[held.ranking[i]]
-      and has_mark(merged[i]) == (marks_repeats and held.is_repeat(i))
+      and has_mark(merged[i]) == (needs_repeats and held.is_repeat(i))
   }
 
   spec order = unmarked(merged)
-  claim are_in_order(keys, order), are_marked(keys, order, merged) or not marks_repeats
+  claim are_in_order(keys, order), are_marked(keys, order, merged) or not needs_repeats
 }

@@ -13,7 +13,7 @@ spec fn is_ranked(
   is_permutation(records, range_list(0, keys.size))
     and 0 <= start < end <= records.size == keys.size
     and could_be_repeats(repeats, records.size)
-    and are_ranked_in(direction, keys, records, repeats, start, end, records.size)
+    and are_ranked_up_to(direction, keys, records, repeats, start, end, records.size)
 }
 
 // `end` is where the page ends, with any ties.
@@ -39,7 +39,8 @@ proof fn page_is_cut_out(
   spec page = records[skip..end]
   claim lists.are_distinct_positions(page, count)
   claim every keys: List<List<u8>> {
-    if keys.size == count and are_ranked_in(direction, keys, records, repeats, skip, cut, count) {
+    if keys.size == count
+        and are_ranked_up_to(direction, keys, records, repeats, skip, cut, count) {
       are_ranks_in(direction, keys, page, ranks) and every order: List<Int> {
         if is_stable_order_in(direction, keys, order) {
           is_page_of(keys, order, skip, limit, with_ties, page)

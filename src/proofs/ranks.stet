@@ -1,12 +1,12 @@
-// What a page's repeats say about its keys. This is only for proofs.
+// What the records' repeats say about their keys. This is only for proofs.
 import ../../abbrevsort { Direction }
 import ./lists
 import ./order { are_in_order, are_repeats, could_be_repeats, key_of }
 
 // The repeats cut the first `count` records into blocks. A block's keys come before all that
-// follow it, and its records are rising. If it reaches the page from `start` to `end`, its keys are
-// equal.
-pub spec fn are_ranked_in(
+// follow it, and its records are rising. If it reaches the positions from `start` to `end`, its
+// keys are equal.
+pub spec fn are_ranked_up_to(
   direction: Direction,
   keys: [List<u8>],
   records: [Int],
@@ -39,7 +39,7 @@ pub proof fn repeats_give_ranks(
 ) {
   require are_in_order(keys, records), are_repeats(keys, records, repeats)
   require could_be_repeats(repeats, repeats.size)
-  claim are_ranked_in(:ascending, keys, records, repeats, start, end, records.size)
+  claim are_ranked_up_to(:ascending, keys, records, repeats, start, end, records.size)
 
   prove every i in 0..records.size {
     every j in i + 1..records.size {
@@ -65,10 +65,10 @@ pub proof fn part_ranked(
   to: Int,
 ) {
   require lists.is_reordered(now, was, from, to),
-    are_ranked_in(:ascending, keys, was, had, start, end, from)
+    are_ranked_up_to(:ascending, keys, was, had, start, end, from)
   require repeats.size == had.size, repeats[..from] == had[..from]
   require could_be_repeats(repeats[from..to], to - from)
-  require are_ranked_in(
+  require are_ranked_up_to(
     :ascending,
     keys,
     now[from..to],
@@ -81,5 +81,5 @@ pub proof fn part_ranked(
     every j in to..was.size { key_of(keys, was[i]).less(key_of(keys, was[j])) }
   }
 
-  claim are_ranked_in(:ascending, keys, now, repeats, start, end, to)
+  claim are_ranked_up_to(:ascending, keys, now, repeats, start, end, to)
 }

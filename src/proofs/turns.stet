@@ -1,10 +1,10 @@
 // Why turning the ranked records round leaves them ranked from the largest key. This is only for
 // proofs.
 import ./lists
-import ./ranks { are_ranked_in }
+import ./ranks { are_ranked_up_to }
 
 // Whether the first `count` records are turned round, if the lists began as `were` and `had`. Any
-// page that was ranked is then ranked descending, as far from the end as it was from the start.
+// stretch that was ranked is then ranked descending, as far from the end as it was from the start.
 pub spec fn are_turned_up_to(
   records: [Int],
   repeats: [Int],
@@ -16,8 +16,8 @@ pub spec fn are_turned_up_to(
 
   size = were.size
   every keys: List<List<u8>>, from: Int, to: Int {
-    if from <= to and are_ranked_in(:ascending, keys, were, had, from, to, size) {
-      are_ranked_in(:descending, keys, records, repeats, size - to, size - from, count)
+    if from <= to and are_ranked_up_to(:ascending, keys, were, had, from, to, size) {
+      are_ranked_up_to(:descending, keys, records, repeats, size - to, size - from, count)
     }
   }
 }
