@@ -46,13 +46,8 @@ pub fn sort<E>(
     }
   }
 
-  // The rounds always ascend, so that both directions sample and fetch the same keys. Turning the
-  // order round afterward needs to know which keys are equal, as a page of it all does.
-  goal: Goal = if direction is :descending { :ranked(0, count) } else { :order }
-  var counter = Fetcher()
-  var (order, repeats) = sorter.sorted_records(count, goal, edit counter, fetch)
-  if direction is :descending { sorter.turn_round(edit order, edit repeats) }
-  Sorted { order, fetches: counter.fetches }
+  outcome = sort_for(:order, count, direction, fetch)
+  Sorted { order: outcome.records, fetches: outcome.fetches }
 }
 
 // How many records to skip or to take. It may be more than there are.
@@ -99,19 +94,46 @@ pub fn sort_page<E>(
   if skip >= count or limit == 0 { return Page { records: [], ranks: [], fetches: 0 } }
 
   cut = skip + min(limit, count - skip)
-  goal: Goal = if direction is :descending {
-    :ranked(count - cut, count - skip)
-  } else {
-    :ranked(skip, cut)
-  }
-
-  var counter = Fetcher()
-  var (records, repeats) = sorter.sorted_records(count, goal, edit counter, fetch)
-  if direction is :descending { sorter.turn_round(edit records, edit repeats) }
+  Outcome { records, repeats, fetches } = sort_for(:ranked(skip, cut), count, direction, fetch)
   end = if with_ties { end_of_ties(repeats, cut) } else { cut }
   ranks = List.filled_by(end - skip, at => skip + at - repeats[skip + at])
   proof page_is_cut_out(direction, records, repeats, ranks, skip, limit, with_ties, end)
-  Page { records: copy records[skip..end], ranks, fetches: counter.fetches }
+  Page { records: copy records[skip..end], ranks, fetches }
+}
+
+// `repeats` only means something if the goal needs them.
+type Outcome { records: List<Int>, repeats: List<Int>, fetches: Int }
+
+// Sorts as far as the goal needs, with its positions counted along the direction. The rounds always
+// ascend, so that both directions sample and fetch the same keys.
+fn sort_for<E>(
+  goal: Goal,
+  count: RecordCount,
+  direction: Direction,
+  fetch: fn(Int, edit List<u8>) fails E,
+) -> Outcome fails E {
+  proved require if goal is :ranked(start, end) { start <= end }
+  claim before call_fetch(record, _, _) { 0 <= record < count }
+  claim if succeeds { is_permutation(result.records, range_list(0, count)) }
+  claim if succeeds {
+    result.fetches == call_fetch.calls.size <= count * (2 + log8(count))
+  }
+
+  claim if succeeds and goal.needs_repeats() {
+    result.repeats.size == count and could_be_repeats(result.repeats, count)
+  }
+
+  claim if succeeds {
+    every keys: List<List<u8>> {
+      if keys.size == count and gave(keys) { result.meets(goal, direction, keys) }
+    }
+  }
+
+  ascending_goal = if direction is :descending { goal.before_turning(count) } else { goal }
+  var counter = Fetcher()
+  var (records, repeats) = sorter.sorted_records(count, ascending_goal, edit counter, fetch)
+  if direction is :descending { sorter.turn_round(edit records, edit repeats) }
+  Outcome { records, repeats, fetches: counter.fetches }
 }
 
 // Equal keys are in the same tie in every round, so those past the cut were sorted with the page.

@@ -28,6 +28,17 @@ pub fn Goal.from(self, start: Int) -> Goal {
   }
 }
 
+// Returns the goal that `count` ascending records have to meet, so that they meet this one once
+// they're turned round.
+pub fn Goal.before_turning(self, count: Int) -> Goal {
+  match self {
+    // Turning mustn't swap equal keys, so it needs the repeats at every position.
+    :order => :ranked(0, count)
+    // A position that's `n` from the start afterward is `n` from the end before.
+    :ranked(start, end) => :ranked(count - end, count - start)
+  }
+}
+
 // The claims are written in terms of these definitions, which are never compiled.
 
 // Whether the records are as sorted as the goal needs, and have any repeats that it needs.

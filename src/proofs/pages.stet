@@ -1,6 +1,14 @@
 // Why the positions that were ranked are a page of the stable order.
 part of abbrevsort
 
+spec fn Outcome.meets(self, goal: Goal, direction: Direction, keys: [List<u8>]) -> Bool {
+  match goal {
+    :order => is_stable_order_in(direction, keys, @records)
+    :ranked(start, end) =>
+      are_ranked_up_to(direction, keys, @records, @repeats, start, end, keys.size)
+  }
+}
+
 // Whether these are all the records, and are ranked from `start` to `end`.
 spec fn is_ranked(
   direction: Direction,
