@@ -1,4 +1,5 @@
 import random
+import /test/scatter { scatter }
 
 type GroupSize = Int where min_sample_size <= it <= 1 << 40
 
@@ -40,7 +41,7 @@ test "the sample is spread over the whole group, whatever its keys and its memor
   (clusters, long_size) = (1 << rng.below(12), 1 << rng.below(17))
   group = List.filled_by(count, record => record)
   (sample, _) = take_sample(group, Layout(count), spare_bytes, edit fetcher, (record, edit key) => {
-    key.put_be64(u64(rng.below(clusters)) *% 0x9e37_79b9_7f4a_7c15)
+    key.put_be64(scatter(rng.below(clusters)))
     key.put_be64(rng.next())
     if long_keys.has(record, count) { key.grow_by(long_size, '-') }
   })

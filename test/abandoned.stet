@@ -2,7 +2,8 @@
 // memory. Going on with rounds would take about ten fetches each, and keeping the keys 200 MB.
 import abbrevsort
 import ./checks { is_stable_order, sort_within }
-import ./decoys { Decoys, hash }
+import ./decoys { Decoys }
+import ./scatter { hash }
 
 const count = 1_000_000
 

@@ -2,6 +2,7 @@
 // A cluster that the sample doesn't reach takes two fetches for each of its records.
 import abbrevsort
 import ./checks { is_stable_order }
+import ./scatter { scatter }
 
 // Each key is `width` copies of its cluster's letter, and then eight bytes of its own. The key of
 // `long_record` goes on for 2 MB more.
@@ -9,7 +10,7 @@ data Table { count: Int, width: Int, long_record: Int? = none }
 
 fn Table.add_key(self, record: Int, edit key: List<u8>) {
   key.grow_by(@width, u8(97 + 8 * record / @count))
-  key.put_be64(u64(record) *% 0x9e37_79b9_7f4a_7c15)
+  key.put_be64(scatter(record))
   if @long_record == record { key.grow_by(2_000_000, 'x') }
 }
 

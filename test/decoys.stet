@@ -2,6 +2,7 @@
 // record that a round samples is a decoy, whose key leaves the filler early. So that round skips
 // too little, and only splits off its sample.
 import abbrevsort
+import ./scatter { hash }
 
 // A round can't get past this much filler with one word.
 const step = 10
@@ -47,10 +48,4 @@ pub fn Decoys.add_key(self, record: Int, edit key: List<u8>, add_tail: fn(edit L
 
   key.push('!')
   key.put_be64(hash(record))
-}
-
-// No two numbers have the same hash.
-pub fn hash(number: Int) -> u64 {
-  mixed = u64(number + 1) *% 0x9e37_79b9_7f4a_7c15
-  (mixed ^ (mixed >> 29)) *% 0xbf58_476d_1ce4_e5b9
 }

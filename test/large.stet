@@ -3,6 +3,7 @@
 import abbrevsort
 import unix { Process }
 import ./checks { is_stable_order }
+import ./scatter { scatter }
 
 const count = 1_000_000
 
@@ -19,18 +20,18 @@ table Shape      | max_fetches_each: Int | bytes_per_record: Int {
 const filler = [u8('-'); 200]
 
 fn add_key(shape: Shape, record: Int, edit key: List<u8>) {
-  hash = u64(record) *% 0x9e37_79b9_7f4a_7c15
+  word = scatter(record)
   match shape {
     :shared_prefix => {
       key.extend(filler)
-      key.put_be64(hash)
+      key.put_be64(word)
       key.extend("tail")
     }
     :duplicates => {
-      key.put_be64(hash % 1000)
+      key.put_be64(word % 1000)
       key.extend(filler)
     }
-    :one_bit_a_word => for bit in 0..19 { key.put_le64((hash >> (63 - bit)) & 1) }
+    :one_bit_a_word => for bit in 0..19 { key.put_le64((word >> (63 - bit)) & 1) }
   }
 }
 

@@ -3,7 +3,8 @@
 import abbrevsort { Direction }
 import /src/radix { max_buffered }
 import ./checks { is_stable_order, sort_within }
-import ./decoys { Decoys, hash }
+import ./decoys { Decoys }
+import ./scatter { hash }
 
 // Keys in one cluster only differ at their ends. A case with a misled round does its work in the
 // second, which has less memory to spare.

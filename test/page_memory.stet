@@ -2,7 +2,7 @@
 import abbrevsort { Direction }
 import runtime
 import tasks
-import ./decoys { hash }
+import ./scatter { hash }
 
 // Short keys take a tiny sample, so their sort is held to 16 bytes a record. A list that doubled
 // would have nearly twice the room that `ties_fill_page` needs.

@@ -1,7 +1,8 @@
 // Takes pages and descending sorts of many records, and checks their records, their ranks and each
 // record's fetches.
 import abbrevsort { Direction, Page }
-import ./decoys { Decoys, hash }
+import ./decoys { Decoys }
+import ./scatter { hash, scatter }
 
 fn check(is_right: Bool, what: Str) {
   if not is_right { panic("wrong: {what}") }
@@ -32,7 +33,7 @@ fn check_long_prefix() {
 }
 
 fn add_pair_key(record: Int, edit key: List<u8>) {
-  key.put_be64(u64(record / 2) *% 0x9e37_79b9_7f4a_7c15)
+  key.put_be64(scatter(record / 2))
   key.grow_by(20, 'x')
   key.push(u8(1 - record % 2))
 }

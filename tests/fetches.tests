@@ -1,6 +1,7 @@
 import abbrevsort { Sorted }
 import random
 import ./helpers { checked_sort, fetched_records, keys_of }
+import /test/scatter { scatter }
 
 test "keys that differ in their first eight bytes are fetched once" {
   var rng = random.new(1)
@@ -36,7 +37,7 @@ test "the same keys are always fetched in the same order" {
 // Sorts 100,000 keys of 16 bytes, whose copies are stored together.
 fn sort_copies(copies: Int) -> Sorted {
   abbrevsort.sort(100_000, (record, edit key) => {
-    half = u64(record / copies) *% 0x9e37_79b9_7f4a_7c15
+    half = scatter(record / copies)
     key.put_be64(half)
     key.put_be64(half)
   })

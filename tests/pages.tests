@@ -1,6 +1,7 @@
 import abbrevsort { Direction, Page }
 import random
 import ./helpers { checked_page, expect_refused, keys_of, unskippable_keys }
+import /test/scatter { scatter }
 
 const fruit: List<Text> = ["pear", "fig", "apple", "fig", "pear", "fig", "kiwi"]
 const largest = Int.max_value()
@@ -40,7 +41,7 @@ test "descending ties are in record order, and grow a page at its end" {
 test "a descending page of many short keys starts amid one pair, and ties finish the next" {
   page = abbrevsort.sort_page(
     100_000,
-    (record, edit key) => { key.put_be64(u64(record / 2) *% 0x9e37_79b9_7f4a_7c15) },
+    (record, edit key) => { key.put_be64(scatter(record / 2)) },
     skip: 1,
     limit: 2,
     with_ties: true,

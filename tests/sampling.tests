@@ -1,6 +1,7 @@
 import abbrevsort
 import random
 import ./helpers { checked_sort, fetched_records, keys_of, steps_of }
+import /test/scatter { scatter }
 
 const folder = "/var/spool/archive/2026/"
 
@@ -52,7 +53,7 @@ test "the longest prefix that can be skipped costs no more fetches" {
   prefix = List.filled(524_287, u8('p'))
   sorted = abbrevsort.sort(70, (record, edit key) => {
     key.extend(prefix)
-    key.put_be64(u64(record) *% 0x9e37_79b9_7f4a_7c15)
+    key.put_be64(scatter(record))
   })
 
   expect sorted.order[..4] == [0, 34, 68, 13] and sorted.order.last() == 55
