@@ -1,6 +1,7 @@
 // Times the sorter on the tables of stored records in tables.stet. Its arguments name the tables,
 // which are all of them by default, and may give one number of records for them all.
 import abbrevsort
+import /test/checks { is_stable_order }
 import ./tables { Kind, Table }
 
 const repeats = 3
@@ -35,7 +36,7 @@ fn time_table(kind: Kind, count: Int) -> Duration {
     best = min(best, Clock.monotonic() - start)
     best_scan = min(best_scan, time_scan(table, count))
     fetches = sorted.fetches
-    if repeat == 0 and not is_stable_order(table, sorted.order) { panic("the order is wrong") }
+    if repeat == 0 { check_order(table, sorted.order, count) }
   }
 
   each_record = (F64(fetches) / F64(count)).to_fixed(2).pad_start(10)
@@ -55,16 +56,9 @@ fn time_scan(table: Table, count: Int) -> Duration {
   Clock.monotonic() - start
 }
 
-fn is_stable_order(table: Table, order: [Int]) -> Bool {
-  var previous = List<u8>(), key = List<u8>()
-  for at, record in order {
-    key.clear()
-    table.add_key(record, edit key)
-    if at > 0 and (previous[..], order[at - 1]) >= (key[..], record) { return false }
-    swap(edit previous, edit key)
-  }
-
-  true
+fn check_order(table: Table, order: [Int], count: Int) {
+  is_right = is_stable_order(order, count, (record, edit key) => table.add_key(record, edit key))
+  if not is_right { panic("the order is wrong") }
 }
 
 fn in_ms(time: Duration) -> Text { "{time.ms()} ms".pad_start(9) }

@@ -1,7 +1,7 @@
 // Forces a million records to be abandoned, and checks the order, each record's fetches and the
 // memory. Going on with rounds would take about ten fetches each, and keeping the keys 200 MB.
 import abbrevsort
-import ./checks { is_stable_order, sort_within }
+import ./checks { is_stable_order, within_heap }
 import ./decoys { Decoys }
 import ./scatter { hash }
 
@@ -47,8 +47,9 @@ fn main() {
   }
 
   // A round's sample is small here, and the merge needs nothing more for each record.
-  if sort_within(18 * count, count, (record, edit key) => add_key(decoys, record, edit key))
-      != sorted {
-    panic("too much memory")
-  }
+  again = within_heap(18 * count, () => {
+    abbrevsort.sort(count, (record, edit key) => add_key(decoys, record, edit key))
+  })
+
+  if again != sorted { panic("too much memory") }
 }

@@ -1,32 +1,23 @@
 // Checks for sorts whose keys are too many or too long to keep.
-import abbrevsort { Direction, Sorted }
+import abbrevsort { Direction }
 import tasks
 
-// Sorts under a limit on the heap, which counts the room that's allocated and not just the pages
-// that are touched. So it's the same on any machine. Returns none if the sort needed more.
-pub fn sort_within(
-  bytes: Int,
-  count: Int,
-  add_key: concurrent fn(Int, edit List<u8>),
-  direction: Direction = :ascending,
-) -> Sorted? {
-  limits = tasks.Limits { memory: bytes }
-  tasks.isolated(
-    limits,
-    f: () => abbrevsort.sort(count, add_key, direction),
-  ) catch tasks.StopReport(report) {
-    if report.reason is not :memory { panic("the sort was stopped") }
+// Works under a limit on the heap, which counts the room that's allocated and not just the pages
+// that are touched. So it's the same on any machine. Returns none if the work needed more.
+pub fn within_heap<R: Copy + Owned>(bytes: Int, work: concurrent fn() -> R) -> R? {
+  tasks.isolated(tasks.Limits { memory: bytes }, f: () => work()) catch tasks.StopReport(report) {
+    if report.reason is not :memory { panic("the work was stopped") }
     return none
   }
 }
 
 // If each pair of neighbors is strictly in order, then no record is listed twice either.
-pub fn is_stable_order(
+pub fn is_stable_order<E>(
   order: [Int],
   count: Int,
-  add_key: fn(Int, edit List<u8>),
+  add_key: fn(Int, edit List<u8>) fails E,
   direction: Direction = :ascending,
-) -> Bool {
+) -> Bool fails E {
   var previous = List<u8>(), key = List<u8>()
   for at, record in order {
     if not (0 <= record < count) { return false }

@@ -2,7 +2,7 @@
 // things that keep memory fixed, and needs more than the promise if that's taken away.
 import abbrevsort { Direction }
 import /src/radix { max_buffered }
-import ./checks { is_stable_order, sort_within }
+import ./checks { is_stable_order, within_heap }
 import ./decoys { Decoys }
 import ./scatter { hash }
 
@@ -49,7 +49,7 @@ fn promised_bytes(count: Int, key_size: Int, spare_room: Int) -> Int {
 // Whether the sort is right in both directions, and neither needs more than `bytes`.
 fn is_sorted_within(bytes: Int, count: Int, add: concurrent fn(Int, edit List<u8>)) -> Bool {
   Direction.all.all(direction => {
-    sorted = sort_within(bytes, count, add, direction) else return false
+    sorted = within_heap(bytes, () => abbrevsort.sort(count, add, direction)) else return false
     is_stable_order(sorted.order, count, add, direction)
   })
 }

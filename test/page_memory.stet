@@ -1,7 +1,7 @@
 // Holds pages to the memory that README.md promises, both at the peak and in what's returned.
 import abbrevsort { Direction }
 import runtime
-import tasks
+import ./checks { within_heap }
 import ./scatter { hash }
 
 // Short keys take a tiny sample, so their sort is held to 16 bytes a record. A list that doubled
@@ -28,30 +28,26 @@ fn memory_left() -> Int {
   runtime.read(:memory_left) else panic("the task has a limit")
 }
 
-// Returns the page's size and the bytes that it keeps, or none if it needed more than `bytes`.
-fn page_within(bytes: Int, case: Case, direction: Direction) -> (Int, Int)? {
-  tasks.isolated(limits: tasks.Limits { memory: bytes }, f: () => {
-    at_start = memory_left()
-    page = abbrevsort.sort_page(
-      case.count,
-      (record, edit key) => add_key(case, record, edit key),
-      case.skip,
-      case.limit,
-      with_ties: true,
-      direction,
-    )
-    kept = at_start - memory_left()
-    (min(page.records.size, page.ranks.size), kept)
-  }) catch tasks.StopReport(report) {
-    if report.reason is not :memory { panic("the page was stopped") }
-    return none
-  }
+// Returns the page's size and the bytes that it keeps.
+fn measure_page(case: Case, direction: Direction) -> (Int, Int) {
+  at_start = memory_left()
+  page = abbrevsort.sort_page(
+    case.count,
+    (record, edit key) => add_key(case, record, edit key),
+    case.skip,
+    case.limit,
+    with_ties: true,
+    direction,
+  )
+  kept = at_start - memory_left()
+  (min(page.records.size, page.ranks.size), kept)
 }
 
 fn check(case: Case, direction: Direction) {
   name = "{case.name}, {direction.name}"
   promised = 16 * case.count + 65 * case.key_size + 1_000_000 + 16 * case.size
-  (size, kept) = page_within(promised, case, direction) else panic("{name} took too much memory")
+  (size, kept) = within_heap(promised, () => measure_page(case, direction))
+    else panic("{name} took too much memory")
   Console.print("{name}: {size} records keep {kept} bytes")
   if size != case.size { panic("{name} has the wrong size") }
   if kept > 16 * size + allocator_bytes { panic("{name} keeps room past its end") }
