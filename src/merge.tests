@@ -1,26 +1,32 @@
 import random
+import /test/fetch_log { FetchLog }
+import /tests/helpers { keys_of }
 
 // Returns each record's fetches. The keys repeat, so that a merge has ties to keep in order.
 fn checked_merge(count: Int, needs_repeats: Bool = false, copies: Int = 3) -> List<Int> {
   var rng = random.new(count)
-  keys = List.filled_by(count, _ => "{rng.below(count / copies + 1)}")
+  keys = keys_of(count, _ => "{rng.below(count / copies + 1)}")
   var group = List.filled_by(count, record => record)
-  var scratch = copy group, held = HeldKeys(), fetcher = Fetcher(), fetches = List.filled(count, 0)
-  sort(edit group, edit scratch, needs_repeats, edit held, edit fetcher, (record, edit key) => {
-    fetches[record] += 1
-    key.extend(keys[record])
-  })
+  var scratch = copy group, held = HeldKeys(), fetcher = Fetcher(), log = FetchLog(count)
+  sort(
+    edit group,
+    edit scratch,
+    needs_repeats,
+    edit held,
+    edit fetcher,
+    (record, edit key) => log.fetch(keys, record, edit key),
+  )
 
   expect group == keys.sorted_indexes((a, b) => a < b)
   if needs_repeats {
-    var seen = Map<Text, Int>()
+    var seen = Map<List<u8>, Int>()
     for at, record in group {
       expect scratch[at] == (seen.get(keys[record]) else 0)
       seen.increment(keys[record])
     }
   }
 
-  fetches
+  log.counts
 }
 
 test "each pass is stable, and fetches a record at most once" {

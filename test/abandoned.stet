@@ -3,6 +3,7 @@
 import abbrevsort
 import ./checks { is_stable_order, within_heap }
 import ./decoys { Decoys }
+import ./fetch_log { logged_sort }
 import ./scatter { hash }
 
 const count = 1_000_000
@@ -20,12 +21,7 @@ fn add_key(decoys: Decoys, record: Int, edit key: List<u8>) {
 
 fn main() {
   decoys = Decoys(count, rounds: 8)
-  var fetches = List.filled(count, 0)
-  sorted = abbrevsort.sort(count, (record, edit key) => {
-    fetches[record] += 1
-    add_key(decoys, record, edit key)
-  })
-
+  (sorted, log) = logged_sort(count, (record, edit key) => add_key(decoys, record, edit key))
   Console.print("{sorted.fetches} fetches")
   if not is_stable_order(
     sorted.order,
@@ -35,8 +31,8 @@ fn main() {
     panic("the order is wrong")
   }
 
-  if sorted.fetches != fetches.sum() { panic("the count of fetches is wrong") }
-  for record, each_record in fetches {
+  if sorted.fetches != log.records.size { panic("the count of fetches is wrong") }
+  for record, each_record in log.counts {
     expected = if decoys.sampled_in[record] < 3 {
       decoys.sampled_in[record] + 1
     } else {

@@ -1,7 +1,7 @@
 // Misleads the samples of a sort's first few rounds. Most keys start with a long filler, but each
 // record that a round samples is a decoy, whose key leaves the filler early. So that round skips
 // too little, and only splits off its sample.
-import abbrevsort
+import ./fetch_log { logged_sort }
 import ./scatter { hash }
 
 // A round can't get past this much filler with one word.
@@ -13,32 +13,15 @@ pub type Decoys { rounds: u8, pub readonly sampled_in: List<u8> }
 pub fn Decoys.new(count: Int, rounds: u8) -> Decoys {
   var decoys = Decoys { rounds, sampled_in: List.filled(count, rounds) }
   for round in 0..rounds {
-    sample = decoys.sample_of(round) else break
+    (_, log) = logged_sort(count, (record, edit key) => {
+      decoys.add_key(record, edit key, (edit tail) => tail.put_be64(hash(record)))
+    })
+
+    sample = log.sample(round) else break
     for record in sample { decoys.sampled_in[record] = round }
   }
 
   decoys
-}
-
-data SampleEnded {}
-
-// A round fetches its sample in order, and then goes back for the other records. A merge's first
-// pass doesn't go back, and has no sample.
-fn Decoys.sample_of(self, round: u8) -> List<Int>? {
-  var fetches = List.filled(@sampled_in.size, u8(0)), fetched = List<Int>()
-  _ = abbrevsort.sort(@sampled_in.size, (record, edit key) => {
-    if fetches[record] == round {
-      if fetched.last() is some(last) and record < last { fail SampleEnded {} }
-      fetched.push(record)
-    }
-
-    fetches[record] += 1
-    @add_key(record, edit key, (edit tail) => tail.put_be64(hash(record)))
-  }) catch _ {
-    return fetched
-  }
-
-  none
 }
 
 // Adds a decoy's whole key, or else the filler and then a tail of the caller's choice.

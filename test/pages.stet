@@ -2,6 +2,7 @@
 // record's fetches.
 import abbrevsort { Direction, Page }
 import ./decoys { Decoys }
+import ./fetch_log { FetchLog }
 import ./scatter { hash, scatter }
 
 fn check(is_right: Bool, what: Str) {
@@ -77,14 +78,12 @@ fn is_before(a: [u8], b: [u8], direction: Direction) -> Bool {
 
 // Returns each record's fetches.
 fn checked_sort(keys: [List<u8>], direction: Direction) -> List<Int> {
-  var fetches = List.filled(keys.size, 0)
-  sorted = abbrevsort.sort(keys.size, (record, edit key) => {
-    fetches[record] += 1
-    key.extend(keys[record])
-  }, direction)
+  var log = FetchLog(keys.size)
+  sorted =
+    abbrevsort.sort(keys.size, (record, edit key) => log.fetch(keys, record, edit key), direction)
 
   check(sorted.order == keys.sorted_indexes((a, b) => is_before(a, b, direction)), "the order")
-  fetches
+  log.counts
 }
 
 // Takes a page of the whole order, and one amid equal keys.
@@ -100,13 +99,10 @@ fn check_pages(keys: [List<u8>], sort_fetches: [Int], direction: Direction) {
   check(ties_end > middle + 15, "the page isn't amid equal keys")
 
   for (skip, limit, end) in [(0, count, count), (middle + 5, 10, ties_end)] {
-    var fetches = List.filled(count, 0)
+    var log = FetchLog(count)
     page = abbrevsort.sort_page(
       count,
-      (record, edit key) => {
-        fetches[record] += 1
-        key.extend(keys[record])
-      },
+      (record, edit key) => log.fetch(keys, record, edit key),
       skip,
       limit,
       with_ties: true,
@@ -114,8 +110,8 @@ fn check_pages(keys: [List<u8>], sort_fetches: [Int], direction: Direction) {
     )
 
     check(page.records == order[skip..end] and page.ranks == ranks[skip..end], "abandoned records")
-    check(page.fetches == fetches.sum(), "the count of fetches")
-    for record, most in sort_fetches { check(fetches[record] <= most, "a record's fetches") }
+    check(page.fetches == log.records.size, "the count of fetches")
+    for record, most in sort_fetches { check(log.counts[record] <= most, "a record's fetches") }
   }
 }
 

@@ -1,6 +1,7 @@
 import abbrevsort { Sorted }
 import random
-import ./helpers { checked_sort, fetched_records, keys_of }
+import ./helpers { checked_sort, keys_of }
+import /test/fetch_log { log_of }
 import /test/scatter { scatter }
 
 test "keys that differ in their first eight bytes are fetched once" {
@@ -29,9 +30,9 @@ test "only the tied records are fetched again" {
 
 test "the same keys are always fetched in the same order" {
   keys = keys_of(3000, n => "{n % 700}-a-long-shared-part-{n * 7919 % 10_007}")
-  first = fetched_records(keys)
+  first = log_of(keys).records
   expect first.size > keys.size
-  expect fetched_records(keys) == first
+  expect log_of(keys).records == first
 }
 
 // Sorts 100,000 keys of 16 bytes, whose copies are stored together.

@@ -2,6 +2,7 @@ import abbrevsort { Direction, Page }
 import runtime
 import sim
 import tasks
+import /test/fetch_log { FetchLog }
 
 // The plain version: the prelude's stable sort, comparing full keys.
 pub fn plain_order(keys: [List<u8>], direction: Direction = :ascending) -> List<Int> {
@@ -33,17 +34,14 @@ fn plain_page(
 
 // Sorts the keys, checks the order and the count of fetches, and returns each record's fetches.
 pub fn checked_sort(keys: [List<u8>], direction: Direction = :ascending) -> List<Int> {
-  var fetches = List.filled(keys.size, 0)
-  sorted = abbrevsort.sort(keys.size, (record, edit key) => {
-    expect key.is_empty()
-    fetches[record] += 1
-    key.extend(keys[record])
-  }, direction)
+  var log = FetchLog(keys.size)
+  sorted =
+    abbrevsort.sort(keys.size, (record, edit key) => log.fetch(keys, record, edit key), direction)
 
   expect sorted.order == plain_order(keys, direction)
-  expect sorted.fetches == fetches.sum()
-  if direction is :descending { expect fetches == checked_sort(keys) }
-  fetches
+  expect sorted.fetches == log.records.size
+  if direction is :descending { expect log.counts == checked_sort(keys) }
+  log.counts
 }
 
 // Returns a page, once it's checked against the plain version and against the fetches of an
@@ -55,32 +53,24 @@ pub fn checked_page(
   with_ties: Bool = false,
   direction: Direction = :ascending,
 ) -> Page {
-  var fetches = List.filled(keys.size, 0)
-  page = abbrevsort.sort_page(keys.size, (record, edit key) => {
-    expect key.is_empty()
-    fetches[record] += 1
-    key.extend(keys[record])
-  }, skip, limit, with_ties, direction)
+  var log = FetchLog(keys.size)
+  page = abbrevsort.sort_page(
+    keys.size,
+    (record, edit key) => log.fetch(keys, record, edit key),
+    skip,
+    limit,
+    with_ties,
+    direction,
+  )
 
   sorted_keys = if direction is :descending { keys.sorted().reversed() } else { keys.sorted() }
   expect page.records == plain_page(keys, skip, limit, with_ties, direction)
   expect page.ranks == page.records.map(
     record => sorted_keys.partition_point(key => is_before(key, keys[record], direction))
   )
-  expect page.fetches == fetches.sum()
-  for record, most in checked_sort(keys) { expect fetches[record] <= most }
+  expect page.fetches == log.records.size
+  for record, most in checked_sort(keys) { expect log.counts[record] <= most }
   page
-}
-
-// Returns the record of each fetch that a sort makes, in turn.
-pub fn fetched_records(keys: [List<u8>]) -> List<Int> {
-  var fetched = List<Int>()
-  _ = abbrevsort.sort(keys.size, (record, edit key) => {
-    fetched.push(record)
-    key.extend(keys[record])
-  })
-
-  fetched
 }
 
 pub fn keys_of(count: Int, key: fn(Int) -> Text) -> List<List<u8>> {

@@ -1,6 +1,7 @@
 import abbrevsort { Direction, Page }
 import random
 import ./helpers { checked_page, expect_refused, keys_of, unskippable_keys }
+import /test/fetch_log { FetchLog }
 import /test/scatter { scatter }
 
 const fruit: List<Text> = ["pear", "fig", "apple", "fig", "pear", "fig", "kiwi"]
@@ -108,13 +109,17 @@ test "only the ties that reach the page are fetched again" {
   keys = keys_of(200, n => "{(n / 2).zero_pad(3)}-tied-on-eight-{1 - n % 2}")
   (skip, limit, again) = each((10, 2, [10, 12]), (11, 1, [10, 12]), (11, 2, [10, 14]))
   direction = each(Direction.all)
-  var fetches = List.filled(keys.size, 0)
-  _ = abbrevsort.sort_page(keys.size, (record, edit key) => {
-    fetches[record] += 1
-    key.extend(keys[record])
-  }, skip, limit, false, direction)
+  var log = FetchLog(keys.size)
+  _ = abbrevsort.sort_page(
+    keys.size,
+    (record, edit key) => log.fetch(keys, record, edit key),
+    skip,
+    limit,
+    false,
+    direction,
+  )
 
-  if direction is :descending { fetches.reverse() }
+  fetches = if direction is :descending { log.counts.reversed() } else { log.counts }
   expect fetches == List.filled_by(keys.size, n => if again[0] <= n < again[1] { 2 } else { 1 })
 }
 

@@ -1,5 +1,6 @@
 import abbrevsort { Direction }
 import random
+import /test/fetch_log { log_of }
 import ./helpers { checked_page, checked_sort, keys_of }
 
 const filler = "-a-long-shared-part-"
@@ -24,24 +25,18 @@ test "keys with one useful bit in each word are split by their sample's prefixes
   expect checked_sort(keys).max() == 2
 }
 
-// Returns the first 16 records that are fetched in a round, which are its sample.
-fn sampled_in(round: Int, keys: [List<u8>]) -> List<Int> {
-  var fetches = List.filled(keys.size, 0), fetched = List<Int>()
-  _ = abbrevsort.sort(keys.size, (record, edit key) => {
-    if fetches[record] == round { fetched.push(record) }
-    fetches[record] += 1
-    key.extend(keys[record])
-  })
-
-  copy fetched.first_items(16)
+fn shortened_key(record: Int, fillers: Int) -> List<u8> {
+  concat([filler.repeat(fillers), "{record}"])
 }
 
-// Changes the keys that each of six rounds would sample, so that they lack the others' prefix.
+// Changes the keys that up to six rounds would sample, so that they lack the others' prefix.
 fn misleading(take keys: List<List<u8>>) -> List<List<u8>> {
+  // These last through three rounds, so that a merge meets keys of very different lengths.
+  for n in 0..32 { keys[60 * n + 1] = shortened_key(60 * n + 1, 3 + n % 2) }
+
   for round in 0..6 {
-    for record in sampled_in(round, keys) {
-      keys[record] = concat([filler.repeat(round), "{record}"])
-    }
+    sample = log_of(keys).sample(round) else break
+    for record in sample { keys[record] = shortened_key(record, round) }
   }
 
   keys

@@ -1,6 +1,7 @@
 import abbrevsort
 import random
-import ./helpers { checked_sort, fetched_records, keys_of, steps_of }
+import ./helpers { checked_sort, keys_of, steps_of }
+import /test/fetch_log { log_of }
 import /test/scatter { scatter }
 
 const folder = "/var/spool/archive/2026/"
@@ -26,15 +27,14 @@ test "long keys that are all equal are fetched once" {
   expect checked_sort(keys_of(1000, _ => folder.repeat(5))).all(fetches => fetches == 1)
 }
 
-// The sample is the first records to be fetched, and only depends on how many there are.
-fn sampled_records(count: Int) -> List<Int> {
-  var fetched = List<Int>()
-  _ = abbrevsort.sort(count, (record, edit _key) => fetched.push(record))
-  copy fetched[..16]
+// Returns the sample of 1,000 empty keys, which is the smallest that there is. Other keys may grow
+// it, or change the order that it's fetched in, but these records are always in it.
+fn always_sampled() -> List<Int> {
+  log_of(keys_of(1000, _ => "")).sample(0) else panic("1,000 records are sampled")
 }
 
 test "a sample with a prefix that the others lack costs no order and no fetches" {
-  sampled = sampled_records(1000)
+  sampled = always_sampled()
   keys = keys_of(1000, n => {
     start = if sampled.has(n) { folder } else { folder.first_bytes(n % folder.size) }
     "{start}{["!", "~"][n % 2]}{scrambled(n)}.message"
@@ -44,7 +44,7 @@ test "a sample with a prefix that the others lack costs no order and no fetches"
 }
 
 test "a sample that hides the prefix of the others only costs fetches" {
-  sampled = sampled_records(1000)
+  sampled = always_sampled()
   keys = keys_of(1000, n => if sampled.has(n) { "{n}" } else { "{folder}{scrambled(n)}.message" })
   for record, fetches in checked_sort(keys) { expect (fetches == 1) == sampled.has(record) }
 }
@@ -103,7 +103,8 @@ fn clustered_keys(count: Int, clusters: Int) -> List<List<u8>> {
 test "one huge key doesn't hide the other records' clusters" {
   var keys = clustered_keys(20_000, 50)
   usual_fetches = checked_sort(keys).sum()
-  keys[sampled_records(keys.size)[0]].grow_by(2_000_000, 'x')
+  sample = log_of(keys).sample(0) else panic("20,000 records are sampled")
+  keys[sample[0]].grow_by(2_000_000, 'x')
   expect checked_sort(keys).sum() == usual_fetches
 }
 
@@ -116,7 +117,7 @@ fn expect_huge_keys_cost_nothing(seed: u32) {
   if rng.chance(0.5) { rng.shuffle(edit keys) }
   usual_fetches = checked_sort(keys).sum()
 
-  var early = copy fetched_records(keys)[..16 << rng.below(3)]
+  var early = copy log_of(keys).records[..16 << rng.below(3)]
   rng.shuffle(edit early)
   for record in early[..rng.between(1, 15)] { keys[record].grow_by(200 << rng.below(10), 'x') }
 
