@@ -1,13 +1,9 @@
 // Takes pages and descending sorts of many records, and checks their records, their ranks and each
 // record's fetches.
 import abbrevsort { Direction, Page }
+import ./checks { check, checked_page, checked_sort }
 import ./decoys { Decoys }
-import ./fetch_log { FetchLog }
 import ./scatter { hash, scatter }
-
-fn check(is_right: Bool, what: Str) {
-  if not is_right { panic("wrong: {what}") }
-}
 
 // Each key has 100 copies, and the page starts amid them.
 fn check_copies() {
@@ -66,53 +62,21 @@ fn check_abandoned() {
     key
   })
 
-  sort_fetches = checked_sort(keys, :ascending)
-  check(sort_fetches.max() == 3 + 4, "abbreviation wasn't abandoned")
-  check(checked_sort(keys, :descending) == sort_fetches, "a record's fetches when descending")
-  for direction in Direction.all { check_pages(keys, sort_fetches, direction) }
-}
-
-fn is_before(a: [u8], b: [u8], direction: Direction) -> Bool {
-  if direction is :descending { a > b } else { a < b }
-}
-
-// Returns each record's fetches.
-fn checked_sort(keys: [List<u8>], direction: Direction) -> List<Int> {
-  var log = FetchLog(keys.size)
-  sorted =
-    abbrevsort.sort(keys.size, (record, edit key) => log.fetch(keys, record, edit key), direction)
-
-  check(sorted.order == keys.sorted_indexes((a, b) => is_before(a, b, direction)), "the order")
-  log.counts
+  for direction in Direction.all {
+    check(checked_sort(keys, direction).max() == 3 + 4, "abbreviation wasn't abandoned")
+    check_pages(keys, direction)
+  }
 }
 
 // Takes a page of the whole order, and one amid equal keys.
-fn check_pages(keys: [List<u8>], sort_fetches: [Int], direction: Direction) {
-  count = keys.size
-  order = keys.sorted_indexes((a, b) => is_before(a, b, direction))
-  ranks = order.map(record => {
-    order.partition_point(other => is_before(keys[other], keys[record], direction))
-  })
-
-  middle = ranks[count / 2]
-  ties_end = ranks.partition_point(rank => rank <= middle)
-  check(ties_end > middle + 15, "the page isn't amid equal keys")
-
-  for (skip, limit, end) in [(0, count, count), (middle + 5, 10, ties_end)] {
-    var log = FetchLog(count)
-    page = abbrevsort.sort_page(
-      count,
-      (record, edit key) => log.fetch(keys, record, edit key),
-      skip,
-      limit,
-      with_ties: true,
-      direction,
-    )
-
-    check(page.records == order[skip..end] and page.ranks == ranks[skip..end], "abandoned records")
-    check(page.fetches == log.records.size, "the count of fetches")
-    for record, most in sort_fetches { check(log.counts[record] <= most, "a record's fetches") }
-  }
+fn check_pages(keys: [List<u8>], direction: Direction) {
+  whole = checked_page(keys, 0, keys.size, with_ties: true, direction)
+  first_copy = whole.ranks[keys.size / 2]
+  amid = checked_page(keys, first_copy + 5, 10, with_ties: true, direction)
+  check(
+    amid.records.size > 10 and amid.ranks.last() == first_copy,
+    "the page isn't amid equal keys",
+  )
 }
 
 fn main() {

@@ -1,5 +1,6 @@
 import abbrevsort { Page, Sorted }
-import ./helpers { checked_page, checked_sort, keys_of }
+import /test/checks { checked_page, checked_sort }
+import ./helpers { keys_of }
 
 const fruit: List<Text> = ["pear", "fig", "apple", "kiwi", "plum"]
 
@@ -35,7 +36,7 @@ test "equal keys aren't turned round" {
 }
 
 test "descending tells lengths apart in a round, at each side of a word's end" {
-  _ = checked_sort(keys_of(each(100, 1000), n => "\0".repeat(n * 7 % 20)), :descending)
+  expect checked_sort(keys_of(each(100, 1000), n => "\0".repeat(n * 7 % 20)), :descending) succeeds
 }
 
 fn fruit_page(skip: Int, limit: Int, with_ties: Bool = false) -> Page {

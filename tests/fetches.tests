@@ -1,8 +1,9 @@
 import abbrevsort { Sorted }
 import random
-import ./helpers { checked_sort, keys_of }
+import /test/checks { checked_sort }
 import /test/fetch_log { log_of }
 import /test/scatter { scatter }
+import ./helpers { keys_of }
 
 test "keys that differ in their first eight bytes are fetched once" {
   var rng = random.new(1)

@@ -1,77 +1,7 @@
-import abbrevsort { Direction, Page }
+// Helpers that only .tests files use. Those that the scripts share are in test/.
 import runtime
 import sim
 import tasks
-import /test/fetch_log { FetchLog }
-
-// The plain version: the prelude's stable sort, comparing full keys.
-pub fn plain_order(keys: [List<u8>], direction: Direction = :ascending) -> List<Int> {
-  var order = List.filled_by(keys.size, record => record)
-  order.sort_with((a, b) => is_before(keys[a], keys[b], direction))
-  order
-}
-
-fn is_before(a: [u8], b: [u8], direction: Direction) -> Bool {
-  if direction is :descending { a > b } else { a < b }
-}
-
-fn plain_page(
-  keys: [List<u8>],
-  skip: Int,
-  limit: Int,
-  with_ties: Bool,
-  direction: Direction,
-) -> List<Int> {
-  order = plain_order(keys, direction)
-  rest = order[min(skip, keys.size)..]
-  var page = copy rest.first_items(limit)
-  if with_ties and page.last() is some(last) {
-    page.extend(rest[page.size..].filter(record => keys[record] == keys[last]))
-  }
-
-  page
-}
-
-// Sorts the keys, checks the order and the count of fetches, and returns each record's fetches.
-pub fn checked_sort(keys: [List<u8>], direction: Direction = :ascending) -> List<Int> {
-  var log = FetchLog(keys.size)
-  sorted =
-    abbrevsort.sort(keys.size, (record, edit key) => log.fetch(keys, record, edit key), direction)
-
-  expect sorted.order == plain_order(keys, direction)
-  expect sorted.fetches == log.records.size
-  if direction is :descending { expect log.counts == checked_sort(keys) }
-  log.counts
-}
-
-// Returns a page, once it's checked against the plain version and against the fetches of an
-// ascending `sort`.
-pub fn checked_page(
-  keys: [List<u8>],
-  skip: Int,
-  limit: Int,
-  with_ties: Bool = false,
-  direction: Direction = :ascending,
-) -> Page {
-  var log = FetchLog(keys.size)
-  page = abbrevsort.sort_page(
-    keys.size,
-    (record, edit key) => log.fetch(keys, record, edit key),
-    skip,
-    limit,
-    with_ties,
-    direction,
-  )
-
-  sorted_keys = if direction is :descending { keys.sorted().reversed() } else { keys.sorted() }
-  expect page.records == plain_page(keys, skip, limit, with_ties, direction)
-  expect page.ranks == page.records.map(
-    record => sorted_keys.partition_point(key => is_before(key, keys[record], direction))
-  )
-  expect page.fetches == log.records.size
-  for record, most in checked_sort(keys) { expect log.counts[record] <= most }
-  page
-}
 
 pub fn keys_of(count: Int, key: fn(Int) -> Text) -> List<List<u8>> {
   List.filled_by(count, record => key(record).into_bytes())

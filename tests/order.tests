@@ -1,6 +1,7 @@
 import abbrevsort { Direction }
 import random
-import ./helpers { checked_sort, expect_refused, keys_of, unskippable_keys }
+import /test/checks { checked_sort }
+import ./helpers { expect_refused, keys_of, unskippable_keys }
 
 test "equal keys stay in order, and a key comes before its extensions" {
   names = ["pear", "fig", "", "fig\0", "pear", "fig", "é"]
@@ -23,13 +24,13 @@ test "a count that's negative or too large is refused, and no key is fetched" {
 }
 
 test "any keys are sorted as a stable sort would" (keys: List<List<u8>>) {
-  for direction in Direction.all { _ = checked_sort(keys, direction) }
+  for direction in Direction.all { expect checked_sort(keys, direction) succeeds }
 }
 
 test "sizes around the number of held keys, and its square" {
   count = each(2, 63, 64, 65, 128, 129, 4096, 4097)
   var rng = random.new(count)
-  _ = checked_sort(keys_of(count, _ => "{rng.below(count)}"), each(Direction.all))
+  expect checked_sort(keys_of(count, _ => "{rng.below(count)}"), each(Direction.all)) succeeds
 }
 
 test "a fetch may wait" {

@@ -1,8 +1,9 @@
 import abbrevsort { Direction, Page }
 import random
-import ./helpers { checked_page, expect_refused, keys_of, unskippable_keys }
+import /test/checks { checked_page }
 import /test/fetch_log { FetchLog }
 import /test/scatter { scatter }
+import ./helpers { expect_refused, keys_of, unskippable_keys }
 
 const fruit: List<Text> = ["pear", "fig", "apple", "fig", "pear", "fig", "kiwi"]
 const largest = Int.max_value()
@@ -58,19 +59,19 @@ test "a descending page goes from one key to the next where abbreviation is aban
 }
 
 test "every page of a few keys is right" {
-  _ = fruit_page(each(0..=8), each(0..=8), each(false, true), each(Direction.all))
+  expect fruit_page(each(0..=8), each(0..=8), each(false, true), each(Direction.all)) succeeds
 }
 
 test "ties don't run on into a group that wasn't sorted" {
   // Each group of ten ties in the first round, and its first five keys are equal.
   keys = keys_of(100, n => "{n / 10}-tied-on-eight-{max(n % 10, 4)}")
-  _ = checked_page(
+  expect checked_page(
     keys,
     each(19..=30),
     each(1, 10),
     with_ties: true,
     direction: each(Direction.all),
-  )
+  ) succeeds
 }
 
 test "keys only share a rank if they have the same bytes and the same length" {
@@ -80,7 +81,13 @@ test "keys only share a rank if they have the same bytes and the same length" {
 
 test "lengths count in a round too, at each side of a word's end" {
   keys = keys_of(each(100, 1000), n => "\0".repeat(n * 7 % 20))
-  _ = checked_page(keys, each(0, 42), each(1, largest), each(false, true), each(Direction.all))
+  expect checked_page(
+    keys,
+    each(0, 42),
+    each(1, largest),
+    each(false, true),
+    each(Direction.all),
+  ) succeeds
 }
 
 test "nothing is fetched for an empty page" {

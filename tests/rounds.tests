@@ -1,7 +1,8 @@
 import abbrevsort { Direction }
 import random
+import /test/checks { checked_page, checked_sort }
 import /test/fetch_log { log_of }
-import ./helpers { checked_page, checked_sort, keys_of }
+import ./helpers { keys_of }
 
 const filler = "-a-long-shared-part-"
 
@@ -53,7 +54,7 @@ test "ranks and ties cost no fetches where abbreviation is abandoned" {
   keys = misleading(keys_of(2000, n => long_key(n % 150)))
   (skip, limit) = each((0, 2000), (1000, 10))
   expect checked_sort(keys).max() == 5
-  _ = checked_page(keys, skip, limit, each(false, true), each(Direction.all))
+  expect checked_page(keys, skip, limit, each(false, true), each(Direction.all)) succeeds
 }
 
 test "descending keeps equal keys in order where abbreviation is abandoned" {
@@ -114,7 +115,7 @@ test "tangled keys keep every rule" (count: Count, part_count: Small, depth: Sma
 }
 
 test "tangled keys descend" (count: Count, part_count: Small, depth: Small, seed: u32) {
-  _ = checked_sort(generated_keys(700 - count, part_count, depth, seed), :descending)
+  expect checked_sort(generated_keys(700 - count, part_count, depth, seed), :descending) succeeds
 }
 
 test "any page of tangled keys is right" (
@@ -127,7 +128,9 @@ test "any page of tangled keys is right" (
   var rng = random.new(seed)
   (skip, limit) = (rng.below(keys.size + 1), rng.below(1 << rng.below(11)) + 1)
   with_ties = rng.chance(0.5)
-  for direction in Direction.all { _ = checked_page(keys, skip, limit, with_ties, direction) }
+  for direction in Direction.all {
+    expect checked_page(keys, skip, limit, with_ties, direction) succeeds
+  }
 }
 
 test "many tangled keys keep every rule, shuffled or in order" {

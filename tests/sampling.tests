@@ -1,8 +1,9 @@
 import abbrevsort
 import random
-import ./helpers { checked_sort, keys_of, steps_of }
+import /test/checks { checked_sort }
 import /test/fetch_log { log_of }
 import /test/scatter { scatter }
+import ./helpers { keys_of, steps_of }
 
 const folder = "/var/spool/archive/2026/"
 
