@@ -2,7 +2,7 @@
 // things that keep memory fixed, and needs more than the promise if that's taken away.
 import abbrevsort { Direction }
 import /src/radix { max_buffered }
-import ./checks { is_stable_order, within_heap }
+import ./checks { Wrong, check, is_stable_order, within_heap }
 import ./decoys { Decoys }
 import ./scatter { hash }
 
@@ -46,12 +46,13 @@ fn promised_bytes(count: Int, key_size: Int, spare_room: Int) -> Int {
   16 * count + min(16 * count, 42 << 20) + 65 * key_size + spare_room + 1_000_000
 }
 
-// Whether the sort is right in both directions, and neither needs more than `bytes`.
-fn is_sorted_within(bytes: Int, count: Int, add: concurrent fn(Int, edit List<u8>)) -> Bool {
-  Direction.all.all(direction => {
-    sorted = within_heap(bytes, () => abbrevsort.sort(count, add, direction)) else return false
-    is_stable_order(sorted.order, count, add, direction)
-  })
+// Checks that the sort is right in both directions, and that neither needs more than `bytes`.
+fn check_within(name: Str, bytes: Int, count: Int, add: concurrent fn(Int, edit List<u8>)) {
+  for direction in Direction.all {
+    sorted = within_heap(bytes, () => abbrevsort.sort(count, add, direction))
+      else fail Wrong { what: "the memory of {name}, {direction.name}" }
+    check(is_stable_order(sorted.order, count, add, direction), "the order of {name}")
+  }
 }
 
 // The room that the caller's function leaves in a key's list, in keys. A list may double by itself.
@@ -61,81 +62,66 @@ table Room | reserved_keys: Int | spare_keys: Int {
   generous | 4                  | 3
 }
 
-fn keeps_promise(case: Case, decoys: Decoys, room: Room) -> Bool {
-  bytes = promised_bytes(case.count, case.key_size, room.spare_keys * case.key_size)
-  is_sorted_within(bytes, case.count, (record, edit key) => {
-    key.reserve_exact(room.reserved_keys * case.key_size)
-    add_key(case, decoys, record, edit key)
+fn check_case(case: Case) {
+  decoys = Decoys(case.count, case.misled_rounds)
+  for room in Room.all {
+    // These keys are so short that 64 lists' spare room would fit the 1 MB for buffers.
+    if room is not :exact and case.key_size <= 2000 { continue }
+
+    bytes = promised_bytes(case.count, case.key_size, room.spare_keys * case.key_size)
+    check_within("{case.name} with {room.name} room", bytes, case.count, (record, edit key) => {
+      key.reserve_exact(room.reserved_keys * case.key_size)
+      add_key(case, decoys, record, edit key)
+    })
+  }
+}
+
+// The radix sort's buffers fill up, and then need one more entry, where a list would double. The
+// sample is tiny, so all that's past 16 bytes a record is buffers.
+fn check_full_buffers() {
+  count = 2 * max_buffered - 1
+  check_within("full buffers", 16 * count + (1 << 20), count, (record, edit key) => {
+    key.push(u8(1 - record % 2))
   })
 }
 
-fn main() -> u8 {
-  var failures = 0
-  for case in Case.all {
-    decoys = Decoys(case.count, case.misled_rounds)
-    for room in Room.all {
-      // These keys are so short that 64 lists' spare room would fit the 1 MB for buffers.
-      if room is not :exact and case.key_size <= 2000 { continue }
-
-      if not keeps_promise(case, decoys, room) {
-        Log.line("{case.name} took too much memory with {room.name} room")
-        failures += 1
-      }
-    }
-  }
-
-  // The radix sort's buffers fill up, and then need one more entry, where a list would double. The
-  // sample is tiny, so all that's past 16 bytes a record is buffers.
-  count = 2 * max_buffered - 1
-  if not is_sorted_within(
-    16 * count + (1 << 20),
-    count,
-    (record, edit key) => key.push(u8(1 - record % 2)),
-  ) {
-    Log.line("the buffers took over 1 MB")
-    failures += 1
-  }
-
-  // Turning the order round has no room for a third list, whether the keys are all equal or none
-  // is.
+// Turning the order round has no room for a third list, whether the keys are all equal or none is.
+fn check_turning_in_place() {
   for values in [1, 1_000_000] {
-    if not is_sorted_within(
-      17_000_000,
-      1_000_000,
-      (record, edit key) => key.put_be64(hash(record % values)),
-    ) {
-      Log.line("short keys took over 16 bytes a record")
-      failures += 1
-    }
+    check_within("short keys with {values} values", 17_000_000, 1_000_000, (record, edit key) => {
+      key.put_be64(hash(record % values))
+    })
   }
+}
 
-  // Only a few huge keys are held besides the budget, however many a growing sample meets.
-  huge_size = 200_000
+// Only a few huge keys are held besides the budget, however many a growing sample meets.
+fn check_huge_keys() {
+  (count, huge_size) = (20_000, 200_000)
+  bytes = promised_bytes(count, huge_size, 0)
   for one_in in [2, 20, 200] {
-    if not is_sorted_within(promised_bytes(20_000, huge_size, 0), 20_000, (record, edit key) => {
+    check_within("one huge key in {one_in}", bytes, count, (record, edit key) => {
       key.reserve_exact(huge_size)
       key.put_be64(hash(Int(hash(record) % 500)))
       key.put_be64(hash(record))
-      if hash(record + 20_000) % u64(one_in) == 0 { key.grow_to(huge_size, '-') }
-    }) {
-      Log.line("a sample took too much memory with one huge key in {one_in}")
-      failures += 1
-    }
+      if hash(record + count) % u64(one_in) == 0 { key.grow_to(huge_size, '-') }
+    })
   }
+}
 
-  // Two ties are held in turn, and each key of the second is a little longer than its slot's last.
+// Two ties are held in turn, and each key of the second is a little longer than its slot's last.
+fn check_growing_held_keys() {
   filler = List.filled(1_000_000, u8('-'))
-  if not is_sorted_within(
-    promised_bytes(128, filler.size, filler.size),
-    128,
-    (record, edit key) => {
-      key.push(u8(record / 64))
-      key.extend(filler[128 - record..])
-    },
-  ) {
-    Log.line("the held keys took more than their own size")
-    failures += 1
-  }
+  bytes = promised_bytes(128, filler.size, filler.size)
+  check_within("held keys that grow", bytes, 128, (record, edit key) => {
+    key.push(u8(record / 64))
+    key.extend(filler[128 - record..])
+  })
+}
 
-  u8(failures)
+fn main() {
+  for case in Case.all { check_case(case) }
+  check_full_buffers()
+  check_turning_in_place()
+  check_huge_keys()
+  check_growing_held_keys()
 }
