@@ -1,5 +1,4 @@
-// Takes pages and descending sorts of many records, and checks their records, their ranks and each
-// record's fetches.
+// Takes pages of many records, and checks their records, their ranks and each record's fetches.
 import abbrevsort { Direction, Page }
 import ./checks { check, checked_page, checked_sort }
 import ./decoys { Decoys }
@@ -17,16 +16,6 @@ fn check_copies() {
     records = List.filled_by(size, at => 50_002 + 1000 * at)
     check(page == Page { records, ranks: List.filled(size, 200), fetches: 100_000 }, "copies")
   }
-}
-
-fn check_long_prefix() {
-  sorted = abbrevsort.sort(100_000, (record, edit key) => {
-    key.grow_by(100, 'x')
-    key.extend((record * 7919 % 100_000).zero_pad(5))
-  }, :descending)
-
-  check(sorted.order[..3] == [82_321, 64_642, 46_963] and sorted.order.last() == 0, "a long prefix")
-  check(sorted.fetches == 100_000, "the fetches of a long prefix")
 }
 
 fn add_pair_key(record: Int, edit key: List<u8>) {
@@ -81,7 +70,6 @@ fn check_pages(keys: [List<u8>], direction: Direction) {
 
 fn main() {
   check_copies()
-  check_long_prefix()
   check_pairs()
   check_abandoned()
 }

@@ -1,17 +1,17 @@
-import abbrevsort { Page, Sorted }
-import /test/checks { checked_page, checked_sort }
+// Descending sorts. Pages, in either direction, are in pages.tests.
+import abbrevsort { Sorted }
+import /test/checks { checked_sort }
 import ./helpers { keys_of }
-
-const fruit: List<Text> = ["pear", "fig", "apple", "kiwi", "plum"]
 
 fn descending(keys: [List<u8>]) -> Sorted {
   abbrevsort.sort(keys.size, (record, edit key) => key.extend(keys[record]), direction: :descending)
 }
 
 test "the largest key comes first, but only if that's asked for" {
-  expect descending(keys_of(fruit.size, n => fruit[n]))
+  names = ["pear", "fig", "apple", "kiwi", "plum"]
+  expect descending(keys_of(names.size, n => names[n]))
     == Sorted { order: [4, 0, 3, 1, 2], fetches: 5 }
-  expect abbrevsort.sort(fruit.size, (record, edit key) => key.extend(fruit[record]))
+  expect abbrevsort.sort(names.size, (record, edit key) => key.extend(names[record]))
     == Sorted { order: [2, 1, 3, 0, 4], fetches: 5 }
 }
 
@@ -28,8 +28,6 @@ test "no key is fetched for a descending sort of fewer than two" {
 test "equal keys aren't turned round" {
   keys = keys_of(3, n => ["fig", "pear", "fig"][n])
   expect descending(keys).order == [1, 0, 2]
-  expect checked_page(keys, 0, 3, direction: :descending)
-    == Page { records: [1, 0, 2], ranks: [0, 1, 1], fetches: 3 }
 
   count = each(2, 64, 65, 1000)
   expect descending(keys_of(count, _ => "the same key")).order == List.filled_by(count, n => n)
@@ -39,13 +37,12 @@ test "descending tells lengths apart in a round, at each side of a word's end" {
   expect checked_sort(keys_of(each(100, 1000), n => "\0".repeat(n * 7 % 20)), :descending) succeeds
 }
 
-fn fruit_page(skip: Int, limit: Int, with_ties: Bool = false) -> Page {
-  checked_page(keys_of(fruit.size, n => fruit[n]), skip, limit, with_ties, :descending)
-}
+test "descending skips a long prefix too" {
+  sorted = abbrevsort.sort(100_000, (record, edit key) => {
+    key.grow_by(100, 'x')
+    key.extend((record * 7919 % 100_000).zero_pad(5))
+  }, :descending)
 
-test "a descending page counts its positions and ranks from the largest key" {
-  expect fruit_page(1, 2) == Page { records: [0, 3], ranks: [1, 2], fetches: 5 }
-  expect fruit_page(3, Int.max_value()) == Page { records: [1, 2], ranks: [3, 4], fetches: 5 }
-  expect fruit_page(0, 1, with_ties: true) == Page { records: [4], ranks: [0], fetches: 5 }
-  expect fruit_page(5, 1) == Page { records: [], ranks: [], fetches: 0 }
+  expect sorted.order[..3] == [82_321, 64_642, 46_963] and sorted.order.last() == 0
+  expect sorted.fetches == 100_000
 }

@@ -32,6 +32,23 @@ test "ties grow a page at its end, and never at its start" {
   expect fruit_page(0, 1, with_ties: true) == Page { records: [2], ranks: [0], fetches: 7 }
 }
 
+test "a descending page counts its positions and ranks from the largest key" {
+  keys = keys_of(5, n => ["pear", "fig", "apple", "kiwi", "plum"][n])
+  expect checked_page(keys, 1, 2, direction: :descending)
+    == Page { records: [0, 3], ranks: [1, 2], fetches: 5 }
+  expect checked_page(keys, 3, largest, direction: :descending)
+    == Page { records: [1, 2], ranks: [3, 4], fetches: 5 }
+  expect checked_page(keys, 0, 1, with_ties: true, direction: :descending)
+    == Page { records: [4], ranks: [0], fetches: 5 }
+  expect checked_page(keys, 5, 1, direction: :descending)
+    == Page { records: [], ranks: [], fetches: 0 }
+}
+
+test "a descending page doesn't turn equal keys round" {
+  expect checked_page(keys_of(3, n => ["fig", "pear", "fig"][n]), 0, 3, direction: :descending)
+    == Page { records: [1, 0, 2], ranks: [0, 1, 1], fetches: 3 }
+}
+
 test "descending ties are in record order, and grow a page at its end" {
   expect fruit_page(0, 7, direction: :descending)
     == Page { records: [0, 4, 6, 1, 3, 5, 2], ranks: [0, 0, 2, 3, 3, 3, 6], fetches: 7 }
