@@ -443,6 +443,9 @@ pub spec fn Prefixes.abbreviates(self, entry: Entry, key: [u8], record: Int) -> 
   @is_valid() and @layout.holds(entry, @place_of(key), key[@skipped(key)..], record)
 }
 
+// No proof cites this, since the order would be right however little was skipped. It's here to show
+// that a lookup wastes no prefix: `skipped` only looks at the two beside a key, and no other would
+// skip more.
 pub proof fn no_prefix_skips_more(set: Prefixes, key: [u8], at: Int) {
   require set.is_valid(), 0 <= at < set.words.size
   claim shared_bytes(key, set.words[at]) <= set.skipped(key)

@@ -1,9 +1,10 @@
-// The laws that abbreviations keep. This is only for proofs.
+// The one law of abbreviations that the sort rests on, and its lemmas. This is only for proofs.
 import ../entries { Entry, Layout }
 import ../prefixes { Prefixes }
-import ./strings { next_byte_decides, shared_bytes }
+import ./strings { shared_bytes }
 
 // No prefixes, however many and however misleading, can make abbreviations disagree with keys.
+// That covers `Layout.abbreviate` too, by `one_prefix_needs_no_lookup`.
 pub proof fn any_prefixes_keep_the_order(
   set: Prefixes,
   first: Entry,
@@ -19,6 +20,8 @@ pub proof fn any_prefixes_keep_the_order(
   claim if not are_tied { first.is_before(second) == a.less(b) and a != b }
   claim if are_tied { first.is_before(second) == (i < j) }
   claim if are_tied and set.layout.is_whole_key(first) { a == b }
+
+  // Only ties are fetched again, and different keys only tie if they share eight more bytes.
   claim if are_tied { a == b or shared_bytes(a, b) >= set.skipped(a) + 8 }
 
   spec p = set.skipped(a)
@@ -34,95 +37,6 @@ pub proof fn any_prefixes_keep_the_order(
     if b.less(a) { lesser_bytes_have_no_greater_word(b[p..], a[p..]) }
     if are_tied { equal_words_have_equal_bytes(a[p..], b[p..]) }
   }
-}
-
-// No one prefix, however misleading, can make the abbreviations disagree with the keys.
-pub proof fn one_prefix_keeps_the_order(
-  layout: Layout,
-  prefix: [u8],
-  a: [u8],
-  b: [u8],
-  i: Size,
-  j: Size,
-) {
-  require 2 * prefix.size < layout.places(), max(i, j) < 1 << layout.record_bits
-
-  spec first = layout.abbreviate(a, prefix, i)
-  spec second = layout.abbreviate(b, prefix, j)
-  spec are_tied = layout.are_tied(first, second)
-  spec p = a.common_prefix(prefix).size
-  claim layout.record(first) == i
-  claim if not are_tied { first.is_before(second) == a.less(b) }
-  claim if are_tied { first.is_before(second) == (i < j) }
-  claim if are_tied and layout.is_whole_key(first) { a == b }
-  claim if are_tied { a == b or a.common_prefix(b).size >= p + 8 }
-
-  fields_decide(layout, first, second)
-  if a.less(b) { lesser_key_is_not_later(layout, prefix, a, b, i, j) }
-  if b.less(a) { lesser_key_is_not_later(layout, prefix, b, a, j, i) }
-  if are_tied { equal_words_have_equal_bytes(a[p..], b[p..]) }
-}
-
-proof fn lesser_key_is_not_later(layout: Layout, prefix: [u8], a: [u8], b: [u8], i: Size, j: Size) {
-  require 2 * prefix.size < layout.places(), max(i, j) < 1 << layout.record_bits, a.less(b)
-
-  spec first = layout.abbreviate(a, prefix, i)
-  spec second = layout.abbreviate(b, prefix, j)
-  claim fields(layout, first) < fields(layout, second)
-    or (fields(layout, first) == fields(layout, second) and layout.length(first) == 9)
-
-  spec p = a.common_prefix(prefix).size
-  next_byte_decides(a, b)
-  if layout.place(first) == layout.place(second) {
-    less_past(a, b, p)
-    lesser_bytes_have_no_greater_word(a[p..], b[p..])
-  }
-}
-
-// Sorting the entries puts the keys in order, apart from ties that are known to need more bytes.
-// Here `p` and `q` are two keys' places, and `a` and `b` are their bytes from there on.
-pub proof fn abbreviations_agree_with_keys(
-  layout: Layout,
-  p: Size,
-  q: Size,
-  a: [u8],
-  b: [u8],
-  i: Size,
-  j: Size,
-) {
-  require max(p, q) < layout.places(), max(i, j) < 1 << layout.record_bits
-
-  spec first = layout.pack(p, a, i)
-  spec second = layout.pack(q, b, j)
-  spec are_tied = layout.are_tied(first, second)
-  claim layout.record(first) == i
-  claim if not are_tied { first.is_before(second) == (p < q or (p == q and a.less(b))) }
-  claim if are_tied { first.is_before(second) == (i < j) }
-  claim if are_tied and layout.is_whole_key(first) { p == q and a == b }
-
-  fields_decide(layout, first, second)
-  if a.less(b) { lesser_bytes_have_no_greater_word(a, b) }
-  if b.less(a) { lesser_bytes_have_no_greater_word(b, a) }
-}
-
-// Only ties are fetched again. Two keys don't tie if they differ within eight bytes of their place.
-pub proof fn ties_share_eight_more_bytes(
-  layout: Layout,
-  p: Size,
-  q: Size,
-  a: [u8],
-  b: [u8],
-  i: Size,
-  j: Size,
-) {
-  require max(p, q) < layout.places(), max(i, j) < 1 << layout.record_bits
-
-  spec first = layout.pack(p, a, i)
-  spec second = layout.pack(q, b, j)
-  claim if layout.are_tied(first, second) { p == q and (a == b or a.common_prefix(b).size >= 8) }
-
-  fields_decide(layout, first, second)
-  if layout.are_tied(first, second) { equal_words_have_equal_bytes(a, b) }
 }
 
 proof fn equal_words_have_equal_bytes(a: [u8], b: [u8]) {

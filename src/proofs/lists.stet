@@ -23,23 +23,6 @@ pub spec fn is_sorted_up_to<T: Exact>(items: [T], count: Int, in_order: fn(T, T)
   }
 }
 
-// Sorting the next part gets further, if nothing after it belongs before any of it.
-pub proof fn part_sorted<T: Exact>(
-  now: [T],
-  was: [T],
-  start: Int,
-  end: Int,
-  in_order: fn(T, T) -> Bool,
-) {
-  require is_reordered(now, was, start, end), is_sorted_up_to(was, start, in_order)
-  require is_sorted_up_to(now[start..end], end - start, in_order)
-  require every i in start..end {
-    every j in end..was.size { in_order(was[i], was[j]) }
-  }
-
-  claim is_sorted_up_to(now, end, in_order)
-}
-
 // Whether each of these is a position in a list of that size, and none is repeated.
 pub spec fn are_distinct_positions(positions: [Int], size: Int) -> Bool {
   positions.all_distinct(at => at) and every at in positions { 0 <= at < size }
