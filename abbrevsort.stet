@@ -17,6 +17,9 @@ import ./src/sorter
 pub type RecordCount = Int where 0 <= it <= 1 << max_record_bits
 
 // `:ascending` puts the smallest key first, and `:descending` the largest.
+//
+// This has to be declared here, though src/proofs/ranks.stet then imports it back. If it were an
+// alias of a private module's type, an importer couldn't export it to most languages.
 pub type Direction = ascending | descending
 
 // `order` lists the records' numbers, sorted by key. `fetches` counts the calls of `fetch`.
@@ -191,7 +194,8 @@ pub spec fn is_page_of(
     }
 }
 
-// Whether each record's rank is the number of keys that are smaller than its own.
+// Whether each record's rank is the number of keys that are smaller than its own. Nothing in this
+// package uses it, but it stays for importers whose claims do.
 pub spec fn are_ranks(keys: [List<u8>], records: [Int], ranks: [Int]) -> Bool {
   are_ranks_in(:ascending, keys, records, ranks)
 }

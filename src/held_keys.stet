@@ -1,4 +1,4 @@
-// The only place where whole keys are kept: a fixed number of slots, ranked by their keys.
+// The whole keys that a merge compares: a fixed number of slots, ranked by their keys.
 import ./entries { Record }
 import ./fetcher { Fetcher, gave }
 import ./proofs/order { key_of }

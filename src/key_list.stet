@@ -1,4 +1,4 @@
-// Whole keys, end to end in one buffer.
+// Whole keys, end to end in one buffer. A sample keeps its keys in one, and so does a batch.
 import masks
 
 // This many bytes can be read past the end of any key, so that keys can be compared a block at a

@@ -33,6 +33,9 @@ fn largest_ten(keys: [List<u8>]) -> Page {
   abbrevsort.sort_page(keys.size, (at, edit key) => key.extend(keys[at]), 0, 10, false, :descending)
 }
 
+// Nothing in the package uses this name, so only an importer would miss it.
+claim abbrevsort.are_ranks([[2], [1], [1]], [1, 2, 0], [0, 0, 2])
+
 fn main() {
   Console.print("{sort_keys([[2], [1]]).order} {top_ten([[2], [1], [1]]).ranks}")
   Console.print("{largest_ten([[2], [1], [1]]).ranks}")

@@ -1,5 +1,5 @@
 // What the records' repeats say about their keys. This is only for proofs.
-import ../../abbrevsort { Direction }
+import ../../abbrevsort { Direction }  // Its comment says why it's declared there.
 import ./lists
 import ./order { are_in_order, are_repeats, could_be_repeats, key_of }
 
@@ -29,7 +29,7 @@ pub spec fn are_ranked_up_to(
   }
 }
 
-// A whole order and its repeats will do for any page.
+// A whole order and its repeats are ranked between any two positions.
 pub proof fn repeats_give_ranks(
   keys: [List<u8>],
   records: [Int],
