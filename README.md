@@ -1,7 +1,18 @@
 # abbrevsort
-A stable sort for records whose keys are costly to get, as when each one has to be decoded. You give it the number of records and a function that writes one record's key. It returns the order, and how many keys it fetched. That's usually little more than one for each record, where an ordinary sort of a million fetches about 40. Keys of over eight bytes that each appear a few times, as ids often do, [take about two](#repeated-keys). It needs 16 bytes for each record, or up to 32 if it takes a large sample. It holds up to 65 whole keys besides, which matters if they're very long: 64 keys of 20 MB take 1.3 GB.
+abbrevsort is a stable sort for records whose keys are costly to get, as when each one has to be decoded. You give it the number of records and a function that writes one record's key. It returns the order, and how many keys it fetched by calling that function.
 
-Add it with `stet add DIR local/abbrevsort`, where DIR is this folder.
+An ordinary sort of a million records fetches each key about 40 times. This one keeps eight bytes of each key, and only goes back for the records that tie on those. So it usually takes little more than one fetch for each record, and the memory for each record doesn't grow with its key.
+
+## Running a sort
+Make a program, and add the package to it. DIR is the full path of this folder.
+
+```sh
+stet new sorting tool empty
+cd sorting
+stet add DIR local/abbrevsort
+```
+
+Put this in src/main.stet, and run it with `stet run src/main.stet`. It prints what its comment shows.
 
 ```stet
 import local/abbrevsort
@@ -13,9 +24,13 @@ fn main() {
 }
 ```
 
-Your function gets a record's number and an empty list, and adds the whole key to the list. It should give the same bytes each time. If it doesn't, that isn't reported, and the sort lists each record once, in no promised order. If it fails, the sort stops with that failure. Keys compare as unsigned bytes, and a key is smaller than any longer one that starts with it. The smallest key comes first, unless you [ask for the largest](#largest-keys-first).
+Records are numbered from 0. Your function gets a record's number and an empty list, and adds the whole key to the list. If it fails, the sort stops with that failure. It should give the same bytes each time. If it doesn't, that isn't reported, and the sort lists each record once, in no promised order.
+
+Keys compare as unsigned bytes, and a key is smaller than any longer one that starts with it. So two keys are equal only if they have the same bytes and the same length. The smallest key comes first, unless you [ask for the largest](#largest-keys-first), and records with equal keys stay in order.
 
 demo/main.stet sorts JSON records by a name and then a descending number, and shows how to write such a key. Build it with `stet build demo/main.stet -o tmp/demo`.
+
+If your keys repeat or are very long, see [what a sort costs](#costs-and-limits).
 
 ## Pages, ranks and groups
 `sort_page` takes the same count and function, and then how many records to skip and how many to take. It returns that stretch of the order, a rank for each record, and how many keys it fetched. A record's rank is the number of records, on the page or not, whose keys are smaller, or larger if descending. So equal keys share a rank, and a record is the first with its key just when its rank is its position.
@@ -50,18 +65,6 @@ Positions count from 0, and the page is shorter if the records run out. `skip` a
 
 No record is fetched more often than `sort` would fetch it, and nothing is fetched for an empty page. A page needs `sort`'s memory, and at most 16 bytes more for each of its own records, which is all that it keeps. If your function gives a record different keys, that isn't reported, but no record is listed twice and no rank is above its position.
 
-## Repeated keys
-Keys that each appear a few times take about two fetches each, if they go on for more than eight bytes past the prefix that's skipped. Their copies tie on those eight bytes, and only a second fetch shows that the rest is equal too. So expect that when you sort or group rows by a UUID: 100,000 keys of 16 bytes, each there twice, take 200,000 fetches.
-
-A key that has enough copies is found by the sample, and then its records are fetched once. These are the fetches for each of 100,000 such records:
-
-| Copies of each key | 1 | 2 | 5 | 10 | 20 | 50 | 100 | 300 |
-|-|-:|-:|-:|-:|-:|-:|-:|-:|
-| Stored together | 1.00 | 2.00 | 2.00 | 2.00 | 2.00 | 2.00 | 1.26 | 1.00 |
-| Shuffled | 1.00 | 1.97 | 1.83 | 1.54 | 1.03 | 1.01 | 1.00 | 1.00 |
-
-Keys of up to eight bytes are fetched once, however often they repeat.
-
 ## Largest keys first
 `sort` and `sort_page` both take a `direction`, which is `:ascending` unless you ask for `:descending`. Its type is `abbrevsort.Direction`, which a library of yours can take from its own callers, in any language.
 
@@ -88,10 +91,35 @@ Keys compare as before, so Anna comes before Ann, and an empty key comes last. T
 
 A descending page counts its positions from the largest key, and skips, takes and adds ties along that order. A record's rank is the number of records whose keys are larger. Descending takes no more memory, and fetches no record more often than an ascending `sort` would.
 
+## Costs and limits
+A sort takes up to 2⁴⁰ records, and panics if the count is negative or larger. It runs on the caller's thread.
+
+### Fetches
+A record is fetched only once if its key differs from every other within eight bytes of the prefix that all of them share. The sort also skips prefixes that only some of the keys share, and there may be many of those. Of n records, none is fetched more than 2 + ⌈log₈ n⌉ times.
+
+It finds the prefixes from a sample, which may miss small clusters of keys, or be misled. That costs fetches, but never changes the result. At most 524,287 bytes of a prefix are skipped, so keys that share more than that cost more fetches too.
+
+### Repeated keys
+Keys that each appear a few times, as ids often do, take about two fetches each, if they go on for more than eight bytes past the prefix that's skipped. Their copies tie on those eight bytes, and only a second fetch shows that the rest is equal too. So expect that when you sort or group rows by a UUID: 100,000 keys of 16 bytes, each there twice, take 200,000 fetches.
+
+A key that has enough copies is found by the sample, and then its records are fetched once. These are the fetches for each of 100,000 such records:
+
+| Copies of each key | 1 | 2 | 5 | 10 | 20 | 50 | 100 | 300 |
+|-|-:|-:|-:|-:|-:|-:|-:|-:|
+| Stored together | 1.00 | 2.00 | 2.00 | 2.00 | 2.00 | 2.00 | 1.26 | 1.00 |
+| Shuffled | 1.00 | 1.97 | 1.83 | 1.54 | 1.03 | 1.01 | 1.00 | 1.00 |
+
+Keys of up to eight bytes are fetched once, however often they repeat.
+
+### Memory
+A sort needs 16 bytes for each record, including the order that's returned, or up to 32 if it takes a large sample. The budget for the sample and its prefixes stops growing at 42 MB.
+
+It holds up to 65 whole keys besides, which matters if they're very long: 64 keys of 20 MB take 1.3 GB. It also holds under 1 MB of buffers, and any spare room in the one list that your function fills.
+
 ## How it works
-1. **Sample.** It fetches one key in 128, and at least 16, and picks the prefixes that neighboring keys share. There may be many, each common to some of the keys. If the keys fall in many small clusters, as files do in folders, the sample grows to as many as one in four. If one prefix is enough, as for random keys, it keeps just that. The sample is spread over all the records, however many there are and however long their keys. If its keys outrun their share of its memory, it takes the rest in sweeps, each finer than the last, so it's just thinner when memory is short. Up to 15 keys that are far longer than the rest are held besides its budget, so an odd huge value doesn't thin it. It may still miss small clusters, or be misled, which costs fetches but never changes the result.
-2. **Abbreviate.** For each record it keeps the place where the key parts from those prefixes, the next eight bytes, and the record's number. Records are fetched in the order that they're stored, and the sampled ones aren't fetched a second time.
-3. **Sort the words,** by radix in place, and then by a vector sort.
+1. **Sample.** It fetches some of the keys, and picks the prefixes that neighboring ones share. If one prefix is enough, as for random keys, it keeps just that.
+2. **Abbreviate.** For each record it keeps the place where the key parts from those prefixes, the next eight bytes as one word, and the record's number. Records are fetched in the order that they're stored, and the sampled ones aren't fetched a second time.
+3. **Sort.** It sorts those abbreviations by radix in place, and then by a vector sort.
 4. **Refine.** Each group that's still tied goes through the same round, unless its keys ended within the word and so are equal. A group of up to 64 is fetched once and compared whole.
 5. **Abandon.** A round is poor for a tie that's more than an eighth of its group. After three poor rounds, those records are merged on whole keys, 64 runs at a time.
 
@@ -99,11 +127,10 @@ A page takes the same steps, but doesn't refine a tie that's wholly outside it. 
 
 Descending takes the same steps too, and finds the equal keys as a page does. It then reverses the order in place, and puts each run of equal keys back as it was.
 
-So a record is fetched only once if its key differs from every other within eight bytes of the prefix that all of them share. Of n records, none is fetched more than 2 + ⌈log₈ n⌉ times.
+### The sample
+The sample starts as one key in 128, and has at least 16. If the keys fall in many small clusters, as files do in folders, it grows to as many as one in four.
 
-The 16 bytes for each record include the order that's returned. A sample and its prefixes have a budget that keeps the total within 32, and the budget stops growing at 42 MB. Besides that, the sort holds at most 65 whole keys, any spare room in the one list that your function fills, and under 1 MB of buffers. It runs on the caller's thread.
-
-At most 524,287 bytes of a prefix are skipped, so keys that share more than that cost more fetches. A sort takes up to 2⁴⁰ records.
+It's spread over all the records, however many there are and however long their keys. When memory is short, it goes over them in ever finer sweeps, so it's just thinner. An odd huge value doesn't thin it, since up to 15 keys that are far longer than the rest count among the 65 whole keys, and not against its budget.
 
 ## Speed
 These are from one core of an EPYC server. In bench/load.stet a record is about 200 bytes of JSON, and a fetch decodes it. That takes 100 to 270 ns if the records are fetched in order, and several times as long if they aren't. No sort could take less than one fetch of each.
@@ -131,7 +158,7 @@ In bench/main.stet a fetch only copies bytes, so its times are the sorter's own 
 | Timestamps | 41 ms | 1.00 | 392 ms | 41 | 117 ms |
 | URLs | 46 ms | 1.00 | 582 ms | 41 | 242 ms |
 | Copies of 1,000 long keys | 39 ms | 1.00 | 428 ms | 38 | 156 ms |
-| One useful bit in each word | 369 ms | 1.97 | 1,013 ms | 41 | 848 ms |
+| One useful bit in each word | 369 ms | 1.99 | 1,013 ms | 41 | 848 ms |
 
 To repeat it, build it with `stet build bench/main.stet -o tmp/bench`, and run `tmp/bench 1000000`.
 
@@ -147,31 +174,33 @@ If your function gives each record the same key every time:
 Even if your function gives a record different keys:
 - **A sort lists each record once.** A page lists no record twice, and no rank is above its record's position in the whole order.
 - **The count of fetches** is the number of times that your function was called.
-- **The fetches don't run away.** A sort or a page of n records takes at most n × (2 + ⌈log₈ n⌉) in all, which is 9 million for a million records. That it usually takes little more than n is only tested.
+- **The fetches don't run away.** A sort or a page of n records takes at most n × (2 + ⌈log₈ n⌉) in all, which is 9 million for a million records.
 - **An empty page fetches nothing.**
 - **Your function is only asked for records that exist,** and is always given an empty list.
 
-**That a record with a unique abbreviation is never fetched again** is only proved in part. Abbreviating a group takes as many fetches as it has records, counting its sample (src/abbreviate.stet). Two different keys only get the same abbreviation if they agree on the eight bytes after the prefix that's skipped (src/proofs/abbreviations.stet). Choosing that prefix well, and fetching only the tied records again, are only tested.
+Three things are also proved of each round:
+- **Abbreviating a group takes as many fetches as it has records,** counting its sample (src/abbreviate.stet).
+- **Two different keys only get the same abbreviation** if they agree on the eight bytes after the prefix that's skipped (src/proofs/abbreviations.stet).
+- **Each eighth of the group has a record in the sample,** whatever the keys and however short the memory (src/sample.stet).
 
-**That the sample is spread over all the records** is proved in part too. In every round, each eighth of the group has a record in the sample, whatever the keys and however short the memory (src/sample.stet). That it's spread more finely than that is only tested.
+The proofs are about a sort or a page that returns, and whose function doesn't itself call `sort` or `sort_page`. They see your function through `call_fetch` in src/fetcher.stet, whose one line calls it. They assume the claims of Stet's own libraries, such as that `sort_u64s` sorts.
 
-### Where the proofs stop
-- They're about a sort or a page that returns. That it doesn't panic, that it ends, and that it stops with your function's failure are only tested. Indexes, sums and conditions that the compiler couldn't prove safe are checked at run time.
-- If your function itself calls `sort` or `sort_page`, then the order, the page, the ranks, the count of fetches and the records that it's asked for are only tested.
-- The claims see your function through `call_fetch` in src/fetcher.stet, whose one line calls it. That this line passes on the record and its key unchanged, and that nothing else calls your function, are only tested.
-- They assume the claims of Stet's own libraries, such as that `sort_u64s` sorts.
-- Your own claims can rely on each record being listed once, on no rank being above its position, and on the limit on fetches. They can't rely on the order or the exact ranks, since they have no way to show that your function gives each record the same key every time.
+Your own claims can rely on each record being listed once, on no rank being above its position, and on the limit on fetches. They can't rely on the order or the exact ranks, since they have no way to show that your function gives each record the same key every time.
 
 ## What's only tested
-- **Each record's own fetches.** The proved limit is on the total. Tests count each record's fetches, on generated keys and on samples that are built to mislead. They check that a record with a unique abbreviation is fetched once, and that none is fetched more than 2 + ⌈log₈ n⌉ times.
-- **That a page fetches no record more often than `sort`.** Tests compare each record's fetches in the two, on generated keys and pages, and test/pages.stet does so for 300,000 records that are abandoned. Tests also check that ties outside the page aren't fetched again, that a single record isn't fetched, and that a negative number is refused.
-- **That descending fetches no record more often than an ascending `sort`.** Only the limit on the total is proved. Tests compare each record's fetches, for descending sorts and pages, on generated keys and on those 300,000 records.
-- **A page's memory.** test/page_memory.stet takes small and large pages, in both directions, under a heap limit of what's promised, and measures what each keeps.
-- **That samples find good prefixes.** test/tables.stet limits the fetches on the tables above, and test/clustered.stet on tables of up to ten million records that are stored by cluster.
-- **How finely a sample is spread.** Tests measure its gaps, on generated counts, keys and budgets. They also check that a few huge keys cost the other records no fetches.
-- **Memory.** test/memory.stet sorts keys of up to 1 MB, in first and later rounds, under a heap limit of just what's promised above. It does so in both directions, and with and without spare room in the keys' lists. The limit is lenient, since a list that would double past it takes just what's left. test/large.stet checks the process's peak on a million records.
-- **When abbreviation is abandoned.** test/abandoned.stet misleads the samples of a million records, and checks their order, each one's fetches and the memory.
-- **Work.** Tests count a lookup's steps in deep trees of prefixes, and a sort's when its sample is built to give one.
-- **Importing it.** test/importer.sh and test/importer_proof.sh add the package to a new program, and release that. test/languages.sh builds a library that exports the package's types for each language, and calls it from Python, Rust and C.
+- **A sort usually takes little more than one fetch for each record.** That depends on the sample finding good prefixes. test/tables.stet limits the fetches on the first benchmark's tables, and test/clustered.stet on tables of up to ten million records that are stored by cluster.
+- **A record with a unique abbreviation is never fetched again, and none is fetched more than 2 + ⌈log₈ n⌉ times.** The proved limit is on the total. Tests count each record's fetches, on generated keys and on samples that are built to mislead.
+- **A page or a descending sort fetches no record more often than an ascending `sort`.** Tests compare each record's fetches on generated keys and pages, and test/pages.stet does so for 300,000 records that are abandoned. Tests also check that ties outside the page aren't fetched again, and that a single record isn't fetched.
+- **Abbreviation is abandoned after three poor rounds.** test/abandoned.stet misleads the samples of a million records, and checks their order, each one's fetches and the memory.
+- **The sample is spread more finely than by eighths.** Tests measure its gaps, on generated counts, keys and budgets. They also check that a few huge keys cost the other records no fetches.
+- **A sort keeps to its memory.** test/memory.stet sorts keys of up to 1 MB, in first and later rounds, under a heap limit of just what's promised above. It does so in both directions, and with and without spare room in the keys' lists. The limit is lenient, since a list that would double past it takes just what's left. test/large.stet checks the process's peak on a million records.
+- **A page keeps to its memory.** test/page_memory.stet takes small and large pages, in both directions, under a heap limit of what's promised, and measures what each keeps.
+- **Nested prefixes don't make the work run away.** Tests count a lookup's steps in deep trees of prefixes, and a sort's when its sample is built to give one.
+- **A sort or a page ends, stops with your function's failure, and only panics for a number that's out of range.** Indexes, sums and conditions that the compiler couldn't prove safe are checked at run time.
+- **Your function may itself call `sort` or `sort_page`.** In that case the order, the page, the ranks, the count of fetches and the records that it's asked for aren't proved.
+- **`call_fetch` passes on the record and its key unchanged,** and nothing else calls your function.
+- **Other programs can import the package.** test/importer.sh adds it to a new program, and releases and runs the examples above. test/importer_proof.sh does so for a program with claims of its own. test/languages.sh builds a library that exports the package's types for each language, and calls it from Python, Rust and C.
 
 Tests also compare the order, the pages and the ranks with a plain stable sort in each direction, and the places with a plain walk through the prefixes.
+
+To check all of this, run `stet prove --thorough` and then `stet test --thorough --scripts`. The scripts need python3, cargo and cc.
