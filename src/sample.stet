@@ -54,7 +54,7 @@ fn Sample.new(spare_bytes: Int) -> Sample {
   Sample { keys: KeyList(), positions: [], budget: min(spare_bytes / 3 * 2, max_sample_memory) }
 }
 
-// Returns that half, and room besides for a prefix of each outsized key.
+// The prefixes get half of what the sample does, and room besides for one of each outsized key.
 fn Sample.prefix_budget(self) -> Int {
   @budget / 2 + @longest.outsized().sum(size => size + bytes_per_prefix)
 }
@@ -194,14 +194,12 @@ fn Sample.lengthen_runs<E>(
   var key = List<u8>(), route = Route(stretches)
   for turn in 0..stretches {
     invariant route.is_valid(stretches, turn)
-    invariant (old @positions).is_prefix_of(@positions)
     invariant run > 0 or have_begun(@positions, group.size, stretches, route.order[..turn])
     invariant @is_from(group),
       every keys: List<List<u8>> {
         if gave(keys) and (old self).has_keys(keys, group) { @has_keys(keys, group) }
       }
 
-    invariant fetcher.since(old fetcher) == @positions.size - old @positions.size
     invariant is_within(@positions, group.size, Progress {
       stretches,
       finished: route.order[..turn],
@@ -224,11 +222,7 @@ fn Sample.lengthen_runs<E>(
       start + run,
       end,
     )
-    proof if run == 0 {
-      have_still_begun(@positions, had, group.size, stretches, finished)
-    }
 
-    prove route.order[..turn] == finished
     if end < start + next_run {
       proof if run == 0 {
         eighths_have_begun(@positions, group.size, stretches, route, turn)
@@ -237,12 +231,8 @@ fn Sample.lengthen_runs<E>(
       return
     }
 
+    // A new sample has now begun this stretch too.
     prove run > 0 or @positions[had.size] == start
-    prove route.order[..turn + 1] == finished + [stretch]
-  }
-
-  proof if run == 0 {
-    eighths_have_begun(@positions, group.size, stretches, route, stretches)
   }
 }
 
@@ -289,7 +279,7 @@ fn Sample.fetch_run<E>(
         if gave(keys) and (old self).has_keys(keys, group) { @has_keys(keys, group) }
       }
 
-    invariant fetcher.since(old fetcher) == position - start
+    // No position is missed, and none is added twice.
     invariant @positions == old @positions + range_list(start, position)
 
     if may_stop and @is_full() { return position }

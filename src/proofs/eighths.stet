@@ -39,17 +39,6 @@ spec fn have_begun(positions: [Int], size: Int, stretches: Int, finished: [Int])
   every stretch in finished { has_begun(positions, size, stretches, stretch) }
 }
 
-proof fn have_still_begun(
-  positions: [Int],
-  had: [Int],
-  size: Int,
-  stretches: Int,
-  finished: [Int],
-) {
-  require have_begun(had, size, stretches, finished), had.is_prefix_of(positions)
-  claim have_begun(positions, size, stretches, finished)
-}
-
 spec fn has_eighths(positions: [Int], size: Int, stretches: Int) -> Bool {
   every eighth in 0..8 {
     has_begun(positions, size, stretches, eighth_stretch(eighth, stretches))

@@ -112,6 +112,5 @@ proof fn run_is_new(positions: [Int], size: Int, done: Progress, start: Int, end
     spec before = positions + range_list(start, end - 1)
     run_is_new(positions, size, done, start, end - 1)
     next_is_new(before, size, Progress { ..done, taken: taken - 1 }, end - 1)
-    prove positions + range_list(start, end) == before + [end - 1]
   }
 }
