@@ -14,15 +14,20 @@ pub fn check(is_right: Bool, what: Str) {
 // Checks a sort against the plain version, and returns each record's fetches. Those have to be the
 // same in either direction.
 pub fn checked_sort(keys: [List<u8>], direction: Direction = :ascending) -> List<Int> {
+  fetches = checked_one_way(keys, direction)
+  if direction is :descending {
+    check(fetches == checked_one_way(keys, :ascending), "a record's fetches when descending")
+  }
+
+  fetches
+}
+
+fn checked_one_way(keys: [List<u8>], direction: Direction) -> List<Int> {
   var log = FetchLog(keys.size)
   sorted =
     abbrevsort.sort(keys.size, (record, edit key) => log.fetch(keys, record, edit key), direction)
   check(sorted.order == plain_order(keys, direction), "the {direction.name} order")
   check(sorted.fetches == log.records.size, "the sort's count of fetches")
-  if direction is :descending {
-    check(log.counts == checked_sort(keys), "a record's fetches when descending")
-  }
-
   log.counts
 }
 
